@@ -1,0 +1,63 @@
+// Points along an ellipse, laid out for vector code.
+import math { pi }
+import vectors { vec3 }
+import ./orbit { Ellipse, Vector }
+
+// How many points a circle gets. A longer ellipse gets more, so as to be covered as well.
+pub type Density = Int where 64 <= it <= 65_536
+
+// The points go once round the ellipse in order, so the last one is next to the first.
+pub type Samples {
+  pub readonly ellipse: Ellipse,
+  pub readonly spacing: F64,  // the most that neighbors' anomalies differ, in strides
+  pub readonly anomalies: List<F64>,
+  pub readonly xs: List<F64>,
+  pub readonly ys: List<F64>,
+  pub readonly zs: List<F64>,
+} where anomalies.size >= 4, xs.size == anomalies.size, ys.size == xs.size, zs.size == xs.size
+
+// Even steps of anomaly would put a long-period comet's points far apart just where the planets
+// are. Steps of a fixed part of a stride keep each gap small beside its distance from the Sun.
+pub fn Samples.new(ellipse: Ellipse, density: Density) -> Samples {
+  spacing = 2.0 * pi / F64(density)
+  quarter = first_quarter(ellipse, spacing)
+  rising = quarter[..quarter.size - 1]
+  falling = quarter[1..].reversed()
+  anomalies = rising.map(at => at - pi)
+    + falling.map(at => -at)
+    + rising.map(at => at)
+    + falling.map(at => pi - at)
+
+  positions = anomalies.map(anomaly => ellipse.position(anomaly))
+  Samples {
+    ellipse,
+    spacing,
+    anomalies,
+    xs: positions.map(position => position.x),
+    ys: positions.map(position => position.y),
+    zs: positions.map(position => position.z),
+  }
+}
+
+// Returns anomalies from 0 to pi/2, with both ends. The other three quarters mirror them.
+fn first_quarter(ellipse: Ellipse, spacing: F64) -> List<F64> {
+  var anomalies: List<F64> = [0.0], last = 0.0
+
+  // Without the allowance, rounding could give a circle an extra step.
+  while last < pi / 2.0 - 1e-9 {
+    last += spacing * ellipse.stride(last)
+    anomalies.push(last)
+  }
+
+  anomalies.map(anomaly => anomaly / last * (pi / 2.0))
+}
+
+pub fn Samples.count(self) -> Size { @anomalies.size }
+
+pub fn Samples.position(self, index: Size) -> Vector { vec3(@xs[index], @ys[index], @zs[index]) }
+
+// The index may be off either end, since the curve is closed.
+pub fn Samples.anomaly(self, index: Int) -> F64 { @anomalies[index.floor_mod(@count())] }
+
+// No neighbor of a point is farther from it than this.
+pub fn Samples.gap_bound(self, index: Size) -> F64 { 2.5 * @spacing * @position(index).length() }
