@@ -84,3 +84,7 @@ pub fn Ellipse.stride(self, anomaly: F64) -> F64 {
 
 // Returns the same angle, between -pi and pi.
 pub fn wrapped(radians: F64) -> F64 { radians - 2.0 * pi * (radians / (2.0 * pi)).round() }
+
+// The scan and refinement both measure with this, so that a pair of points has one distance, to
+// the last bit.
+pub inline fn sum_of_squares(x: F64, y: F64, z: F64) -> F64 { z.mul_add(z, y.mul_add(y, x * x)) }
