@@ -6,6 +6,7 @@ import math { pi }
 import vectors { Vec3, vec3 }
 
 pub type Vector = Vec3<F64>
+pub type Square = F64 where it >= 0.0
 
 // This runs from deep inside the Sun to beyond the nearest stars, and keeps every square finite.
 pub type Perihelion = F64 where 1e-6 <= it <= 1e6

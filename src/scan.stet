@@ -2,7 +2,7 @@
 // distances, with a row for each sample of the first curve and a column for each of the second.
 import masks
 import cpu/simd512
-import ./orbit { sum_of_squares }
+import ./orbit { Square, sum_of_squares }
 import ./samples { Samples }
 
 // How many rows are compared side by side.
@@ -12,7 +12,7 @@ const lanes = 16
 const columns_at_once = 63
 
 // A column that's nearer than the one before it, and no farther than the one after.
-pub data Trough { column: Size, distance_squared: F64 }
+pub data Trough { column: Size, distance_squared: Square }
 
 // The distance from a point to an ellipse has at most two local minima. Any more troughs are
 // rounding noise, so a row keeps its lowest two.
