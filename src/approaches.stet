@@ -1,0 +1,153 @@
+// Finds where two orbits come close: scan the samples, refine each promising dip, and keep one
+// entry for each separate approach.
+import math { pi }
+import ./orbit { wrapped }
+import ./refine { Curves, Pair }
+import ./samples { Samples }
+import ./scan { Row, Trough }
+
+// A distance in AU.
+pub type Limit = F64 where it >= 0.0
+
+// Two minima are one approach unless the distance rises between them by more than this part of
+// their distance from the Sun.
+const least_ridge = 1e-9
+
+// Returns the closest approach, however far it is, and then the others that are inside the limit,
+// nearest first.
+pub fn search(rows: Samples, columns: Samples, limit: Limit) -> List<Pair> {
+  grid = Grid { rows, columns, scanned: scan.scan(rows, columns) }
+  grid.approaches(limit)
+}
+
+type Grid { rows: read Samples, columns: read Samples, scanned: List<Row> }
+
+fn Grid.curves(self) -> Curves { Curves { first: @rows.ellipse, second: @columns.ellipse } }
+
+fn Grid.pair(self, row: Size, trough: Trough) -> Pair {
+  Pair {
+    first: @rows.anomalies[row],
+    second: @columns.anomalies[trough.column],
+    distance_squared: trough.distance_squared,
+  }
+}
+
+fn Grid.approaches(self, limit: Limit) -> List<Pair> {
+  claim result.size > 0
+  claim every row in @scanned { result[0].distance_squared <= row.lowest.distance_squared }
+
+  curves = @curves()
+  step = @rows.spacing / 8.0
+  closest = curves.refine(@best_sampled(), step)
+  var minima: List<Pair> = [closest]
+  for dip in @dips(reach: max(limit, closest.distance())) {
+    // Two minima can hide in one dip, as when an orbit just cuts across another. Starting on each
+    // side of it too finds both.
+    for offset in [0.0, -2.0, 2.0] {
+      first = dip.first + offset * @rows.spacing * curves.first.stride(dip.first)
+      minima.push(curves.refine(curves.floor_at(first, dip.second), step))
+    }
+  }
+
+  separate(curves, minima, limit)
+}
+
+fn Grid.best_sampled(self) -> Pair {
+  claim every row in @scanned { result.distance_squared <= row.lowest.distance_squared }
+
+  var best = @pair(0, @scanned[0].lowest)
+  for index, row in @scanned {
+    if row.lowest.distance_squared < best.distance_squared { best = @pair(index, row.lowest) }
+  }
+
+  best
+}
+
+// Returns the troughs that may be beside a minimum of `reach` or less, and where the valley's floor
+// is lower than at the rows on either side.
+//
+// Comparing a cell with its neighbors in the grid wouldn't do. In a narrow valley, that mostly
+// shows which samples happen to line up.
+fn Grid.dips(self, reach: F64) -> List<Pair> {
+  curves = @curves()
+  var dips = List<Pair>()
+  for index, row in @scanned {
+    for candidate in [some(row.lowest), row.second] {
+      trough = candidate else continue
+      if not @is_promising(index, trough, reach) { continue }
+
+      sampled = @pair(index, trough)
+      floor = curves.floor_at(sampled.first, sampled.second)
+      before = curves.floor_at(@rows.anomaly(index - 1), floor.second)
+      if before.distance_squared <= floor.distance_squared { continue }
+      after = curves.floor_at(@rows.anomaly(index + 1), floor.second)
+      if floor.distance_squared <= after.distance_squared { dips.push(floor) }
+    }
+  }
+
+  dips
+}
+
+// The squared distance is level at a minimum, so at the samples around one it's higher only by
+// terms of the second order: one for the gaps between samples, and one for the curves' bending.
+fn Grid.is_promising(self, row: Size, trough: Trough, reach: F64) -> Bool {
+  gaps = @rows.gap_bound(row) + @columns.gap_bound(trough.column)
+  bending = reach * gaps * max(@rows.spacing, @columns.spacing)
+  trough.distance_squared <= reach * reach + gaps * gaps + bending
+}
+
+// Keeps the lowest of the minima, and each other one inside the limit that's an approach of its
+// own.
+fn separate(curves: Curves, minima: [Pair], limit: Limit) -> List<Pair> {
+  require minima.size > 0
+
+  claim result.size > 0
+  claim every minimum in minima { result[0].distance_squared <= minimum.distance_squared }
+
+  // Nothing inside the limit is lost, nothing outside it is added, and nothing is there twice.
+  claim every minimum in minima { is_accounted_for(curves, minimum, result, limit) }
+  claim every later in 1..result.size {
+    result[later].distance() <= limit
+      and every earlier in 0..later { not is_same_approach(curves, result[later], result[earlier]) }
+  }
+
+  sorted = minima.sorted_by(minimum => minimum.distance_squared)
+  var kept: List<Pair> = [sorted[0]]
+  for at in 1..sorted.size {
+    invariant every done in 0..at { is_accounted_for(curves, sorted[done], kept, limit) }
+
+    minimum = sorted[at]
+    if minimum.distance() <= limit
+        and not kept.any(lower => is_same_approach(curves, minimum, lower)) {
+      kept.push(minimum)
+    }
+  }
+
+  kept
+}
+
+spec fn is_accounted_for(curves: Curves, minimum: Pair, kept: [Pair], limit: Limit) -> Bool {
+  minimum.distance() > limit or any entry in kept {
+    identical(entry, minimum) or is_same_approach(curves, minimum, entry)
+  }
+}
+
+// Whether the way from one minimum to a lower one has no ridge.
+fn is_same_approach(curves: Curves, from: Pair, to: Pair) -> Bool {
+  first = wrapped(to.first - from.first)
+  second = wrapped(to.second - from.second)
+
+  // Half an orbit apart, the short ways round the two curves may be in opposite directions.
+  is_level(curves, from, first, second)
+    or is_level(curves, from, first, second - (2.0 * pi).copysign(second))
+}
+
+// Whether the distance stays down while the two anomalies change by these amounts. A minimum's rim
+// may be very near it, so this looks at a half of the way, a quarter, an eighth and so on.
+fn is_level(curves: Curves, from: Pair, first: F64, second: F64) -> Bool {
+  rim = from.distance() + least_ridge * curves.first.position(from.first).length()
+  every halvings in 1..=24 {
+    part = 1.0.ldexp(-halvings)
+    curves.pair(from.first + part * first, from.second + part * second).distance() <= rim
+  }
+}

@@ -1,0 +1,116 @@
+import random
+import ./fixtures { any_orbit, earth, halley }
+import ./orbit { Ellipse, Orbit }
+
+const unit_circle = Orbit { perihelion: 1.0 }
+
+fn sampled(orbit: Orbit, density: Int = 256) -> Samples { Samples(Ellipse(orbit), density) }
+
+fn distances(first: Orbit, second: Orbit, limit: F64) -> List<F64> {
+  search(sampled(first), sampled(second), limit).map(pair => pair.distance())
+}
+
+fn are_near(found: [F64], expected: [F64], tolerance: F64 = 1e-9) -> Bool {
+  found.size == expected.size and every i, x in found { x.is_near(expected[i], tolerance) }
+}
+
+test "Halley's comet has two approaches to Earth, and the limit says how many are listed" {
+  expect are_near(distances(halley, earth, 0.2), [0.064, 0.151], 0.002)
+  expect are_near(distances(halley, earth, 0.1), [0.064], 0.002)
+  expect are_near(distances(halley, earth, 0.0), [0.064], 0.002)
+}
+
+test "two approaches at the very same distance get two entries" {
+  tilted = Orbit { perihelion: 1.01, inclination: each(0.01, 5.0, 90.0, 179.99), node: 33.0 }
+  expect are_near(distances(tilted, unit_circle, 0.0101), [0.01, 0.01])
+}
+
+test "a comet in Earth's plane crosses its orbit twice, however long, thin or glancing it is" {
+  comet = Orbit {
+    perihelion: each(0.00001, 0.005, 0.5, 0.999, 0.99999),
+    eccentricity: each(0.999999, 0.999999999999),
+    argument: 77.0,
+  }
+
+  expect are_near(distances(comet, unit_circle, 0.05), [0.0, 0.0])
+  expect are_near(distances(unit_circle, comet, 0.05), [0.0, 0.0])
+}
+
+test "orbits that touch have one approach" {
+  touching = Orbit { perihelion: 1.0, eccentricity: each(0.001, 0.5), argument: each(0.0, 10.0) }
+  expect are_near(distances(touching, unit_circle, 0.05), [0.0])
+}
+
+test "orbits that are equally far apart all the way round have one approach" {
+  circle = Orbit { perihelion: 1.02, inclination: each(0.0, 180.0), argument: each(0.0, 10.0) }
+  expect are_near(distances(circle, unit_circle, 0.05), [0.02])
+}
+
+test "an orbit has one approach to itself" {
+  orbit = each(unit_circle, earth, halley)
+  expect are_near(distances(orbit, orbit, 0.05), [0.0])
+}
+
+test "the closest approach is no farther than any sampled pair" (seed: u32) {
+  var rng = random.new(seed)
+  rows = sampled(any_orbit(edit rng), 64)
+  columns = sampled(any_orbit(edit rng), 64)
+  curves = Curves { first: rows.ellipse, second: columns.ellipse }
+  closest = search(rows, columns, 0.1)[0]
+  expect closest == curves.pair(closest.first, closest.second)
+  expect every first in rows.anomalies {
+    every second in columns.anomalies {
+      closest.distance() <= curves.pair(first, second).distance()
+    }
+  }
+}
+
+test "either orbit can be the rows" (seed: u32) {
+  var rng = random.new(seed)
+  (one, other) = (any_orbit(edit rng), any_orbit(edit rng))
+  expect are_near(distances(one, other, 0.0)[..1], distances(other, one, 0.0)[..1])
+}
+
+// A model that shares nothing with the code. The distance from a point to the unit circle has a
+// formula, so this just walks round the orbit by true anomaly, in the textbook's terms.
+fn distance_to_unit_circle(orbit: Orbit, true_anomaly: F64) -> F64 {
+  e = orbit.eccentricity
+  radius = orbit.perihelion * (1.0 + e) / (1.0 + e * true_anomaly.cos())
+  sin_latitude =
+    (orbit.argument.to_radians() + true_anomaly).sin() * orbit.inclination.to_radians().sin()
+  (radius * (1.0 - sin_latitude * sin_latitude).sqrt() - 1.0).hypot(radius * sin_latitude)
+}
+
+fn modeled_minima(orbit: Orbit) -> List<F64> {
+  steps = 8000
+  step = 2.0 * pi / F64(steps)
+  walk = List.filled_by(steps + 2, i => distance_to_unit_circle(orbit, F64(i) * step))
+  var minima = List<F64>()
+  for i in 1..=steps {
+    if walk[i] >= walk[i - 1] or walk[i] > walk[i + 1] { continue }
+    var low = F64(i - 1) * step, high = F64(i + 1) * step
+    for _ in 0..80 {
+      (a, b) = (low + (high - low) / 3.0, high - (high - low) / 3.0)
+      if distance_to_unit_circle(orbit, a) < distance_to_unit_circle(orbit, b) {
+        high = b
+      } else {
+        low = a
+      }
+    }
+
+    minima.push(distance_to_unit_circle(orbit, low))
+  }
+
+  minima.sorted_by(distance => distance)
+}
+
+test "every approach to a circular orbit is the model's" (seed: u32) {
+  var rng = random.new(seed)
+  drawn = any_orbit(edit rng)
+
+  // The model can't tell a level floor from many minima. Circles have their own tests above.
+  orbit = Orbit { ..drawn, eccentricity: max(drawn.eccentricity, 0.001) }
+  minima = modeled_minima(orbit)
+  expected = [minima[0]] + minima[1..].filter(distance => distance <= 0.5)
+  expect are_near(distances(orbit, unit_circle, 0.5), expected)
+}
