@@ -1,9 +1,9 @@
 // Finds where two orbits come close: scan the samples, refine each promising dip, and keep one
 // entry for each separate approach.
 import math { pi }
-import ./orbit { wrapped }
+import ./orbit { Orbit, wrapped }
 import ./refine { Curves, Pair }
-import ./samples { Samples }
+import ./samples { Density, Samples }
 import ./scan { Row, Trough }
 
 // A distance in AU.
@@ -14,8 +14,44 @@ pub type Limit = F64 where it >= 0.0
 const least_ridge = 1e-9
 
 // Returns the closest approach, however far it is, and then the others that are inside the limit,
-// nearest first.
-pub fn search(rows: Samples, columns: Samples, limit: Limit) -> List<Pair> {
+// nearest first. Each pair has its anomalies in the order of the arguments.
+pub fn between(first: Samples, second: Samples, limit: Limit) -> List<Pair> {
+  claim result.size > 0
+
+  if rank(first.orbit) >= rank(second.orbit) { return search(first, second, limit) }
+  search(second, first, limit).map(pair => Pair { ..pair, first: pair.second, second: pair.first })
+}
+
+// The rounder orbit gives the columns, since a point seldom has more than one trough on it. The
+// other elements only break ties, so that two orbits are searched the same way in either order.
+fn rank(orbit: Orbit) -> (u64, u64, u64, u64, u64) {
+  (
+    orbit.eccentricity.ordered_bits(),
+    orbit.perihelion.ordered_bits(),
+    orbit.inclination.ordered_bits(),
+    orbit.node.ordered_bits(),
+    orbit.argument.ordered_bits(),
+  )
+}
+
+pub proof fn swapping_changes_no_distance(
+  one: Orbit,
+  other: Orbit,
+  density: Density,
+  limit: Limit,
+) {
+  claim if Samples(one, density) returns a and Samples(other, density) returns b {
+    if between(a, b, limit) returns forward and between(b, a, limit) returns backward {
+      forward.size == backward.size and every i in 0..forward.size {
+        forward[i].distance_squared == backward[i].distance_squared
+      }
+    }
+  }
+
+  prove if rank(one) == rank(other) { identical(one, other) }
+}
+
+fn search(rows: Samples, columns: Samples, limit: Limit) -> List<Pair> {
   grid = Grid { rows, columns, scanned: scan.scan(rows, columns) }
   grid.approaches(limit)
 }

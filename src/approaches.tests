@@ -1,10 +1,9 @@
 import random
 import ./fixtures { any_orbit, earth, halley }
-import ./orbit { Ellipse, Orbit }
 
 const unit_circle = Orbit { perihelion: 1.0 }
 
-fn sampled(orbit: Orbit, density: Int = 256) -> Samples { Samples(Ellipse(orbit), density) }
+fn sampled(orbit: Orbit, density: Int = 256) -> Samples { Samples(orbit, density) }
 
 fn distances(first: Orbit, second: Orbit, limit: F64) -> List<F64> {
   search(sampled(first), sampled(second), limit).map(pair => pair.distance())
@@ -69,6 +68,14 @@ test "either orbit can be the rows" (seed: u32) {
   var rng = random.new(seed)
   (one, other) = (any_orbit(edit rng), any_orbit(edit rng))
   expect are_near(distances(one, other, 0.0)[..1], distances(other, one, 0.0)[..1])
+}
+
+test "swapping two orbits swaps the ends of each approach" {
+  forward = between(sampled(halley), sampled(earth), 0.2)
+  backward = between(sampled(earth), sampled(halley), 0.2)
+  expect forward == search(sampled(halley), sampled(earth), 0.2)
+  expect backward.map(pair => (pair.second, pair.first))
+    == forward.map(pair => (pair.first, pair.second))
 }
 
 // A model that shares nothing with the code. The distance from a point to the unit circle has a

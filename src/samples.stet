@@ -1,13 +1,14 @@
 // Points along an ellipse, laid out for vector code.
 import math { pi }
 import vectors { vec3 }
-import ./orbit { Ellipse, Vector }
+import ./orbit { Ellipse, Orbit, Vector }
 
 // How many points a circle gets. A longer ellipse gets more, so as to be covered as well.
 pub type Density = Int where 64 <= it <= 65_536
 
 // The points go once round the ellipse in order, so the last one is next to the first.
 pub type Samples {
+  pub readonly orbit: Orbit,
   pub readonly ellipse: Ellipse,
   pub readonly spacing: F64,  // the most that neighbors' anomalies differ, in strides
   pub readonly anomalies: List<F64>,
@@ -18,7 +19,10 @@ pub type Samples {
 
 // Even steps of anomaly would put a long-period comet's points far apart just where the planets
 // are. Steps of a fixed part of a stride keep each gap small beside its distance from the Sun.
-pub fn Samples.new(ellipse: Ellipse, density: Density) -> Samples {
+pub fn Samples.new(orbit: Orbit, density: Density) -> Samples {
+  claim identical(result.orbit, orbit)
+
+  ellipse = Ellipse(orbit)
   spacing = 2.0 * pi / F64(density)
   quarter = first_quarter(ellipse, spacing)
   rising = quarter[..quarter.size - 1]
@@ -30,6 +34,7 @@ pub fn Samples.new(ellipse: Ellipse, density: Density) -> Samples {
 
   positions = anomalies.map(anomaly => ellipse.position(anomaly))
   Samples {
+    orbit,
     ellipse,
     spacing,
     anomalies,

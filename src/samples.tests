@@ -1,10 +1,9 @@
 import random
 import ./fixtures { any_orbit }
-import ./orbit { Orbit }
 
 test "a circle gets as many points as were asked for" {
   density = each(64, 1000, 1024, 65_536)
-  expect Samples(Ellipse(Orbit { perihelion: 3.0 }), density).count() == density
+  expect Samples(Orbit { perihelion: 3.0 }, density).count() == density
 }
 
 fn covers_its_ellipse(samples: Samples) -> Bool {
@@ -18,11 +17,11 @@ fn covers_its_ellipse(samples: Samples) -> Bool {
 
 test "the points are in order, and leave no wide gap" (seed: u32) {
   var rng = random.new(seed)
-  expect covers_its_ellipse(Samples(Ellipse(any_orbit(edit rng)), 64 + rng.below(200)))
+  expect covers_its_ellipse(Samples(any_orbit(edit rng), 64 + rng.below(200)))
 }
 
 test "the longest ellipse is covered by fewer than 14 times a circle's points" {
-  samples = Samples(Ellipse(Orbit { perihelion: 1.0, eccentricity: 1.0.nextafter(0.0) }), 64)
+  samples = Samples(Orbit { perihelion: 1.0, eccentricity: 1.0.nextafter(0.0) }, 64)
   expect covers_its_ellipse(samples)
   expect samples.count() < 14 * 64
 }

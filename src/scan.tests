@@ -1,6 +1,6 @@
 import random
 import ./fixtures { any_orbit, earth, halley }
-import ./orbit { Ellipse, Orbit, Vector }
+import ./orbit { Orbit, Vector }
 
 fn fused_square(v: Vector) -> F64 { v.z.mul_add(v.z, v.y.mul_add(v.y, v.x * v.x)) }
 
@@ -24,7 +24,7 @@ fn plain_scan(rows: Samples, columns: Samples) -> List<Row> {
   })
 }
 
-fn sampled(orbit: Orbit, density: Int) -> Samples { Samples(Ellipse(orbit), density) }
+fn sampled(orbit: Orbit, density: Int) -> Samples { Samples(orbit, density) }
 
 test "the vector scan gives exactly the plain one's answers" (seed: u32) {
   var rng = random.new(seed)
