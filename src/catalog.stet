@@ -45,6 +45,8 @@ pub fn Problem.message(self) -> Text {
   }
 }
 
+pub fn Body.is_earth(self) -> Bool { @kind is :planet and @name.equals_no_case_ascii("Earth") }
+
 pub fn Catalog.new() -> Catalog { Catalog {} }
 
 pub fn Catalog.add_line(edit self, line: [u8]) {

@@ -2,7 +2,9 @@
 import cli
 import io
 import system
+import time
 import ./approaches { Limit }
+import ./calendar { Year }
 import ./catalog { Catalog, Problem }
 import ./report
 import ./samples { Density }
@@ -17,9 +19,12 @@ data Options {
   files: List<cli.FileOrDash>,
   limit: Limit = 0.1,       // list every approach within this many AU
   samples: Density = 1024,  // points on a circular orbit; a long one gets more
+  year: Year?,              // the year to give dates for, in place of this one
 }
 
-Options is cli.Cli { files as "FILE", limit as "--limit AU" }
+Options is cli.Cli {
+  files as "FILE", limit as "--limit AU", year as "--year YEAR"
+}
 
 // The ways that a run can fail. Each one holds the message for the user.
 type Failure = bad_orbits(Text) | read_failed(Text) | write_failed(Text)
@@ -39,13 +44,19 @@ fn read_orbits(edit catalog: Catalog, file: cli.File?) {
   }
 }
 
+fn this_year() -> Year {
+  Year.of(time.date(Clock.now()).year)
+    else fail Failure.read_failed("the clock is wrong, so give --year")
+}
+
 fn run(options: Options) {
   var catalog = Catalog()
   if options.files.is_empty() { read_orbits(edit catalog, none) }
   for file in options.files { read_orbits(edit catalog, file.file()) }
 
-  approaches =
-    survey.survey(catalog.bodies, Settings { limit: options.limit, density: options.samples })
+  year = options.year else this_year()
+  settings = Settings { limit: options.limit, density: options.samples, year }
+  approaches = survey.survey(catalog.bodies, settings)
   if approaches.is_empty() {
     fail Failure.bad_orbits("enter at least one planet, and at least one comet or asteroid")
   }

@@ -23,13 +23,19 @@ test "each planet gets its closest approach, and any others inside the limit" wi
     expect run_command("earth mars halley --limit 0.2 --samples 64") == CommandResult {
       stdout: """
         Closest approaches
-        Body       Planet  Distance AU  From Sun AU  Leg
-        1P/Halley  Earth      0.063814        0.986  outbound
-        1P/Halley  Earth      0.151296        1.029  inbound
+        Body       Planet  Distance AU  From Sun AU  Leg       Earth passes  Day
+        1P/Halley  Earth      0.063814        0.986  outbound  2027-05-08    128
+        1P/Halley  Earth      0.151296        1.029  inbound   2027-10-25    298
         1P/Halley  Mars       0.061921        1.491  inbound
 
         """,
     }
+  })
+}
+
+test "dates are for the year that's asked for" with scenarios {
+  with_tool(() => {
+    expect run_command("earth halley --samples 64 --year 2028").stdout.contains("2028-05-08    129")
   })
 }
 
@@ -61,7 +67,14 @@ test "there has to be something to compare" with scenarios {
 
 test "an option that's out of range is refused" with scenarios {
   with_tool(() => {
-    option = each("--limit -1", "--limit nan", "--samples 63", "--samples 65537")
+    option = each(
+      "--limit -1",
+      "--limit nan",
+      "--samples 63",
+      "--samples 65537",
+      "--year 0",
+      "--year 9999",
+    )
     expect run_command("earth halley {option}").exit_code == 2
   })
 }

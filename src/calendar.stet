@@ -1,0 +1,26 @@
+// When Earth is at a given place on its orbit.
+import time { Date }
+import ./orbit { Orbit }
+
+// The calendar ends with 9999, and a passage can fall on the next New Year's Day.
+pub type Year = Int where 1 <= it <= 9998
+
+// An ellipse doesn't say where a body is on it, so these come from the real Earth. They're its mean
+// longitude in degrees as 2000 began, in UTC, and the days that it takes to go once round.
+const longitude_in_2000 = 99.9725
+const sidereal_year = 365.256363
+
+// Returns the first day, from the start of the year on, when Earth is at this anomaly. An orbit
+// takes six hours more than a common year, so that can be January 1 of the next.
+pub fn passing_date(earth: Orbit, anomaly: F64, year: Year) -> Date {
+  mean_anomaly = anomaly - earth.eccentricity * anomaly.sin()
+  mean_longitude = earth.node + earth.argument + mean_anomaly.to_degrees()
+  days_into_2000 = (mean_longitude - longitude_in_2000) / 360.0 * sidereal_year
+
+  years_start = F64(time.days_between(new_years_day(2000), new_years_day(year)))
+  days_into_year = (days_into_2000 - years_start).floor_mod(sidereal_year)
+  whole_days = days_into_year.floor().to_int(0, 365) else panic("the anomaly is a finite number")
+  Date.from_day_number(new_years_day(year).day_number() + whole_days)
+}
+
+fn new_years_day(year: Year) -> Date { Date { year, month: 1, day: 1 } }
