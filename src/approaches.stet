@@ -10,7 +10,7 @@ import ./scan { Row, Trough }
 pub type Limit = F64 where it >= 0.0
 
 // Two minima are one approach unless the distance rises between them by more than this part of
-// their distance from the Sun.
+// the outer point's distance from the Sun.
 const least_ridge = 1e-9
 
 // Returns the closest approach, however far it is, and then the others that are inside the limit,
@@ -181,7 +181,9 @@ fn is_same_approach(curves: Curves, from: Pair, to: Pair) -> Bool {
 // Whether the distance stays down while the two anomalies change by these amounts. A minimum's rim
 // may be very near it, so this looks at a half of the way, a quarter, an eighth and so on.
 fn is_level(curves: Curves, from: Pair, first: F64, second: F64) -> Bool {
-  rim = from.distance() + least_ridge * curves.first.position(from.first).length()
+  from_sun =
+    max(curves.first.position(from.first).length(), curves.second.position(from.second).length())
+  rim = from.distance() + least_ridge * from_sun
   every halvings in 1..=24 {
     part = 1.0.ldexp(-halvings)
     curves.pair(from.first + part * first, from.second + part * second).distance() <= rim

@@ -45,6 +45,39 @@ test "orbits that are equally far apart all the way round have one approach" {
   expect are_near(distances(circle, unit_circle, 0.05), [0.02])
 }
 
+test "rounding doesn't split the approach of a tiny orbit to a huge one" {
+  tiny = Orbit { perihelion: 0.0016865602269151793, eccentricity: 1e-9 }
+  expect search(sampled(tiny, 64), sampled(Orbit { perihelion: 5699.0 }, 64), 1e4).size == 1
+}
+
+test "the far tip of a very long ellipse doesn't pass for an approach" {
+  eccentricity = 1.0.nextafter(0.0)
+  small = sampled(Orbit { perihelion: 2.0, eccentricity, node: 237.0, argument: 10.0 }, 64)
+  large = sampled(Orbit { perihelion: 112_211.0, eccentricity, node: 255.0 }, 64)
+  found = between(large, small, 1e100).map(pair => pair.distance())
+  expect are_near(found, [0.0, 0.0, 112_208.98], 0.01)
+}
+
+test "the top of a ridge doesn't pass for an approach" {
+  eccentricity = 1.0.nextafter(0.0)
+  polar = Orbit { perihelion: 475.2, eccentricity, inclination: 90.0, argument: 0.0513 }
+  flat = Orbit { perihelion: 0.00495, eccentricity }
+  expect between(sampled(polar, 64), sampled(flat, 64), 1e100).size == 3
+}
+
+test "a long, gentle slope doesn't take long to go down" {
+  outer = Orbit { perihelion: 1e6, eccentricity: 1.0.nextafter(0.0) }
+  inner = Orbit {
+    perihelion: 103_541.61987126303,
+    eccentricity: 0.9999999999974839,
+    inclination: 3.6611481014818224e-7,
+    argument: 0.0000640073874764907,
+  }
+
+  found = between(sampled(outer, 64), sampled(inner, 64), 1e100).map(pair => pair.distance())
+  expect are_near(found, [896_458.38], 0.01)
+}
+
 test "an orbit has one approach to itself" {
   orbit = each(unit_circle, earth, halley)
   expect are_near(distances(orbit, orbit, 0.05), [0.0])

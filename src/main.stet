@@ -10,7 +10,7 @@ import ./report
 import ./samples { Density }
 import ./survey { Settings }
 
-// Finds where comet and asteroid orbits approach planetary ones.
+// Finds where comet and asteroid orbits approach planetary ones, and lists possible meteor showers.
 //
 // Each line of a FILE, or of standard input, is a planet, a comet or an asteroid:
 //   planet Earth a=1.000003 e=0.016711 i=0 node=0 peri=102.9377
@@ -61,7 +61,7 @@ fn run(options: Options) {
     fail Failure.bad_orbits("enter at least one planet, and at least one comet or asteroid")
   }
 
-  io.with_stdout(print => print(report.report(approaches))) catch e {
+  io.with_stdout(print => print(report.report(approaches, options.limit))) catch e {
     fail Failure.write_failed("the output is incomplete: {e.text()}")
   }
 }

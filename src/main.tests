@@ -28,6 +28,11 @@ test "each planet gets its closest approach, and any others inside the limit" wi
         1P/Halley  Earth      0.151296        1.029  inbound   2027-10-25    298
         1P/Halley  Mars       0.061921        1.491  inbound
 
+        Possible showers, within 0.2 AU of Earth's orbit
+        Date        Day  Body       Distance AU  RA deg  Dec deg  Speed km/s  Entry km/s
+        2027-05-08  128  1P/Halley     0.063814   338.3      1.4        66.5        67.4
+        2027-10-25  298  1P/Halley     0.151296    97.1     19.4        65.9        66.8
+
         """,
     }
   })
@@ -36,6 +41,26 @@ test "each planet gets its closest approach, and any others inside the limit" wi
 test "dates are for the year that's asked for" with scenarios {
   with_tool(() => {
     expect run_command("earth halley --samples 64 --year 2028").stdout.contains("2028-05-08    129")
+  })
+}
+
+test "showers are in order of date, and one with no direction says so" with scenarios {
+  with_tool(() => {
+    twin = earth.replace("planet Earth", "asteroid Twin")
+    early = "comet Early q=1 e=0.5 i=40 node=120 peri=0\n"
+    printed = run_command("earth halley - --samples 64", input: twin + early).stdout
+    (_, some(showers)) = printed.cut_text("Entry km/s\n") else panic("there's a table of showers")
+    expect showers.lines().size == 3 and showers.lines().is_sorted()
+    expect showers.contains("Twin          0.000000       -        -         0.0        11.1")
+  })
+}
+
+test "the report says why it has no showers" with scenarios {
+  with_tool(() => {
+    expect run_command("earth halley --samples 64 --limit 0.05").stdout
+      .ends_with("\n\nNo orbit comes within 0.05 AU of Earth's.\n")
+    expect run_command("mars halley --samples 64").stdout
+      .ends_with("\n\nNo planet is named Earth, so there are no dates or showers.\n")
   })
 }
 

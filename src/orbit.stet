@@ -5,6 +5,9 @@
 import math { pi }
 import vectors { Vec3, vec3 }
 
+// The speed of a circular orbit at 1 AU, in km/s.
+const circular_speed = 29.784692
+
 pub type Vector = Vec3<F64>
 pub type Square = F64 where it >= 0.0
 
@@ -75,12 +78,22 @@ pub fn Ellipse.point(self, anomaly: F64) -> Point {
 
 pub fn Ellipse.position(self, anomaly: F64) -> Vector { @point(anomaly).position }
 
+// In km/s.
+pub fn Ellipse.velocity(self, anomaly: F64) -> Vector {
+  point = @point(anomaly)
+  point.tangent * (circular_speed / (@semi_major.sqrt() * point.position.length()))
+}
+
 // The change of anomaly over which the curve changes much, by turning or by leaving the Sun. It's 1
 // all round a circle, and small at the two sharp ends of a long ellipse.
+//
+// At aphelion it stays above 0.03, however sharp the end is. With shorter steps, rounding would
+// make the tip of a very long ellipse look level, and so pass for an approach.
 pub fn Ellipse.stride(self, anomaly: F64) -> F64 {
   thinness = @semi_minor / @semi_major
-  along = @eccentricity * anomaly.sin()
-  (thinness * thinness + along * along).sqrt()
+  haversine = (anomaly / 2.0).sin().powi(2)
+  blunted_sin_squared = 4.0 * haversine * (1.00025 - haversine)
+  (thinness * thinness + @eccentricity * @eccentricity * blunted_sin_squared).sqrt()
 }
 
 // Returns the same angle, between -pi and pi.

@@ -33,5 +33,13 @@ test "the derivatives agree with differences" (seed: u32) {
   expect ((after.tangent - before.tangent) * 5e4 - point.bend).length() < tolerance
 }
 
+test "the speed follows the vis-viva equation" (seed: u32) {
+  var rng = random.new(seed)
+  ellipse = Ellipse(any_orbit(edit rng))
+  anomaly = 6.0 * rng.float() - 3.0
+  energy = 2.0 / ellipse.position(anomaly).length() - 1.0 / ellipse.semi_major
+  expect ellipse.velocity(anomaly).length().is_near((887.1279 * energy).sqrt(), 1e-4)
+}
+
 expect wrapped(1e-20) == 1e-20
 expect wrapped(1.5 * pi).is_near(-0.5 * pi, 1e-15)

@@ -17,12 +17,12 @@ pub fn Curves.pair(self, first: F64, second: F64) -> Pair {
   Pair { first, second, distance_squared: square(apart) }
 }
 
-// Follows the valley's floor downhill to a local minimum. The first point moves by `first_step`
+// Follows the valley's floor downhill to a local minimum. The first point moves by `longest_step`
 // strides at most, so it doesn't jump a ridge that's wider than that.
-pub fn Curves.refine(self, start: Pair, first_step: F64) -> Pair {
+pub fn Curves.refine(self, start: Pair, longest_step: F64) -> Pair {
   claim result.distance_squared <= start.distance_squared
 
-  var best = @slide(start), step = first_step
+  var best = @slide(start), step = longest_step
   loop {
     invariant best.distance_squared <= start.distance_squared
 
@@ -32,7 +32,9 @@ pub fn Curves.refine(self, start: Pair, first_step: F64) -> Pair {
     lower = if behind.distance_squared < ahead.distance_squared { behind } else { ahead }
     rise = max(ahead.distance_squared, behind.distance_squared) - best.distance_squared
     if lower.distance_squared < best.distance_squared {
+      // A step that has shrunk in one awkward place must grow again, or a long slope takes hours.
       best = lower
+      step = min(2.0 * step, longest_step)
     } else if rise > rounding_noise(best, @first.position(best.first).length()) {
       step /= 2.0
     } else {
@@ -53,7 +55,7 @@ fn Curves.slide(self, start: Pair) -> Pair {
   from_sun = target.length()
   var best = start
   var step = newton_step(@second.point(start.second), target, @second.stride(start.second))
-  while (step.slope * step.change).abs() > rounding_noise(best, from_sun) {
+  while step.expected_gain() > rounding_noise(best, from_sun) {
     invariant best.distance_squared <= start.distance_squared
 
     second = best.second + step.change
@@ -70,8 +72,13 @@ fn Curves.slide(self, start: Pair) -> Pair {
   best
 }
 
-// A change of anomaly, and half the slope of the squared distance where it begins.
-data Step { change: F64, slope: F64 }
+// A change of anomaly, and half the first two derivatives of the squared distance where it begins.
+data Step { change: F64, slope: F64, curvature: F64 }
+
+// The top of a ridge has no slope, but a step off it still gains.
+fn Step.expected_gain(self) -> F64 {
+  (@slope * @change).abs() + max(-@curvature, 0.0) * @change * @change
+}
 
 // A step is at most a quarter of a stride, so it can't cross from one leg of a comet to the other.
 fn newton_step(point: Point, target: Vector, stride: F64) -> Step {
@@ -80,7 +87,7 @@ fn newton_step(point: Point, target: Vector, stride: F64) -> Step {
   curvature = point.tangent.length_squared() + apart.dot(point.bend)
   longest = stride / 4.0
   size = if slope.abs() < curvature * longest { slope.abs() / curvature } else { longest }
-  Step { change: size.copysign(-slope), slope }
+  Step { change: size.copysign(-slope), slope, curvature }
 }
 
 // How far rounding can move this pair's squared distance. A smaller gain isn't worth looking for.

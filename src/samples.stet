@@ -24,14 +24,9 @@ pub fn Samples.new(orbit: Orbit, density: Density) -> Samples {
 
   ellipse = Ellipse(orbit)
   spacing = 2.0 * pi / F64(density)
-  quarter = first_quarter(ellipse, spacing)
-  rising = quarter[..quarter.size - 1]
-  falling = quarter[1..].reversed()
-  anomalies = rising.map(at => at - pi)
-    + falling.map(at => -at)
-    + rising.map(at => at)
-    + falling.map(at => pi - at)
-
+  outbound = outbound_anomalies(ellipse, spacing)
+  inbound = outbound[1..].reversed().map(anomaly => -anomaly)
+  anomalies = inbound + outbound[..outbound.size - 1]
   positions = anomalies.map(anomaly => ellipse.position(anomaly))
   Samples {
     orbit,
@@ -44,17 +39,17 @@ pub fn Samples.new(orbit: Orbit, density: Density) -> Samples {
   }
 }
 
-// Returns anomalies from 0 to pi/2, with both ends. The other three quarters mirror them.
-fn first_quarter(ellipse: Ellipse, spacing: F64) -> List<F64> {
+// Returns anomalies from 0 to pi, with both ends. The inbound half mirrors them.
+fn outbound_anomalies(ellipse: Ellipse, spacing: F64) -> List<F64> {
   var anomalies: List<F64> = [0.0], last = 0.0
 
   // Without the allowance, rounding could give a circle an extra step.
-  while last < pi / 2.0 - 1e-9 {
+  while last < pi - 1e-9 {
     last += spacing * ellipse.stride(last)
     anomalies.push(last)
   }
 
-  anomalies.map(anomaly => anomaly / last * (pi / 2.0))
+  anomalies.map(anomaly => anomaly / last * pi)
 }
 
 pub fn Samples.count(self) -> Size { @anomalies.size }

@@ -20,8 +20,8 @@ test "the points are in order, and leave no wide gap" (seed: u32) {
   expect covers_its_ellipse(Samples(any_orbit(edit rng), 64 + rng.below(200)))
 }
 
-test "the longest ellipse is covered by fewer than 14 times a circle's points" {
+test "the longest ellipse is covered by fewer than 9 times a circle's points" {
   samples = Samples(Orbit { perihelion: 1.0, eccentricity: 1.0.nextafter(0.0) }, 64)
   expect covers_its_ellipse(samples)
-  expect samples.count() < 14 * 64
+  expect samples.count() < 9 * 64
 }

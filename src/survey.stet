@@ -4,6 +4,7 @@ import time { Date }
 import ./approaches { Limit }
 import ./calendar { Year }
 import ./catalog { Body }
+import ./meteors { Meteors }
 import ./refine { Pair }
 import ./samples { Density, Samples }
 
@@ -15,8 +16,11 @@ pub data Approach {
   distance: F64,
   from_sun: F64,  // how far the comet or asteroid is from the Sun there
   is_inbound: Bool,
-  date: Date?,  // when Earth is there, if the planet is Earth
+  passage: Passage?,  // only if the planet is Earth
 }
+
+// Earth's visit to an approach. It has meteors only if the approach is inside the limit.
+pub data Passage { date: Date, meteors: Meteors? }
 
 type Sampled { body: read Body, samples: Samples }
 
@@ -41,7 +45,10 @@ fn sample(body: Body, settings: Settings) -> Sampled {
 }
 
 fn describe(visitor: Sampled, planet: Sampled, pair: Pair, settings: Settings) -> Approach {
-  claim (result.date is not none) == planet.body.is_earth()
+  claim (result.passage is not none) == planet.body.is_earth()
+  claim if result.passage is some(passage) {
+    (passage.meteors is not none) == (result.distance <= settings.limit)
+  }
 
   Approach {
     body: visitor.body.name,
@@ -49,10 +56,14 @@ fn describe(visitor: Sampled, planet: Sampled, pair: Pair, settings: Settings) -
     distance: pair.distance(),
     from_sun: visitor.samples.ellipse.position(pair.first).length(),
     is_inbound: pair.first.sin() < 0.0,
-    date: if planet.body.is_earth() {
-      calendar.passing_date(planet.body.orbit, pair.second, settings.year)
-    } else {
-      none
-    },
+    passage: if planet.body.is_earth() { pass(visitor, planet, pair, settings) } else { none },
   }
+}
+
+fn pass(visitor: Sampled, earth: Sampled, pair: Pair, settings: Settings) -> Passage {
+  date = calendar.passing_date(earth.body.orbit, pair.second, settings.year)
+  if pair.distance() > settings.limit { return Passage { date, meteors: none } }
+
+  dust_velocity = visitor.samples.ellipse.velocity(pair.first)
+  Passage { date, meteors: Meteors(dust_velocity, earth.samples.ellipse.velocity(pair.second)) }
 }

@@ -1,0 +1,58 @@
+import ./fixtures { earth, halley }
+import ./orbit { Orbit }
+
+const planet_earth = Body { kind: :planet, name: "Earth", orbit: earth }
+
+fn comet(orbit: Orbit) -> Body { Body { kind: :comet, name: "X", orbit } }
+
+fn surveyed(bodies: [Body], limit: Limit) -> List<Approach> {
+  survey(bodies, Settings { limit, density: 128, year: 2027 })
+}
+
+// A shower as observers list it: its peak's day of the year, its radiant and its speed.
+table Shower | day: Int | right_ascension: F64 | declination: F64 | speed: F64 {
+  lyrids     | 112      | 272.0                | 33.4             | 46.7
+  perseids   | 225      | 48.2                 | 58.1             | 59.1
+  leonids    | 322      | 153.8                | 21.8             | 70.2
+  geminids   | 348      | 113.5                | 32.3             | 33.8
+}
+
+table parent_of(shower: Shower) -> Orbit {
+  :lyrids   => Orbit { perihelion: 0.9207, eccentricity: 0.983465, inclination: 79.7733, node: 31.8674, argument: 213.4496 }
+  :perseids => Orbit { perihelion: 0.959516, eccentricity: 0.963226, inclination: 113.4538, node: 139.3812, argument: 152.9822 }
+  :leonids  => Orbit { perihelion: 0.976428, eccentricity: 0.905553, inclination: 162.4866, node: 235.271, argument: 172.5003 }
+  :geminids => Orbit { perihelion: 0.1401, eccentricity: 0.8898, inclination: 22.26, node: 265.22, argument: 322.18 }
+}
+
+// The dust has drifted from its parent's orbit, so the two agree only to a few degrees.
+test "well-known parents give their showers" {
+  shower = each(Shower.all)
+  [approach] = surveyed([planet_earth, comet(parent_of(shower))], 0.05) else panic("one approach")
+  passage = approach.passage else panic("the planet is Earth")
+  meteors = passage.meteors else panic("it's inside the limit")
+  radiant = meteors.radiant else panic("the dust is moving")
+  expect (passage.date.day_of_year() - shower.day).abs() <= 1
+  expect radiant.right_ascension.is_near(shower.right_ascension, 3.0)
+  expect radiant.declination.is_near(shower.declination, 1.0)
+  expect meteors.speed.is_near(shower.speed, 1.0)
+}
+
+test "an approach beyond the limit has a date, and no meteors" {
+  [approach] = surveyed([planet_earth, comet(halley)], 0.05) else panic("one approach")
+  expect approach.passage is some(passage) and passage.meteors is none
+}
+
+test "only the planet named Earth has dates" {
+  bodies = [Body { ..planet_earth, name: "Twin" }, Body { ..comet(halley), name: "Earth" }]
+  expect surveyed(bodies, 0.2).map(approach => approach.passage is none) == [true, true]
+}
+
+test "any two orbits that can be entered give finite answers" (home: Orbit, visitor: Orbit) {
+  bodies = [Body { ..planet_earth, orbit: home }, comet(visitor)]
+  found = survey(bodies, Settings { limit: F64.max_value(), density: 64, year: 2027 })
+  expect 1 <= found.size <= 4
+  for approach in found {
+    expect approach.distance.is_finite() and approach.from_sun.is_finite()
+    expect approach.passage?.meteors is some(meteors) and meteors.entry_speed.is_finite()
+  }
+}
