@@ -100,7 +100,8 @@ fn Grid.best_sampled(self) -> Pair {
 }
 
 // Returns the troughs that may be beside a minimum of `reach` or less, and where the valley's floor
-// is lower than at the rows on either side.
+// is no higher than at the rows on either side. A tie counts, or a minimum that's halfway between
+// two rows could be lost to rounding.
 //
 // Comparing a cell with its neighbors in the grid wouldn't do. In a narrow valley, that mostly
 // shows which samples happen to line up.
@@ -114,10 +115,11 @@ fn Grid.dips(self, reach: F64) -> List<Pair> {
 
       sampled = @pair(index, trough)
       floor = curves.floor_at(sampled.first, sampled.second)
-      before = curves.floor_at(@rows.anomaly(index - 1), floor.second)
-      if before.distance_squared <= floor.distance_squared { continue }
-      after = curves.floor_at(@rows.anomaly(index + 1), floor.second)
-      if floor.distance_squared <= after.distance_squared { dips.push(floor) }
+      is_on_a_slope = [index - 1, index + 1].any(beside => {
+        curves.is_clearly_below(curves.floor_at(@rows.anomaly(beside), floor.second), floor)
+      })
+
+      if not is_on_a_slope { dips.push(floor) }
     }
   }
 

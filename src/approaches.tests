@@ -24,6 +24,12 @@ test "two approaches at the very same distance get two entries" {
   expect are_near(distances(tilted, unit_circle, 0.0101), [0.01, 0.01])
 }
 
+test "an approach that's just halfway between two samples isn't lost" {
+  argument = (F64(each(0..32)) + 0.5) * 360.0 / 256.0
+  tilted = Orbit { perihelion: 1.01, inclination: each(0.01, 5.0), node: 33.0, argument }
+  expect are_near(distances(tilted, unit_circle, 0.05), [0.01, 0.01])
+}
+
 test "a comet in Earth's plane crosses its orbit twice, however long, thin or glancing it is" {
   comet = Orbit {
     perihelion: each(0.00001, 0.005, 0.5, 0.999, 0.99999),

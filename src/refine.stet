@@ -46,6 +46,12 @@ pub fn Curves.refine(self, start: Pair, longest_step: F64) -> Pair {
 // Returns the valley's floor for this first point, in the valley that `second` is in.
 pub fn Curves.floor_at(self, first: F64, second: F64) -> Pair { @slide(@pair(first, second)) }
 
+// Whether one floor is lower than another by more than the errors in finding the two.
+pub fn Curves.is_clearly_below(self, floor: Pair, other: Pair) -> Bool {
+  noise = rounding_noise(other, @first.position(other.first).length())
+  floor.distance_squared < other.distance_squared - 4.0 * noise
+}
+
 // Moves the second point to where it's locally nearest the first, by Newton's method. A step that
 // doesn't bring it nearer is halved.
 fn Curves.slide(self, start: Pair) -> Pair {
