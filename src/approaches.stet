@@ -119,7 +119,10 @@ fn Grid.dips(self, reach: F64) -> List<Pair> {
         curves.is_clearly_below(curves.floor_at(@rows.anomaly(beside), floor.second), floor)
       })
 
-      if not is_on_a_slope { dips.push(floor) }
+      // Every row of a level stretch is a dip, and refining them all would take very long.
+      if not is_on_a_slope and not dips.any(dip => is_same_approach(curves, floor, dip)) {
+        dips.push(floor)
+      }
     }
   }
 
@@ -170,7 +173,7 @@ spec fn is_accounted_for(curves: Curves, minimum: Pair, kept: [Pair], limit: Lim
   }
 }
 
-// Whether the way from one minimum to a lower one has no ridge.
+// Whether one can set out from one minimum for the other without climbing a ridge.
 fn is_same_approach(curves: Curves, from: Pair, to: Pair) -> Bool {
   first = wrapped(to.first - from.first)
   second = wrapped(to.second - from.second)
