@@ -5,8 +5,8 @@
   The program takes Earth's place from its real mean longitude and its real year, and the rest from
   the ellipse that was entered. Should members be able to enter an epoch of their own?
 - SPEC.md doesn't say when two approaches are "separate". Here they are if the distance rises
-  between them by more than a billionth of their distance from the Sun. So two orbits that stay
-  equally far apart all the way round get one entry.
+  between them by more than a billionth of the outer point's distance from the Sun. So two orbits
+  that stay equally far apart all the way round get one entry, at an arbitrary place.
 
 ## Rules that must always hold
 1. The closest approach that's reported is never farther than the best sampled pair of points.
@@ -16,3 +16,19 @@
 5. A shower is listed only for an approach to Earth inside my limit, and its meteors come from the
    direction and at the speed that the two orbits give.
 6. A line that isn't an ellipse is refused with its line number. It's never skipped or guessed at.
+
+## Other rules
+- Comets and asteroids are treated alike, and are compared only with planets. There has to be at
+  least one planet, and one comet or asteroid.
+- A name may have spaces, but not `=` or `#`, and can be used only once, whatever its case. Earth's
+  name may be in any case.
+- Elements may come in any order. Their names are in lower case, so `Q=` is refused.
+- The first mistake in the orbits ends the run, and nothing is printed but its message.
+- An approach that's exactly at the limit is inside it.
+- Approaches are listed by body and then by planet, in the order entered, and then nearest first.
+  Showers are listed by date.
+- A date is Earth's first passage from January 1 of the year on. Earth misses six hours' worth of
+  its orbit in a common year, and an approach there gets January 1 of the next year.
+- Dust that moves at under 1 m/s relative to Earth has no radiant, and shows `-` for RA and Dec.
+- A radiant isn't corrected for Earth's gravity or spin, and a shower is listed even if it would be
+  in the daytime sky.
