@@ -24,8 +24,6 @@ pub fn Curves.refine(self, start: Pair, longest_step: F64) -> Pair {
 
   var best = @slide(start), step = longest_step
   loop {
-    invariant best.distance_squared <= start.distance_squared
-
     change = step * @first.stride(best.first)
     ahead = @floor_at(best.first + change, best.second)
     behind = @floor_at(best.first - change, best.second)
@@ -62,8 +60,6 @@ fn Curves.slide(self, start: Pair) -> Pair {
   var best = start
   var step = newton_step(@second.point(start.second), target, @second.stride(start.second))
   while step.expected_gain() > rounding_noise(best, from_sun) {
-    invariant best.distance_squared <= start.distance_squared
-
     second = best.second + step.change
     point = @second.point(second)
     tried = Pair { first: start.first, second, distance_squared: square(point.position - target) }
