@@ -62,6 +62,8 @@ Dates and showers need a planet named Earth.
 - In tests, distances are within 0.000000001 AU of a model's, before they're rounded for printing.
 - A dip whose rim is within a sample or two of its bottom can be missed as a second entry. That
   happened to 1 of 40,000 random pairs, and more samples found it.
+- With a limit of 10^14 AU, rounding once gave two needle-thin ellipses extra entries, in 700,000
+  extreme pairs.
 - Every pair of samples is compared, with AVX-512 or AVX2 where there is one, in 0.2 to 0.4 ns. On
   four cores, 10,000 comets against eight planets take 10 s and 50 MB. At 65536 samples, two
   ordinary orbits take a second or two, and the two longest ellipses 50 s.
