@@ -30,12 +30,12 @@ pub data Orbit {
 // A place on an ellipse is named by its anomaly. That's the eccentric anomaly, in radians, which is
 // 0 at perihelion and grows as the body moves on.
 pub type Ellipse {
-  perihelion: F64,
-  eccentricity: F64,
-  semi_major: F64,
-  semi_minor: F64,
-  major_axis: Vector,  // a unit vector toward perihelion
-  minor_axis: Vector,  // a unit vector along the motion at perihelion
+  pub readonly perihelion: F64,
+  pub readonly eccentricity: F64,
+  pub readonly semi_major: F64,
+  pub readonly semi_minor: F64,
+  pub readonly major_axis: Vector,  // a unit vector toward perihelion
+  pub readonly minor_axis: Vector,  // a unit vector along the motion at perihelion
 }
 
 // A point on an ellipse, with its first and second derivatives by the anomaly.
