@@ -1,0 +1,171 @@
+// A row's floor is its squared distance from the columns' whole curve. This finds the floors of the
+// rows that passed the sieve, and the dips among them. Lengths are in a Frame's units.
+//
+// It answers only where the floors leave no doubt: each dip has to be a smooth bowl, several rows
+// wide, that rounding couldn't have made. Anything else is left to the careful search.
+import masks
+import cpu/simd512
+import ./outline { Outline }
+import ./sieve { Frame, block_size }
+
+// How many rows are worked on side by side.
+const lanes = 16
+
+// The careful search starts up to two rows from a dip, so a bowl has to reach beyond that.
+const bowl_radius = 3
+
+// A point near the center can have two nearest points on the curve, or one that takes long to find.
+// That's no risk at this many times the square of the eccentricity.
+const least_from_center = 4.0
+
+// A row that's lower than its neighbors.
+pub data Dip {
+  row: Size,
+  offset: F64,  // how far past the row a parabola puts the bottom, in rows
+  floor: F64,
+  rise: F64,  // the least second difference of the floors in its bowl
+}
+
+// The floors are infinite for rows that were sifted out. They begin with a copy of the last row's,
+// and have a copy of the first's after the last.
+type Floors { heights: List<F64>, count: Size }
+
+// Returns the dips whose floors are at most `ceiling`. Every such row has to be in `near`.
+pub simd fn dips(rows: Outline, near: [u32], frame: Frame, ceiling: F64) -> List<Dip>? {
+  simd512.enable()
+  starts = near_starts(near, rows.count)
+  var heights = List.filled(rows.xs.size + 2, F64.infinity())
+  var doubts: u16 = 0
+  for start in starts {
+    end = start + lanes
+    doubts |= find_floors(
+      rows.xs[start..end],
+      rows.ys[start..end],
+      frame,
+      edit heights[start + 1..end + 1],
+    )
+  }
+
+  if doubts != 0 { return none }
+  (heights[0], heights[rows.count + 1]) = (heights[rows.count], heights[1])
+
+  floors = Floors { heights, count: rows.count }
+  var found = List<Dip>()
+  for start in starts {
+    around = floors.heights[start..start + lanes + 2]
+    var low = u64(masks.bitmask_x16(lane => {
+      around[lane + 1]
+        <= min_of(ceiling, min_of(around[lane], around[lane + 2]) + noise(around[lane + 1]))
+    }))
+
+    while low != 0 {
+      row = start + masks.first_set_bit(low)
+      if row < rows.count { found.push(try floors.dip(row, rows.spacing)) }
+      low = masks.clear_first_set_bit(low)
+    }
+  }
+
+  found
+}
+
+// Returns the first row of each run of `lanes` that has a near row.
+inline fn near_starts(near: [u32], count: Size) -> List<Size> {
+  var starts = List<Size>()
+  starts.reserve(2 * near.size)
+  for block, mask in near {
+    start = block * block_size
+    if mask & 0xffff != 0 { starts.push(start) }
+    if mask >> lanes != 0 and start + lanes < count { starts.push(start + lanes) }
+  }
+
+  starts
+}
+
+// Unlike `min`, this is one instruction, since it takes no care over NaNs or the sign of 0.
+inline fn min_of(a: F64, b: F64) -> F64 {
+  if a < b { a } else { b }
+}
+
+// More than rounding can move a floor of this height, here or in the careful search.
+inline fn noise(floor: F64) -> F64 { floor.mul_add(1e-13, 1e-13) }
+
+// Each row starts from the point (cos, b sin) that would be nearest if the curve were a circle, and
+// takes two of Newton's steps. Only the distance needs F64s, since a small error in the angle
+// hardly changes it. Returns a bit for each row that's too near the center.
+inline fn find_floors(xs: [F64], ys: [F64], frame: Frame, edit floors: [F64]) -> u16 {
+  require xs.size == lanes, ys.size == lanes, floors.size == lanes
+
+  minor = frame.semi_minor
+  flattening = frame.sun * frame.sun
+  rough_flattening = F32(flattening)
+  var from_center = [F32(0); lanes], found = [0.0; lanes]
+  for lane in 0..lanes {
+    (x, y, z) = frame.place(xs[lane], ys[lane])
+    (rough_x, rough_y) = (F32(x), F32(y * minor))
+    from_center[lane] = rough_x.mul_add(rough_x, rough_y * rough_y).sqrt()
+    shrink = 1.0 / from_center[lane]
+    (first_cos, first_sin) = (rough_x * shrink, rough_y * shrink)
+    turn = rough_flattening * first_sin * first_cos
+      / (from_center[lane] - rough_flattening * (first_cos * first_cos - first_sin * first_sin))
+    rough_scale = (turn * turn).mul_add((turn * turn).mul_add(0.375, -0.5), 1.0)
+    rough_cos = (-turn).mul_add(first_sin, first_cos) * rough_scale
+    rough_sin = turn.mul_add(first_cos, first_sin) * rough_scale
+    curvature = rough_x.mul_add(rough_cos, rough_y * rough_sin)
+      - rough_flattening * (rough_cos * rough_cos - rough_sin * rough_sin)
+
+    // The point has to be on the curve to the last bit.
+    (near_cos, near_sin) = (F64(rough_cos), F64(rough_sin))
+    excess = near_cos.mul_add(near_cos, near_sin.mul_add(near_sin, -1.0))
+    scale = excess.mul_add(excess.mul_add(0.375, -0.5), 1.0)
+    (cos, sin) = (near_cos * scale, near_sin * scale)
+    (dx, dy) = (cos - x, sin.mul_add(minor, -y))
+    slope = (dy * minor).mul_add(cos, -dx * sin)
+    found[lane] =
+      (-slope * slope).mul_add(F64(1.0 / curvature), dx.mul_add(dx, dy.mul_add(dy, z * z)))
+  }
+
+  for lane in 0..lanes { floors[lane] = found[lane] }
+
+  // The two numbers keep a square within the range of F32.
+  nearest = F32(least_from_center * flattening + 1e-15)
+  masks.bitmask_x16(lane => not (nearest <= from_center[lane] <= 1e15))
+}
+
+// The row may be off either end by up to a turn.
+inline fn Floors.at(self, row: Int) -> F64 {
+  @heights[1 + (if row < 0 { row + @count } else if row >= @count { row - @count } else { row })]
+}
+
+inline fn Floors.second_difference(self, row: Int) -> F64 {
+  @at(row - 1) + @at(row + 1) - 2.0 * @at(row)
+}
+
+// Returns none unless the row is the bottom of a bowl that's too even to hide a second minimum.
+fn Floors.dip(self, row: Size, spacing: F64) -> Dip? {
+  (before, floor, after) = (@at(row - 1), @at(row), @at(row + 1))
+  var least = F64.infinity(), most = 0.0
+  for beside in row - bowl_radius + 1..row + bowl_radius {
+    rise = @second_difference(beside)
+    if not rise.is_finite() { return none }
+    (least, most) = (min(least, rise), max(most, rise))
+  }
+
+  is_even = least > 16.0 * noise(floor) and most <= 4.0 * least
+  if not is_even or min(before, after) <= floor + noise(floor) { return none }
+
+  // A row's nearest column is above its floor by up to this much. The careful search also starts
+  // from the nearest pair of all, so the bowl has to hold every row that could have that.
+  brim = floor + 0.3 * spacing * spacing * (1.5 + floor.abs().sqrt())
+  for side in [-1, 1] {
+    var out = bowl_radius
+    while @at(row + side * out) < brim {
+      if out > @count / 4 or not (0.0 < @second_difference(row + side * out) < F64.infinity()) {
+        return none
+      }
+
+      out += 1
+    }
+  }
+
+  Dip { row, offset: (before - after) / (2.0 * @second_difference(row)), floor, rise: least }
+}

@@ -1,0 +1,59 @@
+import random
+import ./fixtures { any_orbit, earth, halley }
+import ./orbit { Ellipse, Orbit }
+import ./outline { Walk }
+import ./refine { Curves }
+
+const unit_circle = Orbit { perihelion: 1.0 }
+
+fn dips_of(rows: Orbit, columns: Orbit, ceiling: F64) -> List<Dip>? {
+  outline = Walk([rows], 256).outline(0)
+  every_row = List.filled(outline.xs.size / block_size, u32.max_value())
+  dips(outline, every_row, Frame(outline.ellipse, Ellipse(columns)), ceiling)
+}
+
+test "a floor is the one that the careful search slides down to" (seed: u32) {
+  var rng = random.new(seed)
+  rows = Walk([any_orbit(edit rng)], 64).outline(0)
+  columns = Ellipse(Orbit { ..any_orbit(edit rng), eccentricity: 0.5 * rng.float().powi(2) })
+  frame = Frame(rows.ellipse, columns)
+  start = rng.below(rows.count - lanes)
+  var found = [0.0; lanes]
+  doubts =
+    find_floors(rows.xs[start..start + lanes], rows.ys[start..start + lanes], frame, edit found)
+
+  curves = Curves { first: rows.ellipse, second: columns }
+  for lane, floor in found {
+    if (doubts >> lane) & 1 == 1 { continue }
+    modeled = curves.floor_at(rows.anomaly(start + lane), 1.0).distance_squared
+
+    // Two steps are exact for a round curve, and leave a small, smooth error near a flat one's
+    // center.
+    tolerance = noise(floor) + 1e-6 * columns.eccentricity.powi(2)
+    expect floor.is_near(modeled / columns.semi_major.powi(2), tolerance)
+  }
+}
+
+test "the ceiling says which of Halley's two dips are found" {
+  (ceiling, count) = each((0.001, 0), (0.01, 1), (0.04, 2))
+  expect dips_of(halley, earth, ceiling)?.size == count
+}
+
+test "a dip is found on either side of the place where the rows begin" {
+  argument = each(-2.0, -1.0, 0.0, 1.0, 2.0)
+  inner = Orbit { perihelion: 0.2, eccentricity: 0.3, inclination: 60.0, argument }
+  expect dips_of(inner, unit_circle, 0.5)?.size == 1
+}
+
+test "what isn't an even bowl is left in doubt" {
+  level = Orbit { perihelion: 1.02 }
+  touching = Orbit { perihelion: 1.0, eccentricity: 0.5 }
+  glancing = Orbit { perihelion: 0.99999, eccentricity: 0.5 }
+  halfway = Orbit { perihelion: 1.01, inclination: 5.0, argument: 180.0 / 256.0 }
+  expect dips_of(each(level, touching, glancing, halfway), unit_circle, 0.01) is none
+}
+
+test "so is a row near the center of a flattened curve" {
+  diving = Orbit { perihelion: 0.01, eccentricity: 0.99, inclination: 20.0 }
+  expect dips_of(diving, Orbit { perihelion: 1.0, eccentricity: 0.4 }, 0.01) is none
+}
