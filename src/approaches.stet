@@ -11,7 +11,7 @@ pub type Limit = F64 where it >= 0.0
 
 // Two minima are one approach unless the distance rises between them by more than this part of
 // the outer point's distance from the Sun.
-const least_ridge = 1e-9
+pub const least_ridge = 1e-9
 
 // Returns the closest approach, however far it is, and then the others that are inside the limit,
 // nearest first. Each pair has its anomalies in the order of the arguments.
@@ -24,7 +24,7 @@ pub fn between(first: Samples, second: Samples, limit: Limit) -> List<Pair> {
 
 // The rounder orbit gives the columns, since a point seldom has more than one trough on it. The
 // other elements only break ties, so that two orbits are searched the same way in either order.
-fn rank(orbit: Orbit) -> (u64, u64, u64, u64, u64) {
+pub fn rank(orbit: Orbit) -> (u64, u64, u64, u64, u64) {
   (
     orbit.eccentricity.ordered_bits(),
     orbit.perihelion.ordered_bits(),

@@ -78,6 +78,16 @@ pub fn Ellipse.point(self, anomaly: F64) -> Point {
 
 pub fn Ellipse.position(self, anomaly: F64) -> Vector { @point(anomaly).position }
 
+// Returns roughly the anomaly that's nearest a place, if the ellipse is round and the place isn't
+// near its center. That's the one toward the place, and then one step of Newton's method.
+pub fn Ellipse.anomaly_near(self, place: Vector) -> F64 {
+  x = @semi_major * (place.dot(@major_axis) + @semi_major * @eccentricity)
+  y = @semi_minor * place.dot(@minor_axis)
+  focus_squared = (@semi_major * @eccentricity).powi(2)
+  squared = x * x + y * y
+  y.atan2(x) + focus_squared * x * y / (squared * squared.sqrt() - focus_squared * (x * x - y * y))
+}
+
 // In km/s.
 pub fn Ellipse.velocity(self, anomaly: F64) -> Vector {
   point = @point(anomaly)

@@ -93,10 +93,10 @@ fn newton_step(point: Point, target: Vector, stride: F64) -> Step {
 }
 
 // How far rounding can move this pair's squared distance. A smaller gain isn't worth looking for.
-fn rounding_noise(pair: Pair, from_sun: F64) -> F64 {
+pub fn rounding_noise(pair: Pair, from_sun: F64) -> F64 {
   distance = pair.distance()
   error = 4.0 * F64.epsilon() * (from_sun + distance)
   error * (distance + error)
 }
 
-fn square(v: Vector) -> F64 { sum_of_squares(v.x, v.y, v.z) }
+pub fn square(v: Vector) -> F64 { sum_of_squares(v.x, v.y, v.z) }

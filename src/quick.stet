@@ -1,0 +1,157 @@
+// The quick search. Like the careful one in approaches.stet, it compares every pair of samples and
+// refines each promising dip, but it answers only for ordinary orbits, and says how far its numbers
+// may be from the careful ones. It returns none for a tie, a level valley or anything else that
+// rounding could decide.
+import ./approaches { Limit, least_ridge, rank }
+import ./floors { Dip }
+import ./orbit { wrapped }
+import ./outline { Outline }
+import ./refine { Curves, Pair, rounding_noise, square }
+import ./sieve { Columns, Frame, Rows }
+
+// The careful search stops where the squared distance is within this many times its rounding noise
+// of the least. The most that has been seen is 2.
+const stopping_noise = 12.0
+
+// A clean dip takes three.
+const max_newton_steps = 8
+
+// An orbit that's ready to be compared. Only a round one can give the columns.
+pub type Sketch { pub readonly outline: Outline, rows: Rows, columns: Columns? }
+
+pub fn Sketch.new(take outline: Outline) -> Sketch {
+  is_round = outline.ellipse.eccentricity <= sieve.max_eccentricity
+  Sketch { rows: Rows(outline), columns: if is_round { Columns(outline) } else { none }, outline }
+}
+
+// A local minimum, and the most that the careful search's could differ from it.
+pub data Estimate { pair: Pair, first_error: F64, second_error: F64, distance_error: F64 }
+
+// Returns what approaches.between does, to within each estimate's errors.
+pub fn between(first: Sketch, second: Sketch, limit: Limit) -> List<Estimate>? {
+  if rank(first.outline.orbit) >= rank(second.outline.orbit) { return search(first, second, limit) }
+  search(second, first, limit)?.map(found => found.swapped())
+}
+
+fn Estimate.swapped(self) -> Estimate {
+  Estimate {
+    pair: Pair { ..@pair, first: @pair.second, second: @pair.first },
+    first_error: @second_error,
+    second_error: @first_error,
+    distance_error: @distance_error,
+  }
+}
+
+fn search(rows: Sketch, columns: Sketch, limit: Limit) -> List<Estimate>? {
+  column_points = try columns.columns
+  curves = Curves { first: rows.outline.ellipse, second: columns.outline.ellipse }
+  frame = Frame(curves.first, curves.second)
+  unit = curves.second.semi_major
+  reach = max(limit / unit, rows.rows.guess(frame).sqrt())
+  ceiling = promising_ceiling(curves, reach, max(rows.outline.spacing, columns.outline.spacing))
+
+  near = sieve.sift(rows.rows, column_points, frame, ceiling)
+  dips = try floors.dips(rows.outline, near, frame, ceiling)
+  if dips.size > 1 and not dips.all(has_a_ridge) { return none }
+
+  var minima = List<Estimate>()
+  for dip in dips { minima.push(try refine_dip(curves, rows.outline, dip)) }
+  found = try select(minima, limit)
+
+  // Rounding could put a minimum that's on a sampled pair a last bit above that pair.
+  closest = found[0]
+  is_on_samples = rows.outline.has_sample_near(wrapped(closest.pair.first), closest.first_error)
+    and columns.outline.has_sample_near(wrapped(closest.pair.second), closest.second_error)
+  if is_on_samples or closest.pair.distance() > reach * unit { return none }
+  found
+}
+
+// No floor above this is one that the careful search's `is_promising` would pass. It and `reach`
+// are in a Frame's units.
+fn promising_ceiling(curves: Curves, reach: F64, spacing: F64) -> F64 {
+  columns_aphelion = 1.0 + curves.second.eccentricity
+  rows_aphelion =
+    (1.0 + curves.first.eccentricity) * curves.first.semi_major / curves.second.semi_major
+  gaps = 2.5 * spacing * (columns_aphelion + min(rows_aphelion, 2.0 * (columns_aphelion + reach)))
+  reach * reach + gaps * gaps + reach * gaps * spacing
+}
+
+// Whether the dip's own bowl rises enough to make it separate from any other.
+fn has_a_ridge(dip: Dip) -> Bool {
+  distance = (dip.floor + dip.rise).sqrt()
+  ridge = least_ridge * (1.0 + sieve.max_eccentricity + distance)
+  dip.rise > 4.0 * ridge * (distance + ridge)
+}
+
+// Runs Newton's method on both anomalies at once. Each derivative here is of half the squared
+// distance.
+fn refine_dip(curves: Curves, rows: Outline, dip: Dip) -> Estimate? {
+  sampled = rows.anomaly(dip.row)
+  gap = wrapped(rows.anomaly((dip.row + 1) % rows.count) - sampled)
+  var first = sampled + dip.offset * gap
+  var one = curves.first.point(first)
+  var second = curves.second.anomaly_near(one.position)
+  from_sun = one.position.length()
+  for _ in 0..max_newton_steps {
+    other = curves.second.point(second)
+    apart = other.position - one.position
+    pair = Pair { first, second, distance_squared: square(apart) }
+
+    // Across the valley, the second point moves alone.
+    cross_slope = apart.dot(other.tangent)
+    cross_curvature = other.tangent.length_squared() + apart.dot(other.bend)
+    cross_step = -cross_slope / cross_curvature
+
+    // Along its floor, the second point follows the first.
+    alignment = one.tangent.dot(other.tangent)
+    following = alignment / cross_curvature
+    slope = following * cross_slope - apart.dot(one.tangent)
+    curvature = one.tangent.length_squared() - apart.dot(one.bend) - following * alignment
+    if not (cross_curvature > 0.0 and curvature > 0.0) { return none }
+    step = -slope / curvature
+
+    noise = rounding_noise(pair, from_sun)
+    if -slope * step - cross_slope * cross_step <= noise {
+      if (first - sampled).abs() > gap { return none }
+      first_error = step.abs() + (stopping_noise * noise / curvature).sqrt()
+      cross_error = cross_step.abs() + (stopping_noise * noise / cross_curvature).sqrt()
+      return Estimate {
+        pair,
+        first_error,
+        second_error: following.abs() * first_error + cross_error,
+        distance_error: 64.0 * F64.epsilon() * (from_sun + pair.distance()),
+      }
+    }
+
+    first += step
+    second += following * step + cross_step
+    one = curves.first.point(first)
+  }
+
+  none
+}
+
+// Keeps the lowest of the minima and the others inside the limit, nearest first. Returns none if
+// the errors could change which those are, or their order.
+fn select(take minima: List<Estimate>, limit: Limit) -> List<Estimate>? {
+  claim if result is some(kept) {
+    kept.size > 0 and every later in 1..kept.size { kept[later].pair.distance() <= limit }
+  }
+
+  if minima.is_empty() { return none }
+  if minima.size == 1 { return minima }
+  minima.sort_by(minimum => minimum.pair.distance_squared)
+  var kept: List<Estimate> = [minima[0]]
+  for minimum in minima[1..] {
+    last = kept[kept.size - 1]
+    distance = minimum.pair.distance()
+    if distance.is_near(last.pair.distance(), minimum.distance_error + last.distance_error)
+        or distance.is_near(limit, minimum.distance_error) {
+      return none
+    }
+
+    if distance <= limit { kept.push(minimum) }
+  }
+
+  kept
+}

@@ -1,0 +1,72 @@
+import random
+import ./fixtures { any_orbit, earth, halley }
+import ./orbit { Orbit }
+import ./outline { Walk }
+import ./samples { Samples }
+
+const unit_circle = Orbit { perihelion: 1.0 }
+
+fn sketch(orbit: Orbit, density: Int) -> Sketch { Sketch(Walk([orbit], density).outline(0)) }
+
+fn estimates(first: Orbit, second: Orbit, density: Int, limit: F64) -> List<Estimate>? {
+  between(sketch(first, density), sketch(second, density), limit)
+}
+
+fn Estimate.covers(self, careful: Pair) -> Bool {
+  wrapped(careful.first - @pair.first).abs() <= @first_error
+    and wrapped(careful.second - @pair.second).abs() <= @second_error
+    and careful.distance().is_near(@pair.distance(), @distance_error)
+}
+
+fn agrees_or_declines(first: Orbit, second: Orbit, density: Int, limit: F64) -> Bool {
+  found = estimates(first, second, density, limit) else return true
+  careful = approaches.between(Samples(first, density), Samples(second, density), limit)
+  found.size == careful.size and every index, estimate in found { estimate.covers(careful[index]) }
+}
+
+test "it finds both of Halley's approaches to Earth, in either order" {
+  (first, second) = each((halley, earth), (earth, halley))
+  expect estimates(first, second, 256, 0.2)?.size == 2
+  expect agrees_or_declines(first, second, 256, each(0.0, 0.1, 0.2, 1e300))
+}
+
+test "what it finds is what the careful search finds" (seed: u32) {
+  var rng = random.new(seed)
+  planet = Orbit { ..any_orbit(edit rng), eccentricity: 0.3 * rng.float() }
+  expect agrees_or_declines(any_orbit(edit rng), planet, 64 + rng.below(100), rng.float())
+}
+
+test "that holds for any two orbits that can be entered" (
+  first: Orbit,
+  second: Orbit,
+  limit: Limit,
+) {
+  expect agrees_or_declines(first, second, 64, limit)
+}
+
+test "the closest approach is no farther than any sampled pair" (seed: u32) {
+  var rng = random.new(seed)
+  (one, other) = (any_orbit(edit rng), Orbit { ..any_orbit(edit rng), eccentricity: 0.1 })
+  found = estimates(one, other, 64, 0.1) else return
+  closest = found[0].pair
+  (rows, columns) = (Samples(one, 64), Samples(other, 64))
+  curves = Curves { first: rows.ellipse, second: columns.ellipse }
+  expect closest == curves.pair(closest.first, closest.second)
+  expect every first in rows.anomalies {
+    every second in columns.anomalies {
+      closest.distance() <= curves.pair(first, second).distance()
+    }
+  }
+}
+
+test "it declines a tie, a minimum on a sampled pair and two long ellipses" {
+  tilted = Orbit { perihelion: 1.01, inclination: 5.0, node: 33.0, argument: 10.0 }
+  expect estimates(tilted, unit_circle, 256, each(0.0, 0.05)) is none
+  expect estimates(Orbit { perihelion: 1.2, eccentricity: 0.5 }, unit_circle, 256, 0.1) is none
+  expect estimates(halley, Orbit { ..halley, node: 0.0 }, 64, 0.1) is none
+}
+
+test "it declines a second approach that's right at the limit" {
+  found = estimates(halley, earth, 256, 0.2) else panic("it's an ordinary pair")
+  expect estimates(halley, earth, 256, found[1].pair.distance()) is none
+}
