@@ -1,4 +1,5 @@
 // How dust that follows an orbit would look from Earth.
+import ./decimals { meteor_places }
 import ./orbit { Vector }
 
 // The tilt of Earth's equator to the ecliptic at J2000, in degrees.
@@ -27,6 +28,22 @@ pub fn Meteors.new(dust_velocity: Vector, earth_velocity: Vector) -> Meteors {
     speed,
     entry_speed: speed.hypot(escape_speed),
   }
+}
+
+// Whether these would be printed the same after any mix of two small changes, forward or back. Each
+// of `nudged` has had one of the changes.
+pub fn Meteors.is_settled(self, nudged: [Meteors; 2]) -> Bool {
+  numbers = @numbers() else return false
+  one = nudged[0].numbers() else return false
+  other = nudged[1].numbers() else return false
+  @speed > 100.0 * least_speed and every index, x in numbers {
+    decimals.is_settled(x, (one[index] - x).abs() + (other[index] - x).abs() + 1e-9, meteor_places)
+  }
+}
+
+fn Meteors.numbers(self) -> [F64; 4]? {
+  radiant = try @radiant
+  [radiant.right_ascension, radiant.declination, @speed, @entry_speed]
 }
 
 fn Radiant.toward(direction: Vector) -> Radiant {

@@ -1,6 +1,7 @@
 // Lays out the results as tables of text.
 import time { Date }
 import unicode
+import ./decimals { distance_places, from_sun_places, meteor_places }
 import ./meteors { Meteors, Radiant }
 import ./survey { Approach }
 
@@ -16,8 +17,8 @@ fn approach_table(approaches: [Approach]) -> Text {
     var row: List<Text> = [
       approach.body,
       approach.planet,
-      approach.distance.to_fixed(6),
-      approach.from_sun.to_fixed(3),
+      approach.distance.to_fixed(distance_places),
+      approach.from_sun.to_fixed(from_sun_places),
       if approach.is_inbound { "inbound" } else { "outbound" },
     ]
 
@@ -56,11 +57,11 @@ fn shower_table(approaches: [Approach], limit: F64) -> Text {
     rows.push(
       date_cells(shower.date) + [
         shower.approach.body,
-        shower.approach.distance.to_fixed(6),
+        shower.approach.distance.to_fixed(distance_places),
         right_ascension,
         declination,
-        meteors.speed.to_fixed(1),
-        meteors.entry_speed.to_fixed(1),
+        meteors.speed.to_fixed(meteor_places),
+        meteors.entry_speed.to_fixed(meteor_places),
       ]
     )
   }
@@ -75,8 +76,8 @@ fn date_cells(date: Date) -> List<Text> { ["{date}", "{date.day_of_year()}"] }
 fn radiant_cells(radiant: Radiant?) -> (Text, Text) {
   place = radiant else return ("-", "-")
   (
-    place.right_ascension.round_to(1).floor_mod(360.0).to_fixed(1),
-    place.declination.round_to(1).to_fixed(1),
+    place.right_ascension.round_to(meteor_places).floor_mod(360.0).to_fixed(meteor_places),
+    place.declination.round_to(meteor_places).to_fixed(meteor_places),
   )
 }
 

@@ -1,5 +1,7 @@
-import ./fixtures { earth, halley }
-import ./orbit { Orbit }
+import random
+import ./fixtures { any_orbit, earth, halley }
+import ./orbit { Ellipse, Orbit }
+import ./report
 
 const planet_earth = Body { kind: :planet, name: "Earth", orbit: earth }
 
@@ -55,4 +57,54 @@ test "any two orbits that can be entered give finite answers" (home: Orbit, visi
     expect approach.distance.is_finite() and approach.from_sun.is_finite()
     expect approach.passage?.meteors is some(meteors) and meteors.entry_speed.is_finite()
   }
+}
+
+// The plain version, which uses the careful search for every pair.
+pub fn plain_survey(bodies: [Body], settings: Settings) -> List<Approach> {
+  var found = List<Approach>()
+  for visitor in bodies {
+    for planet in bodies {
+      if visitor.kind is :planet or planet.kind is not :planet { continue }
+      (one, other) =
+        (Samples(visitor.orbit, settings.density), Samples(planet.orbit, settings.density))
+      curves = Curves { first: one.ellipse, second: other.ellipse }
+      meeting = Meeting { visitor, planet, curves, settings }
+      for pair in approaches.between(one, other, settings.limit) {
+        found.push(meeting.describe(pair))
+      }
+    }
+  }
+
+  found
+}
+
+test "the report is the one that the careful search alone gives" (seed: u32) {
+  var rng = random.new(seed)
+  other = Body { kind: :planet, name: "Other", orbit: any_orbit(edit rng) }
+  bodies = [comet(any_orbit(edit rng)), planet_earth, comet(any_orbit(edit rng)), other]
+  settings = Settings { limit: rng.float(), density: 64 + rng.below(64), year: 2027 }
+  expect report.report(survey(bodies, settings), settings.limit)
+    == report.report(plain_survey(bodies, settings), settings.limit)
+}
+
+test "an estimate isn't settled if its errors could change anything that's printed" {
+  curves = Curves { first: Ellipse(halley), second: Ellipse(earth) }
+  pair = approaches.between(Samples(halley, 64), Samples(earth, 64), 0.1)[0]
+  exact = Estimate { pair, first_error: 0.0, second_error: 0.0, distance_error: 0.0 }
+  visitor = comet(halley)
+  (limit, estimate, expected) = each(
+    (0.1, exact, true),
+    (0.1, Estimate { ..exact, distance_error: 1e-6 }, false),
+    (0.0, Estimate { ..exact, first_error: 1e-3 }, false),  // the distance from the Sun
+    // the leg
+    (0.0, Estimate { ..exact, pair: Pair { ..pair, first: 1e-9 }, first_error: 1e-8 }, false),
+    (0.0, Estimate { ..exact, second_error: 0.01 }, false),  // the date
+    (0.0, Estimate { ..exact, second_error: 0.002 }, true),
+    (0.1, Estimate { ..exact, second_error: 0.002 }, false),  // the radiant
+    (pair.distance(), exact, false),
+  )
+
+  settings = Settings { limit, density: 64, year: 2027 }
+  expect Meeting { visitor, planet: planet_earth, curves, settings }.is_settled(estimate)
+    == expected
 }

@@ -1,0 +1,11 @@
+#!/bin/sh
+# Runs the built program, $PROGRAM, on the planets and 40,000 orbits. The checksum is of the report
+# that it printed when it had only the careful search. This needs the optimized build that
+# `stet test --thorough --scripts` makes.
+set -eu
+
+here=$(dirname "$0")
+awk -f "$here/catalog.awk" > catalog
+[ "$(cksum < catalog)" = "3727721037 3221252" ] || { echo "awk made another catalog"; exit 1; }
+timeout 100 "$PROGRAM" "$here/../orbits/planets.txt" catalog --year 2027 > out
+[ "$(cksum < out)" = "1599894675 24319661" ] || { echo "the report has changed: $(head out)"; exit 1; }
