@@ -6,9 +6,25 @@ import ./orbit { Angle, Eccentricity, Inclination, Orbit, Perihelion }
 
 pub type Kind = planet | comet | asteroid
 
-pub data Body { kind: Kind, name: Text, orbit: Orbit }
+pub data Body { kind: Kind, name: Str, orbit: Orbit }
 
-pub type Catalog { pub readonly bodies: List<Body> = [], name_keys: Set<Text> = Set() }
+// The bodies in the order that they were entered. Their names are end to end in one text.
+pub type Catalog {
+  kinds: List<Kind> = [],
+  orbits: List<Orbit> = [],
+  names: Text = "",
+  name_ends: List<Size> = [],
+}
+
+// A catalog that's being read, and what it takes to spot a repeated name.
+pub type Builder {
+  catalog: Catalog = Catalog {},
+  first_with_hash: Map<u32, Size> = Map(),
+  other_keys: Set<Text> = Set(),  // of the names whose hash was taken
+  name: Text = "",                // the one on the latest line
+}
+
+const printable = ascii_set_where(c => c is ' '..='~')
 
 type Element = a | q | e | i | node | peri
 
@@ -47,40 +63,106 @@ pub fn Problem.message(self) -> Text {
 
 pub fn Body.is_earth(self) -> Bool { @kind is :planet and @name.equals_no_case_ascii("Earth") }
 
-pub fn Catalog.new() -> Catalog { Catalog {} }
+pub fn is_printable_ascii(name: Str) -> Bool { name.bytes.skip(0, printable) == name.size }
 
-pub fn Catalog.add_line(edit self, line: [u8]) {
+pub fn Catalog.count(self) -> Size { @kinds.size }
+
+pub fn Catalog.name(self, index: Size) -> Str {
+  @names[if index == 0 { 0 } else { @name_ends[index - 1] }..@name_ends[index]]
+}
+
+pub fn Catalog.body(self, index: Size) -> Body {
+  Body { kind: @kinds[index], name: @name(index), orbit: @orbits[index] }
+}
+
+pub fn Catalog.of(bodies: [Body]) -> Catalog {
+  var catalog = Catalog {}
+  for body in bodies { catalog.push(body) }
+  catalog
+}
+
+fn Catalog.push(edit self, body: Body) {
+  @kinds.push(body.kind)
+  @orbits.push(body.orbit)
+  @names.add(body.name)
+  @name_ends.push(@names.size)
+}
+
+pub fn Builder.new() -> Builder { Builder {} }
+
+pub fn Builder.finish(take self) -> Catalog { take @catalog }
+
+pub fn Builder.add_line(edit self, line: [u8]) {
   // A comment may be in any encoding, since old mail often is.
   (content, _) = line.cut('#')
   text = content.utf8() else fail Problem.not_utf8
   if text.is_blank() { return }
 
-  body = parse_body(text.words().list())
-  if not @name_keys.add(unicode.name_key(body.name)) { fail Problem.repeated_name(body.name) }
-  @bodies.push(body)
+  (kind, orbit) = parse_line(text, edit @name)
+  if not @reserve_name() { fail Problem.repeated_name(@name) }
+  @catalog.push(Body { kind, name: @name, orbit })
 }
 
-// The name runs from the kind to the first element, so it may have spaces.
-fn parse_body(words: [Str]) -> Body {
-  kind = Kind.from_name(words[0].lower_ascii()) else fail Problem.unknown_kind(words[0])
-  name_end = words.find_where(word => word.has('=')) else words.size
-  if name_end <= 1 { fail Problem.no_name }
-  Body { kind, name: words[1..name_end].join(" "), orbit: parse_orbit(words[name_end..]) }
-}
-
-fn parse_orbit(words: [Str]) -> Orbit {
-  var values = Map<Element, F64>()
-  for word in words {
-    (name, some(number)) = word.cut('=') else fail Problem.not_an_element(word)
-
-    // Case matters here, because Q is the aphelion distance in most tables.
-    element = Element.from_name(name) else fail Problem.not_an_element(word)
-    if values.has(element) { fail Problem.repeated_element(element.name) }
-    values[element] = number.to_float() else fail Problem.not_a_number(word)
+// Returns false if an earlier body has the latest line's name.
+fn Builder.reserve_name(edit self) -> Bool {
+  hash = if is_printable_ascii(@name) {
+    hash_no_case(@name)
+  } else {
+    hash_no_case(unicode.name_key(@name))
   }
 
+  first = @first_with_hash.get_or_insert(hash, @catalog.count())
+  if first == @catalog.count() { return true }
+
+  key = unicode.name_key(@name)
+  key != unicode.name_key(@catalog.name(first)) and @other_keys.add(key)
+}
+
+// This is FNV-1a.
+fn hash_no_case(name: Str) -> u32 {
+  var hash: u32 = 0x811c_9dc5
+  for byte in name.bytes { hash = (hash ^ u32(byte.lower_ascii())) *% 0x0100_0193 }
+  hash
+}
+
+// What each Element was given as, by its position.
+type Values = [F64?; 6]
+
+// The name runs from the kind to the first element, so it may have spaces.
+fn parse_line(text: Str, edit name: Text) -> (Kind, Orbit) {
+  var words = text.words()
+  first = words.next() else panic("the line isn't blank")
+  kind = Kind.from_name(first)
+    else Kind.from_name(first.lower_ascii())
+    else fail Problem.unknown_kind(first)
+
+  name.clear()
+  var values: Values = [none; 6], is_in_name = true
+  while words.next() is some(word) {
+    (label, number) = word.cut('=')
+    is_in_name = is_in_name and number is none
+    if is_in_name {
+      if not name.is_empty() { name.push(' ') }
+      name.add(word)
+      continue
+    }
+
+    if name.is_empty() { fail Problem.no_name }
+    digits = number else fail Problem.not_an_element(word)
+
+    // Case matters here, because Q is the aphelion distance in most tables.
+    element = Element.from_name(label) else fail Problem.not_an_element(word)
+    if values[Int(element)] is not none { fail Problem.repeated_element(element.name) }
+    values[Int(element)] = digits.to_float() else fail Problem.not_a_number(word)
+  }
+
+  if name.is_empty() { fail Problem.no_name }
+  (kind, orbit_of(values))
+}
+
+fn orbit_of(values: Values) -> Orbit {
   eccentricity = Eccentricity.of(required(values, :e)) else fail Problem.not_an_ellipse
-  perihelion = match (values.get(:a), values.get(:q)) {
+  perihelion = match (values[Int(Element.a)], values[Int(Element.q)]) {
     (some(semi_major), none) => semi_major * (1.0 - eccentricity)
     (none, some(given)) => given
     else => fail Problem.not_one_size
@@ -95,10 +177,10 @@ fn parse_orbit(words: [Str]) -> Orbit {
   }
 }
 
-fn required(values: Map<Element, F64>, element: Element) -> F64 {
-  values.get(element) else fail Problem.missing_element(element.name)
+fn required(values: Values, element: Element) -> F64 {
+  values[Int(element)] else fail Problem.missing_element(element.name)
 }
 
-fn angle(values: Map<Element, F64>, element: Element) -> Angle {
+fn angle(values: Values, element: Element) -> Angle {
   Angle.of(required(values, element)) else fail Problem.bad_angle(element.name)
 }

@@ -1,7 +1,7 @@
-fn read_lines(text: Str) -> List<Body> {
-  var catalog = Catalog()
-  for line in text.lines() { catalog.add_line(line) }
-  catalog.bodies
+fn read_lines(text: Str) -> Catalog {
+  var builder = Builder()
+  for line in text.lines() { builder.add_line(line) }
+  builder.finish()
 }
 
 fn refusal(text: Str) -> Text {
@@ -10,31 +10,32 @@ fn refusal(text: Str) -> Text {
 }
 
 test "names may have spaces, and elements may come in any order" {
-  expect read_lines("# ours\n\n Asteroid\t3200   Phaethon peri=4 node=3 i=2 e=0.75 a=2 # new") == [
-    Body {
-      kind: :asteroid,
-      name: "3200 Phaethon",
-      orbit: Orbit {
-        perihelion: 0.5,
-        eccentricity: 0.75,
-        inclination: 2.0,
-        node: 3.0,
-        argument: 4.0,
+  expect read_lines("# ours\n\n Asteroid\t3200   Phaethon peri=4 node=3 i=2 e=0.75 a=2 # new")
+    == Catalog.of([
+      Body {
+        kind: :asteroid,
+        name: "3200 Phaethon",
+        orbit: Orbit {
+          perihelion: 0.5,
+          eccentricity: 0.75,
+          inclination: 2.0,
+          node: 3.0,
+          argument: 4.0,
+        },
       },
-    },
-  ]
+    ])
 }
 
 test "any orbit that's written out reads back the same" (kind: Kind, orbit: Orbit) {
   line = "{kind.name} X q={orbit.perihelion} e={orbit.eccentricity} i={orbit.inclination}"
     + " node={orbit.node} peri={orbit.argument}"
-  expect read_lines(line) == [Body { kind, name: "X", orbit }]
+  expect read_lines(line) == Catalog.of([Body { kind, name: "X", orbit }])
 }
 
 test "only a comment may be in another encoding" {
-  var catalog = Catalog()
-  expect catalog.add_line(['#', 0xE9]) succeeds
-  expect catalog.add_line([0xE9, '#']) fails :not_utf8
+  var builder = Builder()
+  expect builder.add_line(['#', 0xE9]) succeeds
+  expect builder.add_line([0xE9, '#']) fails :not_utf8
 }
 
 test refusal {
@@ -64,4 +65,18 @@ test "a name can be used once" {
   elements = "q=1 e=0 i=0 node=0 peri=0"
   expect refusal("planet Earth {elements}\ncomet EARTH {elements}")
     == "there's already an orbit named 'EARTH'"
+}
+
+fn comets(names: [Str]) -> Text {
+  names.map(name => "comet {name} q=1 e=0 i=0 node=0 peri=0").join("\n")
+}
+
+test "that goes for names outside ASCII, and for names that share a hash" {
+  expect hash_no_case("costarring") == hash_no_case("liquid")
+  names = ["costarring", "liquid", "Kelvin", "Mrkos\u{e1}"]
+  catalog = read_lines(comets(names))
+  expect every index, name in names { catalog.name(index) == name }
+
+  repeated = each("Costarring", "LIQUID", "\u{212a}elvin", "kelvin\u{a0}", "MRKOSA\u{301}")
+  expect read_lines(comets(names) + "\n" + comets([repeated])) fails :repeated_name(_)
 }

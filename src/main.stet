@@ -5,7 +5,7 @@ import system
 import time
 import ./approaches { Limit }
 import ./calendar { Year }
-import ./catalog { Catalog, Problem }
+import ./catalog { Builder, Problem }
 import ./report
 import ./samples { Density }
 import ./survey { Settings }
@@ -29,11 +29,11 @@ Options is cli.Cli {
 // The ways that a run can fail. Each one holds the message for the user.
 type Failure = bad_orbits(Text) | read_failed(Text) | write_failed(Text)
 
-fn read_orbits(edit catalog: Catalog, file: cli.File?) {
+fn read_orbits(edit builder: Builder, file: cli.File?) {
   var line_number = 0
   io.reader_or_stdin(file?.path()).each_line(line => {
     line_number += 1
-    catalog.add_line(line)
+    builder.add_line(line)
   }) catch e {
     source = if file is some(named) { named.text() } else { "standard input" }
     match e {
@@ -50,13 +50,13 @@ fn this_year() -> Year {
 }
 
 fn run(options: Options) {
-  var catalog = Catalog()
-  if options.files.is_empty() { read_orbits(edit catalog, none) }
-  for file in options.files { read_orbits(edit catalog, file.file()) }
+  var builder = Builder()
+  if options.files.is_empty() { read_orbits(edit builder, none) }
+  for file in options.files { read_orbits(edit builder, file.file()) }
 
   year = options.year else this_year()
   settings = Settings { limit: options.limit, density: options.samples, year }
-  approaches = survey.survey(catalog.bodies, settings)
+  approaches = survey.survey(builder.finish(), settings)
   if approaches.is_empty() {
     fail Failure.bad_orbits("enter at least one planet, and at least one comet or asteroid")
   }

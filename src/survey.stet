@@ -3,7 +3,7 @@ import parallel
 import time { Date }
 import ./approaches { Limit }
 import ./calendar { Year }
-import ./catalog { Body }
+import ./catalog { Body, Catalog }
 import ./decimals { distance_places, from_sun_places }
 import ./meteors { Meteors }
 import ./outline { Walk, orbits_at_once }
@@ -31,7 +31,8 @@ type Planet { body: read Body, sketch: Sketch, samples: Samples }
 type Meeting { visitor: read Body, planet: read Body, curves: Curves, settings: Settings }
 
 // Returns the approaches by body and then by planet, in the order that they were entered.
-pub fn survey(bodies: [Body], settings: Settings) -> List<Approach> {
+pub fn survey(catalog: Catalog, settings: Settings) -> List<Approach> {
+  bodies = List.filled_by(catalog.count(), index => catalog.body(index))
   planet_bodies = bodies.filter(body => body.kind is :planet)
   visitors = bodies.filter(body => body.kind is not :planet)
   planets = planet_bodies.map(body => Planet {

@@ -8,7 +8,7 @@ const planet_earth = Body { kind: :planet, name: "Earth", orbit: earth }
 fn comet(orbit: Orbit) -> Body { Body { kind: :comet, name: "X", orbit } }
 
 fn surveyed(bodies: [Body], limit: Limit) -> List<Approach> {
-  survey(bodies, Settings { limit, density: 128, year: 2027 })
+  survey(Catalog.of(bodies), Settings { limit, density: 128, year: 2027 })
 }
 
 // A shower as observers list it: its peak's day of the year, its radiant and its speed.
@@ -51,7 +51,7 @@ test "only the planet named Earth has dates" {
 
 test "any two orbits that can be entered give finite answers" (home: Orbit, visitor: Orbit) {
   bodies = [Body { ..planet_earth, orbit: home }, comet(visitor)]
-  found = survey(bodies, Settings { limit: F64.max_value(), density: 64, year: 2027 })
+  found = survey(Catalog.of(bodies), Settings { limit: F64.max_value(), density: 64, year: 2027 })
   expect 1 <= found.size <= 4
   for approach in found {
     expect approach.distance.is_finite() and approach.from_sun.is_finite()
@@ -83,7 +83,7 @@ test "the report is the one that the careful search alone gives" (seed: u32) {
   other = Body { kind: :planet, name: "Other", orbit: any_orbit(edit rng) }
   bodies = [comet(any_orbit(edit rng)), planet_earth, comet(any_orbit(edit rng)), other]
   settings = Settings { limit: rng.float(), density: 64 + rng.below(64), year: 2027 }
-  expect report.report(survey(bodies, settings), settings.limit)
+  expect report.report(survey(Catalog.of(bodies), settings), settings.limit)
     == report.report(plain_survey(bodies, settings), settings.limit)
 }
 
