@@ -23,4 +23,4 @@ pub fn passing_date(earth: Orbit, anomaly: F64, year: Year) -> Date {
   Date.from_day_number(new_years_day(year).day_number() + whole_days)
 }
 
-fn new_years_day(year: Year) -> Date { Date { year, month: 1, day: 1 } }
+pub fn new_years_day(year: Year) -> Date { Date { year, month: 1, day: 1 } }

@@ -16,3 +16,23 @@ test "what's settled prints the same at both ends of its error" (
   expect not is_settled(x, width, places)
     or (x + width).to_fixed(places) == (x - width).abs().to_fixed(places)
 }
+
+fn is_written_like_to_fixed(x: F64, places: Places) -> Bool {
+  expected = x.to_fixed(places)
+  [0, 3].all(spaces => {
+    var out = List<u8>()
+    add_fixed(edit out, x, places, expected.size + spaces)
+    out.utf8() == " ".repeat(spaces) + expected
+  })
+}
+
+test "any number is written as to_fixed writes it" (x: F64, places: Places) {
+  expect not x.is_finite() or is_written_like_to_fixed(x.abs(), places)
+}
+
+test "so is one that's at a tie, or next to one" (whole: u32, places: Places) {
+  tie = (F64(whole) + 0.5) / powers_of_ten[places]
+  expect [tie.nextafter(0.0), tie, tie.nextafter(1e99)].all(
+    x => is_written_like_to_fixed(x, places)
+  )
+}

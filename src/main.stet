@@ -1,14 +1,15 @@
 // The command: reads the orbits, surveys them and prints the report.
 import cli
+import cores
 import io
 import system
 import time
 import ./approaches { Limit }
 import ./calendar { Year }
 import ./catalog { Builder, Problem }
-import ./report
+import ./report { Layout, Showers }
 import ./samples { Density }
-import ./survey { Settings }
+import ./survey { Settings, Survey }
 
 // Finds where comet and asteroid orbits approach planetary ones, and lists possible meteor showers.
 //
@@ -49,6 +50,35 @@ fn this_year() -> Year {
     else fail Failure.read_failed("the clock is wrong, so give --year")
 }
 
+fn print(bytes: [u8]) { io.with_stdout(add => add(bytes)) }
+
+// Prints each group's rows while later groups are being surveyed, so that none has to be kept.
+fn print_report(survey: Survey) {
+  (layout, first_groups) = report.lay_out(survey)
+  print(layout.heading())
+  var showers = Showers(survey.settings)
+  for approaches in first_groups {
+    print(layout.rows(survey.catalog, approaches))
+    showers.add(approaches)
+  }
+
+  showers = cores.fold(
+    List.filled_by(survey.group_count() - first_groups.size, later => first_groups.size + later),
+    :in_order,
+    showers,
+    group => {
+      approaches = survey.approaches(group)
+      (layout.rows(survey.catalog, approaches), approaches)
+    },
+    (edit so_far, take found) => {
+      print(found.0)
+      so_far.add(found.1)
+    },
+  )
+
+  io.with_stdout(add => showers.write(survey.catalog, survey.has_earth(), add))
+}
+
 fn run(options: Options) {
   var builder = Builder()
   if options.files.is_empty() { read_orbits(edit builder, none) }
@@ -56,12 +86,10 @@ fn run(options: Options) {
 
   year = options.year else this_year()
   settings = Settings { limit: options.limit, density: options.samples, year }
-  approaches = survey.survey(builder.finish(), settings)
-  if approaches.is_empty() {
-    fail Failure.bad_orbits("enter at least one planet, and at least one comet or asteroid")
-  }
-
-  io.with_stdout(print => print(report.report(approaches, options.limit))) catch e {
+  catalog = builder.finish()
+  survey = Survey(catalog, settings)
+    else fail Failure.bad_orbits("enter at least one planet, and at least one comet or asteroid")
+  print_report(survey) catch e {
     fail Failure.write_failed("the output is incomplete: {e.text()}")
   }
 }

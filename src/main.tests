@@ -1,5 +1,10 @@
 // These tests run the real main on a simulated machine.
+import random
 import server/scenarios { CommandResult, run_command, start_command }
+import ./catalog { Body }
+import ./fixtures { any_orbit }
+import ./orbit { Orbit }
+import ./plain
 
 const earth = "planet Earth a=1.000003 e=0.016711 i=0 node=0 peri=102.9377\n"
 const mars = "planet Mars a=1.523710 e=0.093394 i=1.8497 node=49.5595 peri=286.4968\n"
@@ -110,4 +115,68 @@ test "a reader that goes away ends the tool with 141" with scenarios {
     process.close_output()
     expect process.wait_for_exit(1m) == 141
   })
+}
+
+fn expect_plain_report(bodies: [Body], limit: F64, density: Int = 64, year: Int = 2027) {
+  lines = bodies.map(body => {
+    Orbit { perihelion, eccentricity, inclination, node, argument } = body.orbit
+    "{body.kind.name} {body.name} q={perihelion} e={eccentricity} i={inclination}"
+      + " node={node} peri={argument}"
+  })
+
+  expect run_command("--limit {limit} --samples {density} --year {year}", input: lines.join("\n"))
+    == CommandResult { stdout: plain.report(bodies, Settings { limit, density, year }) }
+}
+
+const home = Body { kind: :planet, name: "Earth", orbit: fixtures.earth }
+
+fn comet(name: Str, orbit: Orbit) -> Body { Body { kind: :comet, name, orbit } }
+
+test "the report is the plain version's" (seed: u32) with scenarios {
+  var rng = random.new(seed)
+  bodies = [
+    comet("A", any_orbit(edit rng)),
+    home,
+    comet("A longer name", any_orbit(edit rng)),
+    Body { kind: :planet, name: "Planet Nine", orbit: any_orbit(edit rng) },
+    comet("C", any_orbit(edit rng)),
+  ]
+
+  with_tool(() => expect_plain_report(bodies, rng.float(), 64 + rng.below(64), 1 + rng.below(9998)))
+}
+
+test "so it is for any orbits that can be entered" (first: Orbit, second: Orbit, limit: Limit)
+    with scenarios {
+  finite = min(limit, F64.max_value())  // The command refuses an infinite limit.
+  with_tool(() => expect_plain_report([Body { ..home, orbit: first }, comet("X", second)], finite))
+}
+
+test "so it is for names that are wide, invisible or unsafe to print" with scenarios {
+  name = each(
+    "\u{5f57}\u{661f}\u{5f57}",
+    "Vaisa\u{308}la",
+    "\u{200e}",
+    "a\u{1b}[0m\u{202e}",
+    "far\u{3000}",
+    "\u{1f469}\u{200d}\u{1f680}\u{1f1eb}",
+  )
+  planet = Body { ..home, name: "X{name}{name}" }
+  with_tool(
+    () => expect_plain_report(
+      [home, planet, comet(name, fixtures.halley), comet("Five5", fixtures.halley)],
+      0.1,
+    )
+  )
+}
+
+test "so it is when only a late row widens a column" with scenarios {
+  inbound = Orbit { ..fixtures.halley, argument: 80.0 }
+  settings = Settings { limit: 0.0, density: 64, year: 2027 }
+  expect plain.report([home, comet("X", inbound)], settings).contains("  inbound  2027")
+
+  first = each(inbound, fixtures.halley)
+  last = each(inbound, fixtures.halley, Orbit { ..inbound, perihelion: 1e5 })
+  names = List.filled_by(10, index => "N{index}")
+  bodies = [home] + names.map(name => comet(name, first)) + [comet("Last", last)]
+  with_tool(() => expect_plain_report(bodies, 0.0))
 }

@@ -1,84 +1,204 @@
-// Lays out the results as tables of text.
+// Lays out the results as tables of text, a piece at a time.
+import parallel
 import time { Date }
 import unicode
-import ./decimals { distance_places, from_sun_places, meteor_places }
-import ./meteors { Meteors, Radiant }
-import ./survey { Approach }
+import ./catalog { Catalog, is_printable_ascii }
+import ./decimals { add_digits, add_fixed, digits, distance_places, from_sun_places, meteor_places }
+import ./meteors { Radiant }
+import ./survey { Approach, Settings, Survey }
+import ./calendar
 
-pub fn report(approaches: [Approach], limit: F64) -> Text {
-  approach_table(approaches) + "\n" + shower_table(approaches, limit)
+// Any length in AU that's less than this is narrower than its column's heading.
+const fits_heading = 9999.0
+
+// How much of the table of showers is written at once.
+const piece_bytes = 16_384
+
+// The widths of the columns in the table of approaches. The last two are as wide as their headings.
+pub type Layout {
+  body: Size = "Body".size,
+  planet: Size = "Planet".size,
+  distance: Size = "Distance AU".size,
+  from_sun: Size = "From Sun AU".size,
+  leg: Size = "inbound".size,
 }
 
-fn approach_table(approaches: [Approach]) -> Text {
-  var rows: List<List<Text>> = [
-    ["Body", "Planet", "Distance AU", "From Sun AU", "Leg", "Earth passes", "Day"],
-  ]
-  for approach in approaches {
-    var row: List<Text> = [
-      approach.body,
-      approach.planet,
-      approach.distance.to_fixed(distance_places),
-      approach.from_sun.to_fixed(from_sun_places),
-      if approach.is_inbound { "inbound" } else { "outbound" },
-    ]
-
-    if approach.passage is some(passage) { row += date_cells(passage.date) }
-    rows.push(row)
+// Surveys groups until no later one could widen a column, and returns their approaches too. Unless
+// the orbits or the limit are huge, that's as soon as there's an outbound leg.
+pub fn lay_out(survey: Survey) -> (Layout, List<List<Approach>>) {
+  var layout = Layout {}, groups = List<List<Approach>>()
+  for index in 0..survey.catalog.count() {
+    body = survey.catalog.body(index)
+    edit width = if body.kind is :planet { layout.planet } else { layout.body }
+    width = max(width, name_width(body.name))
   }
 
-  "Closest approaches\n"
-    + unicode.format_table(rows, [:left, :left, :right, :right, :left, :left, :right])
-}
-
-type Shower { date: Date, approach: read Approach, meteors: Meteors }
-
-fn shower_table(approaches: [Approach], limit: F64) -> Text {
-  if approaches.all(approach => approach.passage is none) {
-    return "No planet is named Earth, so there are no dates or showers.\n"
-  }
-
-  var showers = List<Shower>()
-  for approach in approaches {
-    if approach.passage is some(passage) and passage.meteors is some(meteors) {
-      showers.push(Shower { date: passage.date, approach, meteors })
+  lengths_fit = survey.farthest() < fits_heading
+  while groups.size < survey.group_count() and not (lengths_fit and layout.leg == "outbound".size) {
+    count = min(max(groups.size, 4), survey.group_count() - groups.size)
+    for approaches in take parallel.filled_by(
+      count,
+      next => survey.approaches(groups.size + next),
+    ) {
+      for approach in approaches { layout.widen(approach) }
+      groups.push(approaches)
     }
   }
 
-  if showers.is_empty() { return "No orbit comes within {limit} AU of Earth's.\n" }
-
-  showers.sort_by(shower => shower.date)
-  var rows: List<List<Text>> = [
-    ["Date", "Day", "Body", "Distance AU", "RA deg", "Dec deg", "Speed km/s", "Entry km/s"],
-  ]
-
-  for shower in showers {
-    meteors = shower.meteors
-    (right_ascension, declination) = radiant_cells(meteors.radiant)
-    rows.push(
-      date_cells(shower.date) + [
-        shower.approach.body,
-        shower.approach.distance.to_fixed(distance_places),
-        right_ascension,
-        declination,
-        meteors.speed.to_fixed(meteor_places),
-        meteors.entry_speed.to_fixed(meteor_places),
-      ]
-    )
-  }
-
-  "Possible showers, within {limit} AU of Earth's orbit\n"
-    + unicode.format_table(rows, [:left, :right, :left, :right, :right, :right, :right, :right])
+  (layout, groups)
 }
 
-fn date_cells(date: Date) -> List<Text> { ["{date}", "{date.day_of_year()}"] }
+fn Layout.widen(edit self, approach: Approach) {
+  @distance = widened(@distance, approach.distance, distance_places)
+  @from_sun = widened(@from_sun, approach.from_sun, from_sun_places)
+  @leg = max(@leg, leg(approach).size)
+}
+
+fn widened(width: Size, length: F64, places: Int) -> Size {
+  if length < fits_heading { width } else { max(width, length.to_fixed(places).size) }
+}
+
+fn leg(approach: Approach) -> Str {
+  if approach.is_inbound { "inbound" } else { "outbound" }
+}
+
+pub fn Layout.heading(self) -> Text {
+  "Closest approaches\n{"Body".pad_end(@body)}  {"Planet".pad_end(@planet)}  "
+    + "{"Distance AU".pad_start(@distance)}  {"From Sun AU".pad_start(@from_sun)}  "
+    + "{"Leg".pad_end(@leg)}  Earth passes  Day\n"
+}
+
+pub fn Layout.rows(self, catalog: Catalog, approaches: [Approach]) -> List<u8> {
+  var out = List<u8>()
+  for approach in approaches {
+    add_name(edit out, catalog.name(approach.body), @body + 2)
+    add_name(edit out, catalog.name(approach.planet), @planet + 2)
+    add_fixed(edit out, approach.distance, distance_places, @distance)
+    add_fixed(edit out, approach.from_sun, from_sun_places, @from_sun + 2)
+    out.extend("  ")
+    out.extend(leg(approach))
+    if approach.passage is some(passage) {
+      out.grow_by(@leg + 2 - leg(approach).size, ' ')
+      out.extend(date_cells(passage.date, "Earth passes".size))
+    }
+
+    out.push('\n')
+  }
+
+  out
+}
+
+fn date_cells(date: Date, date_width: Size) -> Text {
+  "{"{date}".pad_end(date_width)}  {"{date.day_of_year()}".pad_start("Day".size)}"
+}
+
+// A table of one cell has the name without any character that could break a line or a terminal.
+fn safe_name(name: Str) -> Text { unicode.format_table([[name]], []).trim_suffix("\n") }
+
+fn name_width(name: Str) -> Size {
+  if is_printable_ascii(name) { name.size } else { unicode.display_width(safe_name(name)) }
+}
+
+fn add_name(edit out: List<u8>, name: Str, width: Size) {
+  if is_printable_ascii(name) {
+    out.extend(name)
+    out.grow_by(width - name.size, ' ')
+  } else {
+    out.extend(unicode.pad_end(safe_name(name), width))
+  }
+}
+
+// These have to be kept to the end, to be sorted, so they have only the digits that are printed.
+type Shower {
+  body: Size,
+  distance: F64,
+  speed: i32,
+  entry_speed: i32,
+  radiant: (i16, i16)?,
+  day: u16,  // counted from New Year's Day
+}
+
+pub type Showers { limit: F64, new_years_day: Date, list: List<Shower> = [] }
+
+pub fn Showers.new(settings: Settings) -> Showers {
+  Showers { limit: settings.limit, new_years_day: calendar.new_years_day(settings.year) }
+}
+
+pub fn Showers.add(edit self, approaches: [Approach]) {
+  for approach in approaches {
+    if approach.passage is some(passage) and passage.meteors is some(meteors) {
+      @list.push(Shower {
+        body: approach.body,
+        distance: approach.distance,
+        speed: i32(digits(meteors.speed, meteor_places)),
+        entry_speed: i32(digits(meteors.entry_speed, meteor_places)),
+        radiant: meteors.radiant.map(radiant_digits),
+        day: u16(time.days_between(@new_years_day, passage.date)),
+      })
+    }
+  }
+}
 
 // Rounding comes first, so that neither 360.0 nor -0.0 is printed.
-fn radiant_cells(radiant: Radiant?) -> (Text, Text) {
-  place = radiant else return ("-", "-")
+fn radiant_digits(radiant: Radiant) -> (i16, i16) {
   (
-    place.right_ascension.round_to(meteor_places).floor_mod(360.0).to_fixed(meteor_places),
-    place.declination.round_to(meteor_places).to_fixed(meteor_places),
+    i16(digits(radiant.right_ascension.round_to(meteor_places).floor_mod(360.0), meteor_places)),
+    i16(digits(radiant.declination.round_to(meteor_places), meteor_places)),
   )
 }
 
-expect radiant_cells(Radiant { right_ascension: 359.97, declination: -0.01 }) == ("0.0", "0.0")
+expect radiant_digits(Radiant { right_ascension: 359.97, declination: -0.01 }) == (0, 0)
+
+// Writes all that follows the table of approaches.
+pub fn Showers.write<E>(take self, catalog: Catalog, has_earth: Bool, write: fn([u8]) fails E) {
+  if not has_earth {
+    return write("\nNo planet is named Earth, so there are no dates or showers.\n")
+  }
+
+  if @list.is_empty() {
+    return write("\nNo orbit comes within {@limit} AU of Earth's.\n")
+  }
+
+  var body_width: Size = "Body".size, distance_width: Size = "Distance AU".size
+  for shower in @list {
+    body_width = max(body_width, name_width(catalog.name(shower.body)))
+    distance_width = widened(distance_width, shower.distance, distance_places)
+  }
+
+  write("\nPossible showers, within {@limit} AU of Earth's orbit\n")
+  write("Date        Day  {"Body".pad_end(body_width)}  {"Distance AU".pad_start(distance_width)}")
+  write("  RA deg  Dec deg  Speed km/s  Entry km/s\n")
+
+  @list.sort_by_int(shower => shower.day)
+  var out = List<u8>()
+  for same_day in @list.chunks_by(shower => shower.day) {
+    date = Date.from_day_number(@new_years_day.day_number() + same_day[0].day)
+    lead = date_cells(date, 0) + "  "
+    for shower in same_day {
+      out.extend(lead)
+      add_name(edit out, catalog.name(shower.body), body_width + 2)
+      add_fixed(edit out, shower.distance, distance_places, distance_width)
+      shower.add_meteors(edit out)
+      if out.size >= piece_bytes {
+        write(out)
+        out.clear()
+      }
+    }
+  }
+
+  write(out)
+}
+
+// Even an orbit that's inside the Sun gives speeds that are narrower than their headings.
+fn Shower.add_meteors(self, edit out: List<u8>) {
+  if @radiant is some((right_ascension, declination)) {
+    add_digits(edit out, right_ascension, meteor_places, "  RA deg".size)
+    add_digits(edit out, declination, meteor_places, "  Dec deg".size)
+  } else {
+    out.extend("       -        -")
+  }
+
+  add_digits(edit out, @speed, meteor_places, "  Speed km/s".size)
+  add_digits(edit out, @entry_speed, meteor_places, "  Entry km/s".size)
+  out.push('\n')
+}

@@ -1,5 +1,4 @@
 // Sets each comet and asteroid against each planet.
-import parallel
 import time { Date }
 import ./approaches { Limit }
 import ./calendar { Year }
@@ -14,8 +13,8 @@ import ./samples { Density, Samples }
 pub data Settings { limit: Limit, density: Density, year: Year }
 
 pub data Approach {
-  body: Text,
-  planet: Text,
+  body: Size,  // its index in the catalog
+  planet: Size,
   distance: F64,
   from_sun: F64,  // how far the comet or asteroid is from the Sun there
   is_inbound: Bool,
@@ -25,46 +24,84 @@ pub data Approach {
 // Earth's visit to an approach. It has meteors only if the approach is inside the limit.
 pub data Passage { date: Date, meteors: Meteors? }
 
-type Planet { body: read Body, sketch: Sketch, samples: Samples }
-
-// A comet or an asteroid, and a planet.
-type Meeting { visitor: read Body, planet: read Body, curves: Curves, settings: Settings }
-
-// Returns the approaches by body and then by planet, in the order that they were entered.
-pub fn survey(catalog: Catalog, settings: Settings) -> List<Approach> {
-  bodies = List.filled_by(catalog.count(), index => catalog.body(index))
-  planet_bodies = bodies.filter(body => body.kind is :planet)
-  visitors = bodies.filter(body => body.kind is not :planet)
-  planets = planet_bodies.map(body => Planet {
-    body,
-    sketch: Sketch(Walk([body.orbit], settings.density).outline(0)),
-    samples: Samples(body.orbit, settings.density),
-  })
-
-  // A short list is cut finer, so that it still keeps every core busy.
-  group_size = visitors.size.ceil_div(64).clamp(1, orbits_at_once)
-  groups = visitors.chunks(group_size).list()
-  parallel.map(groups, group => survey_group(group, planets, settings)).flat_map(found => found)
+// The work is cut into groups of bodies, which can be done in any order.
+pub type Survey {
+  pub readonly catalog: read Catalog,
+  pub readonly settings: Settings,
+  planets: List<Planet>,
+  group_size: Size,
 }
 
-// Tries the quick search on each pair, and the careful one where that leaves any doubt.
-fn survey_group(visitors: [Body], planets: [Planet], settings: Settings) -> List<Approach> {
-  orbits = visitors.map(body => body.orbit)
+type Planet { index: Size, body: Body, sketch: Sketch, samples: Samples }
+
+// A comet or an asteroid, and a planet.
+type Meeting { visitor: Size, planet: read Planet, curves: Curves, settings: Settings }
+
+// Returns none unless there's both a planet and something else.
+pub fn Survey.new(catalog: Catalog, settings: Settings) -> Survey? {
+  var planets = List<Planet>()
+  for index in 0..catalog.count() {
+    body = catalog.body(index)
+    if body.kind is :planet { planets.push(Planet(index, body, settings.density)) }
+  }
+
+  if planets.is_empty() or planets.size == catalog.count() { return none }
+
+  // A short list is cut finer, so that it still keeps every core busy.
+  group_size = (catalog.count() - planets.size).ceil_div(64).clamp(1, orbits_at_once)
+  Survey { catalog, settings, planets, group_size }
+}
+
+fn Planet.new(index: Size, body: Body, density: Density) -> Planet {
+  sketch = Sketch(Walk([body.orbit], density).outline(0))
+  Planet { index, body, sketch, samples: Samples(body.orbit, density) }
+}
+
+pub fn Survey.group_count(self) -> Size { @catalog.count().ceil_div(@group_size) }
+
+pub fn Survey.has_earth(self) -> Bool { @planets.any(planet => planet.body.is_earth()) }
+
+// No approach is wider than this, or farther from the Sun. Two orbits are no farther apart than
+// their perihelia, and any other approach is inside the limit.
+pub fn Survey.farthest(self) -> F64 {
+  var perihelion = 0.0, aphelion = 0.0
+  for index in 0..@catalog.count() {
+    perihelion = max(perihelion, @catalog.body(index).orbit.perihelion)
+  }
+
+  for planet in @planets {
+    aphelion = max(aphelion, 2.0 * planet.samples.ellipse.semi_major)
+  }
+
+  max(@settings.limit, 2.0 * perihelion) + aphelion
+}
+
+// Returns a group's approaches by body and then by planet, in the order that they were entered.
+// It tries the quick search on each pair, and the careful one where that leaves any doubt.
+pub fn Survey.approaches(self, group: Size) -> List<Approach> {
+  var visitors = List<Size>()
+  for index in group * @group_size..min((group + 1) * @group_size, @catalog.count()) {
+    if @catalog.body(index).kind is not :planet { visitors.push(index) }
+  }
+
+  if visitors.is_empty() { return [] }
+  settings = @settings
+  orbits = visitors.map(index => @catalog.body(index).orbit)
   walk = Walk(orbits, settings.density)
   var found = List<Approach>()
   for lane, visitor in visitors {
     sketch = Sketch(walk.outline(lane))
     var samples: Samples? = none
-    for planet in planets {
+    for planet in @planets {
       curves = Curves { first: sketch.outline.ellipse, second: planet.samples.ellipse }
-      meeting = Meeting { visitor, planet: planet.body, curves, settings }
+      meeting = Meeting { visitor, planet, curves, settings }
       if quick.between(sketch, planet.sketch, settings.limit) is some(estimates)
           and estimates.all(estimate => meeting.is_settled(estimate)) {
         for estimate in estimates { found.push(meeting.describe(estimate.pair)) }
         continue
       }
 
-      if samples is none { samples = Samples(visitor.orbit, settings.density) }
+      if samples is none { samples = Samples(orbits[lane], settings.density) }
       sampled = samples else panic("it was just made")
       for pair in approaches.between(sampled, planet.samples, settings.limit) {
         found.push(meeting.describe(pair))
@@ -76,18 +113,18 @@ fn survey_group(visitors: [Body], planets: [Planet], settings: Settings) -> List
 }
 
 fn Meeting.describe(self, pair: Pair) -> Approach {
-  claim (result.passage is not none) == @planet.is_earth()
+  claim (result.passage is not none) == @planet.body.is_earth()
   claim if result.passage is some(passage) {
     (passage.meteors is not none) == (result.distance <= @settings.limit)
   }
 
   Approach {
-    body: @visitor.name,
-    planet: @planet.name,
+    body: @visitor,
+    planet: @planet.index,
     distance: pair.distance(),
     from_sun: @curves.first.position(pair.first).length(),
     is_inbound: pair.first.sin() < 0.0,
-    passage: if @planet.is_earth() { @pass(pair) } else { none },
+    passage: if @planet.body.is_earth() { @pass(pair) } else { none },
   }
 }
 
@@ -98,7 +135,7 @@ fn Meeting.pass(self, pair: Pair) -> Passage {
 }
 
 fn Meeting.date(self, anomaly: F64) -> Date {
-  calendar.passing_date(@planet.orbit, anomaly, @settings.year)
+  calendar.passing_date(@planet.body.orbit, anomaly, @settings.year)
 }
 
 fn Meeting.meteors(self, first: F64, second: F64) -> Meteors {
@@ -120,7 +157,7 @@ fn Meeting.is_settled(self, estimate: Estimate) -> Bool {
     return false
   }
 
-  if not @planet.is_earth() { return true }
+  if not @planet.body.is_earth() { return true }
   if second_error > 1.0 or @date(pair.second - second_error) != @date(pair.second + second_error) {
     return false
   }

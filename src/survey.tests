@@ -1,14 +1,14 @@
-import random
-import ./fixtures { any_orbit, earth, halley }
+import ./fixtures { earth, halley }
 import ./orbit { Ellipse, Orbit }
-import ./report
 
 const planet_earth = Body { kind: :planet, name: "Earth", orbit: earth }
 
 fn comet(orbit: Orbit) -> Body { Body { kind: :comet, name: "X", orbit } }
 
-fn surveyed(bodies: [Body], limit: Limit) -> List<Approach> {
-  survey(Catalog.of(bodies), Settings { limit, density: 128, year: 2027 })
+fn surveyed(bodies: [Body], limit: Limit, density: Density = 128) -> List<Approach> {
+  catalog = Catalog.of(bodies)
+  survey = Survey(catalog, Settings { limit, density, year: 2027 }) else panic("there's a pair")
+  List.filled_by(survey.group_count(), group => survey.approaches(group)).flatten()
 }
 
 // A shower as observers list it: its peak's day of the year, its radiant and its speed.
@@ -51,7 +51,7 @@ test "only the planet named Earth has dates" {
 
 test "any two orbits that can be entered give finite answers" (home: Orbit, visitor: Orbit) {
   bodies = [Body { ..planet_earth, orbit: home }, comet(visitor)]
-  found = survey(Catalog.of(bodies), Settings { limit: F64.max_value(), density: 64, year: 2027 })
+  found = surveyed(bodies, F64.max_value(), 64)
   expect 1 <= found.size <= 4
   for approach in found {
     expect approach.distance.is_finite() and approach.from_sun.is_finite()
@@ -59,39 +59,19 @@ test "any two orbits that can be entered give finite answers" (home: Orbit, visi
   }
 }
 
-// The plain version, which uses the careful search for every pair.
-pub fn plain_survey(bodies: [Body], settings: Settings) -> List<Approach> {
-  var found = List<Approach>()
-  for visitor in bodies {
-    for planet in bodies {
-      if visitor.kind is :planet or planet.kind is not :planet { continue }
-      (one, other) =
-        (Samples(visitor.orbit, settings.density), Samples(planet.orbit, settings.density))
-      curves = Curves { first: one.ellipse, second: other.ellipse }
-      meeting = Meeting { visitor, planet, curves, settings }
-      for pair in approaches.between(one, other, settings.limit) {
-        found.push(meeting.describe(pair))
-      }
-    }
+test "no approach is beyond the survey's bound" (home: Orbit, visitor: Orbit, limit: Limit) {
+  catalog = Catalog.of([comet(visitor), Body { ..planet_earth, orbit: home }])
+  survey = Survey(catalog, Settings { limit, density: 64, year: 2027 }) else panic("there's a pair")
+  expect every approach in survey.approaches(0) {
+    max(approach.distance, approach.from_sun) <= survey.farthest()
   }
-
-  found
-}
-
-test "the report is the one that the careful search alone gives" (seed: u32) {
-  var rng = random.new(seed)
-  other = Body { kind: :planet, name: "Other", orbit: any_orbit(edit rng) }
-  bodies = [comet(any_orbit(edit rng)), planet_earth, comet(any_orbit(edit rng)), other]
-  settings = Settings { limit: rng.float(), density: 64 + rng.below(64), year: 2027 }
-  expect report.report(survey(Catalog.of(bodies), settings), settings.limit)
-    == report.report(plain_survey(bodies, settings), settings.limit)
 }
 
 test "an estimate isn't settled if its errors could change anything that's printed" {
   curves = Curves { first: Ellipse(halley), second: Ellipse(earth) }
   pair = approaches.between(Samples(halley, 64), Samples(earth, 64), 0.1)[0]
   exact = Estimate { pair, first_error: 0.0, second_error: 0.0, distance_error: 0.0 }
-  visitor = comet(halley)
+  planet = Planet(0, planet_earth, 64)
   (limit, estimate, expected) = each(
     (0.1, exact, true),
     (0.1, Estimate { ..exact, distance_error: 1e-6 }, false),
@@ -105,6 +85,5 @@ test "an estimate isn't settled if its errors could change anything that's print
   )
 
   settings = Settings { limit, density: 64, year: 2027 }
-  expect Meeting { visitor, planet: planet_earth, curves, settings }.is_settled(estimate)
-    == expected
+  expect Meeting { visitor: 1, planet, curves, settings }.is_settled(estimate) == expected
 }
