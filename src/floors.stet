@@ -9,14 +9,14 @@ import ./outline { Outline }
 import ./sieve { Frame, block_size }
 
 // How many rows are worked on side by side.
-const lanes = 16
+const lanes = block_size
 
 // The careful search starts up to two rows from a dip, so a bowl has to reach beyond that.
 const bowl_radius = 3
 
 // A point near the center can have two nearest points on the curve, or one that takes long to find.
 // That's no risk at this many times the square of the eccentricity.
-const least_from_center = 4.0
+const least_from_center: F32 = 4.0
 
 // A row that's lower than its neighbors.
 pub data Dip {
@@ -33,10 +33,11 @@ type Floors { heights: List<F64>, count: Size }
 // Returns the dips whose floors are at most `ceiling`. Every such row has to be in `near`.
 pub simd fn dips(rows: Outline, near: [u32], frame: Frame, ceiling: F64) -> List<Dip>? {
   simd512.enable()
-  starts = near_starts(near, rows.count)
   var heights = List.filled(rows.xs.size + 2, F64.infinity())
-  var doubts: u16 = 0
-  for start in starts {
+  var doubts: u32 = 0
+  for block, mask in near {
+    if mask == 0 { continue }
+    start = block * lanes
     end = start + lanes
     doubts |= find_floors(
       rows.xs[start..end],
@@ -51,9 +52,11 @@ pub simd fn dips(rows: Outline, near: [u32], frame: Frame, ceiling: F64) -> List
 
   floors = Floors { heights, count: rows.count }
   var found = List<Dip>()
-  for start in starts {
+  for block, mask in near {
+    if mask == 0 { continue }
+    start = block * lanes
     around = floors.heights[start..start + lanes + 2]
-    var low = u64(masks.bitmask_x16(lane => {
+    var low = u64(masks.bitmask_x32(lane => {
       around[lane + 1]
         <= min_of(ceiling, min_of(around[lane], around[lane + 2]) + noise(around[lane + 1]))
     }))
@@ -68,19 +71,6 @@ pub simd fn dips(rows: Outline, near: [u32], frame: Frame, ceiling: F64) -> List
   found
 }
 
-// Returns the first row of each run of `lanes` that has a near row.
-inline fn near_starts(near: [u32], count: Size) -> List<Size> {
-  var starts = List<Size>()
-  starts.reserve(2 * near.size)
-  for block, mask in near {
-    start = block * block_size
-    if mask & 0xffff != 0 { starts.push(start) }
-    if mask >> lanes != 0 and start + lanes < count { starts.push(start + lanes) }
-  }
-
-  starts
-}
-
 // Unlike `min`, this is one instruction, since it takes no care over NaNs or the sign of 0.
 inline fn min_of(a: F64, b: F64) -> F64 {
   if a < b { a } else { b }
@@ -92,43 +82,50 @@ inline fn noise(floor: F64) -> F64 { floor.mul_add(1e-13, 1e-13) }
 // Each row starts from the point (cos, b sin) that would be nearest if the curve were a circle, and
 // takes two of Newton's steps. Only the distance needs F64s, since a small error in the angle
 // hardly changes it. Returns a bit for each row that's too near the center.
-inline fn find_floors(xs: [F64], ys: [F64], frame: Frame, edit floors: [F64]) -> u16 {
+inline fn find_floors(xs: [F64], ys: [F64], frame: Frame, edit floors: [F64]) -> u32 {
   require xs.size == lanes, ys.size == lanes, floors.size == lanes
 
   minor = frame.semi_minor
-  flattening = frame.sun * frame.sun
-  rough_flattening = F32(flattening)
-  var from_center = [F32(0); lanes], found = [0.0; lanes]
+  var rough_xs = [F32(0); lanes], rough_ys = [F32(0); lanes]
   for lane in 0..lanes {
-    (x, y, z) = frame.place(xs[lane], ys[lane])
-    (rough_x, rough_y) = (F32(x), F32(y * minor))
-    from_center[lane] = rough_x.mul_add(rough_x, rough_y * rough_y).sqrt()
-    shrink = 1.0 / from_center[lane]
-    (first_cos, first_sin) = (rough_x * shrink, rough_y * shrink)
-    turn = rough_flattening * first_sin * first_cos
-      / (from_center[lane] - rough_flattening * (first_cos * first_cos - first_sin * first_sin))
-    rough_scale = (turn * turn).mul_add((turn * turn).mul_add(0.375, -0.5), 1.0)
-    rough_cos = (-turn).mul_add(first_sin, first_cos) * rough_scale
-    rough_sin = turn.mul_add(first_cos, first_sin) * rough_scale
-    curvature = rough_x.mul_add(rough_cos, rough_y * rough_sin)
-      - rough_flattening * (rough_cos * rough_cos - rough_sin * rough_sin)
+    (x, y, _) = frame.place(xs[lane], ys[lane])
+    (rough_xs[lane], rough_ys[lane]) = (F32(x), F32(y * minor))
+  }
 
+  flattening = F32(frame.sun * frame.sun)
+  var from_center = [F32(0); lanes], per_curvature = [F32(0); lanes]
+  var rough_cos = [F32(0); lanes], rough_sin = [F32(0); lanes]
+  for lane in 0..lanes {
+    (x, y) = (rough_xs[lane], rough_ys[lane])
+    square = x.mul_add(x, y * y)
+    from_center[lane] = square.sqrt()
+    turn = flattening * x * y / square.mul_add(from_center[lane], flattening * (y * y - x * x))
+    scale =
+      (turn * turn).mul_add((turn * turn).mul_add(0.375, -0.5), 1.0) * (1.0 / from_center[lane])
+    (cos, sin) = ((-turn).mul_add(y, x) * scale, turn.mul_add(x, y) * scale)
+    per_curvature[lane] = 1.0 / (cos * (x - flattening * cos) + sin * (y + flattening * sin))
+    (rough_cos[lane], rough_sin[lane]) = (cos, sin)
+  }
+
+  var found = [0.0; lanes]
+  for lane in 0..lanes {
     // The point has to be on the curve to the last bit.
-    (near_cos, near_sin) = (F64(rough_cos), F64(rough_sin))
+    (near_cos, near_sin) = (F64(rough_cos[lane]), F64(rough_sin[lane]))
     excess = near_cos.mul_add(near_cos, near_sin.mul_add(near_sin, -1.0))
     scale = excess.mul_add(excess.mul_add(0.375, -0.5), 1.0)
     (cos, sin) = (near_cos * scale, near_sin * scale)
+    (x, y, z) = frame.place(xs[lane], ys[lane])
     (dx, dy) = (cos - x, sin.mul_add(minor, -y))
     slope = (dy * minor).mul_add(cos, -dx * sin)
     found[lane] =
-      (-slope * slope).mul_add(F64(1.0 / curvature), dx.mul_add(dx, dy.mul_add(dy, z * z)))
+      (-slope * slope).mul_add(F64(per_curvature[lane]), dx.mul_add(dx, dy.mul_add(dy, z * z)))
   }
 
   for lane in 0..lanes { floors[lane] = found[lane] }
 
-  // The two numbers keep a square within the range of F32.
-  nearest = F32(least_from_center * flattening + 1e-15)
-  masks.bitmask_x16(lane => not (nearest <= from_center[lane] <= 1e15))
+  // The two numbers keep a cube within the range of F32.
+  nearest = least_from_center * flattening + 1e-10
+  masks.bitmask_x32(lane => not (nearest <= from_center[lane] <= 1e10))
 }
 
 // The row may be off either end by up to a turn.

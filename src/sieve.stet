@@ -17,8 +17,9 @@ pub const max_eccentricity = 0.5
 // How many rows are compared side by side.
 pub const block_size = padding
 
-// A column's coordinates run from 0 to twice this. A larger one would make the rows coarser.
-const column_radius = 80.0
+// A column's coordinates run from 0 to twice this. A larger one makes the rows coarser, and
+// below 70 a row of 127 could fall short of `near_bit`.
+const column_radius = 72.0
 
 const near_bit = 0x4000
 
@@ -123,17 +124,20 @@ pub simd fn Columns.new(outline: Outline) -> Columns {
   (xs, ys) = (outline.xs[..size], outline.ys[..size])
   var points = List.filled(size, u32(0))
   for index in 0..size {
-    x = next_whole(F32(xs[index].mul_add(scale, sun + column_radius)))
-    y = next_whole(F32(ys[index].mul_add(scale, column_radius)))
+    x = byte_above(F32(xs[index].mul_add(scale, sun + column_radius)), 1.0, 255.0)
+    y = byte_above(F32(ys[index].mul_add(scale, column_radius)), 1.0, 255.0)
     points[index] = (x | (y <<% 8)) *% 0x1_0001
   }
 
   Columns { points }
 }
 
-// Returns a whole number that's no less than x, for x from -1 to 254. Floats as large as 2²³ have
-// no fractions, so the sum is rounded, and its low bits are the answer.
-inline fn next_whole(x: F32) -> u32 { ((x + 0.5) + 12_582_912.0).bits() & 255 }
+// Returns the next whole number above x times `scale`, for a product from -1 on, or `most` if
+// that's less. An F32 from 2¹⁵ to 2¹⁶ has 8 bits of fraction, so its second byte is the answer.
+inline fn byte_above(x: F32, scale: F32, most: F32) -> u32 {
+  (sum, cap) = (x.mul_add(scale, 49_153.0), 49_152.0 + most)
+  ((if sum < cap { sum } else { cap }).bits() >> 8) & 255
+}
 
 // Returns a bit for each row, in a u32 for each block. It's set for every row that's within the
 // square root of `reach_squared` of the columns' curve, in the frame's units.
@@ -172,7 +176,7 @@ inline fn scale_rows(rows: Rows, frame: Frame, reach_squared: F64) -> List<i8> {
       // A row that's near whatever the column gets 127, which the farthest columns take past the
       // bit.
       scale = F32(F64(near_bit) / column_radius) / (if level > 1e-9 { level } else { 1e-9 })
-      pairs[lane] = u16.wrap(row_byte(x * scale) | (row_byte(y * scale) <<% 8))
+      pairs[lane] = u16.wrap(byte_above(x, scale, 127.0) | (byte_above(y, scale, 127.0) <<% 8))
     }
 
     edit bytes = scaled[2 * start..2 * start + 2 * block_size]
@@ -183,10 +187,6 @@ inline fn scale_rows(rows: Rows, frame: Frame, reach_squared: F64) -> List<i8> {
   }
 
   scaled
-}
-
-inline fn row_byte(x: F32) -> u32 {
-  next_whole(if x < 126.25 { x } else { 126.25 })
 }
 
 // Sifts `count` blocks from `first` on. Each has `ways` sets of bits, so that there are enough in
