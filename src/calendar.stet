@@ -10,6 +10,9 @@ pub type Year = Int where 1 <= it <= 9998
 const longitude_in_2000 = 99.9725
 const sidereal_year = 365.256363
 
+// A passage is at most this many days after New Year's Day.
+pub const latest_day = 365
+
 // Returns the first day, from the start of the year on, when Earth is at this anomaly. An orbit
 // takes six hours more than a common year, so that can be January 1 of the next.
 pub fn passing_date(earth: Orbit, anomaly: F64, year: Year) -> Date {
@@ -19,7 +22,8 @@ pub fn passing_date(earth: Orbit, anomaly: F64, year: Year) -> Date {
 
   years_start = F64(time.days_between(new_years_day(2000), new_years_day(year)))
   days_into_year = (days_into_2000 - years_start).floor_mod(sidereal_year)
-  whole_days = days_into_year.floor().to_int(0, 365) else panic("the anomaly is a finite number")
+  whole_days =
+    days_into_year.floor().to_int(0, latest_day) else panic("the anomaly is a finite number")
   Date.from_day_number(new_years_day(year).day_number() + whole_days)
 }
 

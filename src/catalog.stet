@@ -8,13 +8,19 @@ pub type Kind = planet | comet | asteroid
 
 pub data Body { kind: Kind, name: Str, orbit: Orbit }
 
-// The bodies in the order that they were entered. Their names are end to end in one text.
-pub type Catalog {
+// The bodies in the order that they were entered. They're kept in pages, since a list that grows
+// leaves its old copies behind in memory.
+pub type Catalog { pub readonly count: Size = 0, pages: List<Page> = [] }
+
+// Its names are end to end in one text.
+type Page {
   kinds: List<Kind> = [],
   orbits: List<Orbit> = [],
   names: Text = "",
   name_ends: List<Size> = [],
 }
+
+const page_size = 256
 
 // A catalog that's being read, and what it takes to spot a repeated name.
 pub type Builder {
@@ -65,14 +71,19 @@ pub fn Body.is_earth(self) -> Bool { @kind is :planet and @name.equals_no_case_a
 
 pub fn is_printable_ascii(name: Str) -> Bool { name.bytes.skip(0, printable) == name.size }
 
-pub fn Catalog.count(self) -> Size { @kinds.size }
-
 pub fn Catalog.name(self, index: Size) -> Str {
-  @names[if index == 0 { 0 } else { @name_ends[index - 1] }..@name_ends[index]]
+  page = @pages[index / page_size]
+  at = index % page_size
+  page.names[if at == 0 { 0 } else { page.name_ends[at - 1] }..page.name_ends[at]]
 }
 
 pub fn Catalog.body(self, index: Size) -> Body {
-  Body { kind: @kinds[index], name: @name(index), orbit: @orbits[index] }
+  page = @pages[index / page_size]
+  Body {
+    kind: page.kinds[index % page_size],
+    name: @name(index),
+    orbit: page.orbits[index % page_size],
+  }
 }
 
 pub fn Catalog.of(bodies: [Body]) -> Catalog {
@@ -82,10 +93,13 @@ pub fn Catalog.of(bodies: [Body]) -> Catalog {
 }
 
 fn Catalog.push(edit self, body: Body) {
-  @kinds.push(body.kind)
-  @orbits.push(body.orbit)
-  @names.add(body.name)
-  @name_ends.push(@names.size)
+  if @count % page_size == 0 { @pages.push(Page {}) }
+  edit page = @pages[@count / page_size]
+  page.kinds.push(body.kind)
+  page.orbits.push(body.orbit)
+  page.names.add(body.name)
+  page.name_ends.push(page.names.size)
+  @count += 1
 }
 
 pub fn Builder.new() -> Builder { Builder {} }
@@ -111,8 +125,8 @@ fn Builder.reserve_name(edit self) -> Bool {
     hash_no_case(unicode.name_key(@name))
   }
 
-  first = @first_with_hash.get_or_insert(hash, @catalog.count())
-  if first == @catalog.count() { return true }
+  first = @first_with_hash.get_or_insert(hash, @catalog.count)
+  if first == @catalog.count { return true }
 
   key = unicode.name_key(@name)
   key != unicode.name_key(@catalog.name(first)) and @other_keys.add(key)

@@ -80,3 +80,12 @@ test "that goes for names outside ASCII, and for names that share a hash" {
   repeated = each("Costarring", "LIQUID", "\u{212a}elvin", "kelvin\u{a0}", "MRKOSA\u{301}")
   expect read_lines(comets(names) + "\n" + comets([repeated])) fails :repeated_name(_)
 }
+
+test "a catalog of several pages gives each body back" {
+  names = List.filled_by(2 * page_size + 1, index => "N{index}")
+  bodies =
+    names.map(name => Body { kind: :comet, name, orbit: Orbit { perihelion: F64(name.size) } })
+  catalog = Catalog.of(bodies)
+  expect catalog.count == bodies.size
+    and every index, body in bodies { catalog.body(index) == body }
+}

@@ -7,6 +7,7 @@ import masks
 import cpu/simd512
 import ./outline { Outline }
 import ./sieve { Frame, block_size }
+import ./buffers
 
 // How many rows are worked on side by side.
 const lanes = block_size
@@ -33,7 +34,7 @@ type Floors { heights: List<F64>, count: Size }
 // Returns the dips whose floors are at most `ceiling`. Every such row has to be in `near`.
 pub simd fn dips(rows: Outline, near: [u32], frame: Frame, ceiling: F64) -> List<Dip>? {
   simd512.enable()
-  var heights = List.filled(rows.xs.size + 2, F64.infinity())
+  var heights = buffers.filled(rows.xs.size + 2, F64.infinity())
   var doubts: u32 = 0
   for block, mask in near {
     if mask == 0 { continue }

@@ -7,7 +7,7 @@ import time
 import ./approaches { Limit }
 import ./calendar { Year }
 import ./catalog { Builder, Problem }
-import ./report { Layout, Showers }
+import ./report { Piece, Showers }
 import ./samples { Density }
 import ./survey { Settings, Survey }
 
@@ -56,27 +56,23 @@ fn print(bytes: [u8]) { io.with_stdout(add => add(bytes)) }
 fn print_report(survey: Survey) {
   (layout, first_groups) = report.lay_out(survey)
   print(layout.heading())
-  var showers = Showers(survey.settings)
-  for approaches in first_groups {
-    print(layout.rows(survey.catalog, approaches))
-    showers.add(approaches)
-  }
+  var showers = Showers()
+  for approaches in first_groups { print_piece(edit showers, layout.piece(survey, approaches)) }
 
   showers = cores.fold(
     List.filled_by(survey.group_count() - first_groups.size, later => first_groups.size + later),
     :in_order,
     showers,
-    group => {
-      approaches = survey.approaches(group)
-      (layout.rows(survey.catalog, approaches), approaches)
-    },
-    (edit so_far, take found) => {
-      print(found.0)
-      so_far.add(found.1)
-    },
+    group => layout.piece(survey, survey.approaches(group)),
+    (edit so_far, take piece) => print_piece(edit so_far, piece),
   )
 
-  io.with_stdout(add => showers.write(survey.catalog, survey.has_earth(), add))
+  io.with_stdout(add => showers.write(survey, add))
+}
+
+fn print_piece(edit showers: Showers, piece: Piece) {
+  print(piece.rows)
+  showers.add(piece.showers)
 }
 
 fn run(options: Options) {

@@ -4,6 +4,7 @@ import math { pi }
 import cpu/simd512
 import ./orbit { Ellipse, Orbit }
 import ./samples { Density }
+import ./buffers
 
 // Each step round an ellipse has to wait for the last, so this many are walked side by side.
 pub const orbits_at_once = 16
@@ -25,12 +26,17 @@ pub type Outline {
   outbound: List<F64>,  // the anomalies from 0 to pi, with both ends
 } where ys.size == xs.size
 
+// A walk's steps are kept in pages, since blocks of one small size are reused best.
+type Page = List<[F64; orbits_at_once]>
+
+const page_size = 80
+
 // The anomalies that each lane went through, until it passed aphelion.
 pub type Walk {
   orbits: [Orbit],
   ellipses: List<Ellipse>,
   spacing: F64,
-  steps: List<[F64; orbits_at_once]>,
+  pages: List<Page>,
   step_counts: [Int; orbits_at_once],
 }
 
@@ -47,9 +53,9 @@ pub fn Walk.new(orbits: [Orbit], density: Density) -> Walk {
     eccentricity[lane] = ellipse.eccentricity
   }
 
-  var steps = List<[F64; orbits_at_once]>()
-  step_counts = walk(thinness, eccentricity, spacing, edit steps)
-  Walk { orbits, ellipses, spacing, steps, step_counts }
+  var pages = List<Page>()
+  step_counts = walk(thinness, eccentricity, spacing, edit pages)
+  Walk { orbits, ellipses, spacing, pages, step_counts }
 }
 
 // Takes steps of `spacing` times Ellipse.stride, and returns how many each lane took.
@@ -57,24 +63,28 @@ simd fn walk(
   thinness: [F64; orbits_at_once],
   eccentricity: [F64; orbits_at_once],
   spacing: F64,
-  edit steps: List<[F64; orbits_at_once]>,
+  edit pages: List<Page>,
 ) -> [Int; orbits_at_once] {
   simd512.enable()
   var last = [0.0; orbits_at_once], counts = [0; orbits_at_once]
   loop {
-    steps.push(last)
-    var any_moved = 0
-    for lane in 0..orbits_at_once {
-      half_sin = sin(last[lane] * 0.5)
-      haversine = half_sin * half_sin
-      stretch = 4.0 * eccentricity[lane] * eccentricity[lane] * haversine
-      stride = stretch.mul_add(1.00025 - haversine, thinness[lane] * thinness[lane]).sqrt()
-      moves = last[lane] < pi - 1e-9
-      last[lane] = if moves { stride.mul_add(spacing, last[lane]) } else { last[lane] }
-      counts[lane] = counts[lane] +% Int(moves)
-      any_moved |= Int(moves)
+    var page = List.filled(page_size, last), any_moved = 0
+    for edit step in page {
+      step = last
+      any_moved = 0
+      for lane in 0..orbits_at_once {
+        half_sin = sin(last[lane] * 0.5)
+        haversine = half_sin * half_sin
+        stretch = 4.0 * eccentricity[lane] * eccentricity[lane] * haversine
+        stride = stretch.mul_add(1.00025 - haversine, thinness[lane] * thinness[lane]).sqrt()
+        moves = last[lane] < pi - 1e-9
+        last[lane] = if moves { stride.mul_add(spacing, last[lane]) } else { last[lane] }
+        counts[lane] = counts[lane] +% Int(moves)
+        any_moved |= Int(moves)
+      }
     }
 
+    pages.push(page)
     if any_moved == 0 { return counts }
   }
 }
@@ -82,13 +92,17 @@ simd fn walk(
 // Returns the outline of the orbit that has this index.
 pub fn Walk.outline(self, lane: Size) -> Outline {
   half = @step_counts[lane]
-  scale = pi / @steps[half][lane]
-  var outbound = List.filled((half + 1).round_up(lanes), pi)
-  for index, step in @steps[..half] { outbound[index] = step[lane] * scale }
+  scale = pi / @pages[half / page_size][half % page_size][lane]
+  var outbound = buffers.filled((half + 1).round_up(lanes), pi)
+  for start in 0..half by page_size {
+    edit part = outbound[start..min(start + page_size, half)]
+    page = @pages[start / page_size][..part.size]
+    for index, step in page { part[index] = step[lane] * scale }
+  }
 
   count = 2 * half
   size = (count + lanes).round_up(padding)
-  var xs = List.filled(size, 0.0), ys = List.filled(size, 0.0)
+  var xs = buffers.filled(size, 0.0), ys = buffers.filled(size, 0.0)
   trace_points(@ellipses[lane], outbound, half, edit xs, edit ys)
   xs.copy_items(0, count, size - count)
   ys.copy_items(0, count, size - count)

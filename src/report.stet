@@ -5,14 +5,18 @@ import unicode
 import ./catalog { Catalog, is_printable_ascii }
 import ./decimals { add_digits, add_fixed, digits, distance_places, from_sun_places, meteor_places }
 import ./meteors { Radiant }
-import ./survey { Approach, Settings, Survey }
+import ./survey { Approach, Survey }
 import ./calendar
+import ./buffers
 
 // Any length in AU that's less than this is narrower than its column's heading.
 const fits_heading = 9999.0
 
 // How much of the table of showers is written at once.
-const piece_bytes = 16_384
+const write_size = 8192
+
+// How many showers are kept together.
+const page_size = 512
 
 // The widths of the columns in the table of approaches. The last two are as wide as their headings.
 pub type Layout {
@@ -27,7 +31,7 @@ pub type Layout {
 // the orbits or the limit are huge, that's as soon as there's an outbound leg.
 pub fn lay_out(survey: Survey) -> (Layout, List<List<Approach>>) {
   var layout = Layout {}, groups = List<List<Approach>>()
-  for index in 0..survey.catalog.count() {
+  for index in 0..survey.catalog.count {
     body = survey.catalog.body(index)
     edit width = if body.kind is :planet { layout.planet } else { layout.body }
     width = max(width, name_width(body.name))
@@ -68,8 +72,8 @@ pub fn Layout.heading(self) -> Text {
     + "{"Leg".pad_end(@leg)}  Earth passes  Day\n"
 }
 
-pub fn Layout.rows(self, catalog: Catalog, approaches: [Approach]) -> List<u8> {
-  var out = List<u8>()
+fn Layout.rows(self, catalog: Catalog, approaches: [Approach]) -> List<u8> {
+  var out = buffers.with_room<u8>(64 * approaches.size)
   for approach in approaches {
     add_name(edit out, catalog.name(approach.body), @body + 2)
     add_name(edit out, catalog.name(approach.planet), @planet + 2)
@@ -109,7 +113,7 @@ fn add_name(edit out: List<u8>, name: Str, width: Size) {
 }
 
 // These have to be kept to the end, to be sorted, so they have only the digits that are printed.
-type Shower {
+pub type Shower {
   body: Size,
   distance: F64,
   speed: i32,
@@ -118,24 +122,41 @@ type Shower {
   day: u16,  // counted from New Year's Day
 }
 
-pub type Showers { limit: F64, new_years_day: Date, list: List<Shower> = [] }
+// A group's rows of the table of approaches, and its showers.
+pub data Piece { rows: List<u8>, showers: List<Shower> }
 
-pub fn Showers.new(settings: Settings) -> Showers {
-  Showers { limit: settings.limit, new_years_day: calendar.new_years_day(settings.year) }
-}
-
-pub fn Showers.add(edit self, approaches: [Approach]) {
+pub fn Layout.piece(self, survey: Survey, approaches: [Approach]) -> Piece {
+  new_years_day = calendar.new_years_day(survey.settings.year)
+  var showers = List<Shower>()
   for approach in approaches {
     if approach.passage is some(passage) and passage.meteors is some(meteors) {
-      @list.push(Shower {
+      showers.push(Shower {
         body: approach.body,
         distance: approach.distance,
         speed: i32(digits(meteors.speed, meteor_places)),
         entry_speed: i32(digits(meteors.entry_speed, meteor_places)),
         radiant: meteors.radiant.map(radiant_digits),
-        day: u16(time.days_between(@new_years_day, passage.date)),
+        day: u16(time.days_between(new_years_day, passage.date)),
       })
     }
+  }
+
+  Piece { rows: @rows(survey.catalog, approaches), showers }
+}
+
+// They're kept in pages, since a list that grows leaves its old copies behind in memory.
+pub type Showers { pages: List<List<Shower>> = [] }
+
+pub fn Showers.new() -> Showers { Showers {} }
+
+pub fn Showers.add(edit self, showers: [Shower]) {
+  for shower in showers {
+    if @pages.is_empty() or @pages[@pages.size - 1].size == page_size {
+      @pages.push([])
+      @pages[@pages.size - 1].reserve(page_size)
+    }
+
+    @pages[@pages.size - 1].push(shower)
   }
 }
 
@@ -150,36 +171,45 @@ fn radiant_digits(radiant: Radiant) -> (i16, i16) {
 expect radiant_digits(Radiant { right_ascension: 359.97, declination: -0.01 }) == (0, 0)
 
 // Writes all that follows the table of approaches.
-pub fn Showers.write<E>(take self, catalog: Catalog, has_earth: Bool, write: fn([u8]) fails E) {
-  if not has_earth {
+pub fn Showers.write<E>(take self, survey: Survey, write: fn([u8]) fails E) {
+  catalog = survey.catalog
+  limit = survey.settings.limit
+  if not survey.has_earth() {
     return write("\nNo planet is named Earth, so there are no dates or showers.\n")
   }
 
-  if @list.is_empty() {
-    return write("\nNo orbit comes within {@limit} AU of Earth's.\n")
+  if @pages.is_empty() {
+    return write("\nNo orbit comes within {limit} AU of Earth's.\n")
   }
 
   var body_width: Size = "Body".size, distance_width: Size = "Distance AU".size
-  for shower in @list {
-    body_width = max(body_width, name_width(catalog.name(shower.body)))
-    distance_width = widened(distance_width, shower.distance, distance_places)
+  for edit page in @pages {
+    page.sort_by_int(shower => shower.day)
+    for shower in page {
+      body_width = max(body_width, name_width(catalog.name(shower.body)))
+      distance_width = widened(distance_width, shower.distance, distance_places)
+    }
   }
 
-  write("\nPossible showers, within {@limit} AU of Earth's orbit\n")
+  write("\nPossible showers, within {limit} AU of Earth's orbit\n")
   write("Date        Day  {"Body".pad_end(body_width)}  {"Distance AU".pad_start(distance_width)}")
   write("  RA deg  Dec deg  Speed km/s  Entry km/s\n")
 
-  @list.sort_by_int(shower => shower.day)
-  var out = List<u8>()
-  for same_day in @list.chunks_by(shower => shower.day) {
-    date = Date.from_day_number(@new_years_day.day_number() + same_day[0].day)
-    lead = date_cells(date, 0) + "  "
-    for shower in same_day {
-      out.extend(lead)
-      add_name(edit out, catalog.name(shower.body), body_width + 2)
-      add_fixed(edit out, shower.distance, distance_places, distance_width)
-      shower.add_meteors(edit out)
-      if out.size >= piece_bytes {
+  // Each day takes its showers from the front of each page in turn.
+  var out = List<u8>(), taken = List.filled(@pages.size, 0)
+  first_day = calendar.new_years_day(survey.settings.year).day_number()
+  for day in 0..=calendar.latest_day {
+    lead = date_cells(Date.from_day_number(first_day + day), 0) + "  "
+    for index, page in @pages {
+      while page.get(taken[index]) is some(shower) and shower.day == day {
+        taken[index] += 1
+        out.extend(lead)
+        add_name(edit out, catalog.name(shower.body), body_width + 2)
+        add_fixed(edit out, shower.distance, distance_places, distance_width)
+        shower.add_meteors(edit out)
+      }
+
+      if out.size >= write_size {
         write(out)
         out.clear()
       }

@@ -2,6 +2,7 @@
 import math { pi }
 import vectors { vec3 }
 import ./orbit { Ellipse, Orbit, Vector }
+import ./buffers
 
 // How many points a circle gets. A longer ellipse gets more, so as to be covered as well.
 pub type Density = Int where 64 <= it <= 65_536
@@ -25,23 +26,21 @@ pub fn Samples.new(orbit: Orbit, density: Density) -> Samples {
   ellipse = Ellipse(orbit)
   spacing = 2.0 * pi / F64(density)
   outbound = outbound_anomalies(ellipse, spacing)
-  inbound = outbound[1..].reversed().map(anomaly => -anomaly)
-  anomalies = inbound + outbound[..outbound.size - 1]
-  positions = anomalies.map(anomaly => ellipse.position(anomaly))
-  Samples {
-    orbit,
-    ellipse,
-    spacing,
-    anomalies,
-    xs: positions.map(position => position.x),
-    ys: positions.map(position => position.y),
-    zs: positions.map(position => position.z),
+  half = outbound.size - 1
+  var anomalies = buffers.filled(2 * half, 0.0), xs = buffers.filled(2 * half, 0.0)
+  var ys = buffers.filled(2 * half, 0.0), zs = buffers.filled(2 * half, 0.0)
+  for index in 0..2 * half {
+    anomalies[index] = if index < half { -outbound[half - index] } else { outbound[index - half] }
+    position = ellipse.position(anomalies[index])
+    (xs[index], ys[index], zs[index]) = (position.x, position.y, position.z)
   }
+
+  Samples { orbit, ellipse, spacing, anomalies, xs, ys, zs }
 }
 
 // Returns anomalies from 0 to pi, with both ends. The inbound half mirrors them.
 fn outbound_anomalies(ellipse: Ellipse, spacing: F64) -> List<F64> {
-  var anomalies: List<F64> = [0.0], last = 0.0
+  var anomalies = buffers.filled(1, 0.0), last = 0.0
 
   // Without the allowance, rounding could give a circle an extra step.
   while last < pi - 1e-9 {
@@ -49,7 +48,8 @@ fn outbound_anomalies(ellipse: Ellipse, spacing: F64) -> List<F64> {
     anomalies.push(last)
   }
 
-  anomalies.map(anomaly => anomaly / last * pi)
+  for edit anomaly in anomalies { anomaly = anomaly / last * pi }
+  anomalies
 }
 
 pub fn Samples.count(self) -> Size { @anomalies.size }

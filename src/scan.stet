@@ -4,6 +4,7 @@ import masks
 import cpu/simd512
 import ./orbit { Square, sum_of_squares }
 import ./samples { Samples }
+import ./buffers
 
 // How many rows are compared side by side.
 const lanes = 16
@@ -22,7 +23,7 @@ pub data Row { lowest: Trough, second: Trough? = none }
 type Block { xs: [F64; lanes], ys: [F64; lanes], zs: [F64; lanes] }
 
 pub fn scan(rows: Samples, columns: Samples) -> List<Row> {
-  var found = List<Row>()
+  var found = buffers.with_room<Row>(rows.count())
   for first in 0..rows.count() by lanes {
     // Spare lanes in the last block go round the curve again, and their answers are dropped.
     var block = Block { xs: [0.0; lanes], ys: [0.0; lanes], zs: [0.0; lanes] }

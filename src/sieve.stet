@@ -10,6 +10,7 @@ import masks
 import cpu/simd512
 import ./orbit { Ellipse }
 import ./outline { Outline, padding }
+import ./buffers
 
 // The columns can be no more eccentric than this, so that they reach well along both axes.
 pub const max_eccentricity = 0.5
@@ -67,10 +68,14 @@ pub type Rows { xs: List<F32>, ys: List<F32>, scouts: List<Scouts> } where ys.si
 
 type Scouts { xs: [F32; scouts_at_once], ys: [F32; scouts_at_once] }
 
-pub simd fn Rows.new(outline: Outline) -> Rows {
-  simd512.enable()
-  xs = outline.xs.map(x => F32(x))
-  ys = outline.ys.map(y => F32(y))
+simd fn narrowed(numbers: [F64]) -> List<F32> {
+  var narrow = buffers.filled(numbers.size, F32(0))
+  for index, number in numbers { narrow[index] = F32(number) }
+  narrow
+}
+
+pub fn Rows.new(outline: Outline) -> Rows {
+  (xs, ys) = (narrowed(outline.xs), narrowed(outline.ys))
   blank = Scouts { xs: [0.0; scouts_at_once], ys: [0.0; scouts_at_once] }
   var scouts = List.filled(outline.count.ceil_div(16 * scouts_at_once), blank)
   step = outline.count.ceil_div(scouts.size * scouts_at_once)
@@ -122,7 +127,7 @@ pub simd fn Columns.new(outline: Outline) -> Columns {
   sun = radius * outline.ellipse.eccentricity
   size = outline.count.round_up(columns_at_once)
   (xs, ys) = (outline.xs[..size], outline.ys[..size])
-  var points = List.filled(size, u32(0))
+  var points = buffers.filled(size, u32(0))
   for index in 0..size {
     x = byte_above(F32(xs[index].mul_add(scale, sun + column_radius)), 1.0, 255.0)
     y = byte_above(F32(ys[index].mul_add(scale, column_radius)), 1.0, 255.0)
@@ -164,7 +169,7 @@ pub simd fn sift(rows: Rows, columns: Columns, frame: Frame, reach_squared: F64)
 inline fn scale_rows(rows: Rows, frame: Frame, reach_squared: F64) -> List<i8> {
   // The small numbers here allow for the rounding of F32s.
   base = F32(frame.semi_minor * frame.semi_minor - 1.00001 * reach_squared - 1e-5)
-  var scaled = List.filled(2 * rows.xs.size, i8(0))
+  var scaled = buffers.filled(2 * rows.xs.size, i8(0))
   for start in 0..rows.xs.size by block_size {
     (xs, ys) = (rows.xs[start..start + block_size], rows.ys[start..start + block_size])
     var pairs = [u16(0); block_size]

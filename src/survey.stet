@@ -40,15 +40,15 @@ type Meeting { visitor: Size, planet: read Planet, curves: Curves, settings: Set
 // Returns none unless there's both a planet and something else.
 pub fn Survey.new(catalog: Catalog, settings: Settings) -> Survey? {
   var planets = List<Planet>()
-  for index in 0..catalog.count() {
+  for index in 0..catalog.count {
     body = catalog.body(index)
     if body.kind is :planet { planets.push(Planet(index, body, settings.density)) }
   }
 
-  if planets.is_empty() or planets.size == catalog.count() { return none }
+  if planets.is_empty() or planets.size == catalog.count { return none }
 
   // A short list is cut finer, so that it still keeps every core busy.
-  group_size = (catalog.count() - planets.size).ceil_div(64).clamp(1, orbits_at_once)
+  group_size = (catalog.count - planets.size).ceil_div(64).clamp(1, orbits_at_once)
   Survey { catalog, settings, planets, group_size }
 }
 
@@ -57,7 +57,7 @@ fn Planet.new(index: Size, body: Body, density: Density) -> Planet {
   Planet { index, body, sketch, samples: Samples(body.orbit, density) }
 }
 
-pub fn Survey.group_count(self) -> Size { @catalog.count().ceil_div(@group_size) }
+pub fn Survey.group_count(self) -> Size { @catalog.count.ceil_div(@group_size) }
 
 pub fn Survey.has_earth(self) -> Bool { @planets.any(planet => planet.body.is_earth()) }
 
@@ -65,7 +65,7 @@ pub fn Survey.has_earth(self) -> Bool { @planets.any(planet => planet.body.is_ea
 // their perihelia, and any other approach is inside the limit.
 pub fn Survey.farthest(self) -> F64 {
   var perihelion = 0.0, aphelion = 0.0
-  for index in 0..@catalog.count() {
+  for index in 0..@catalog.count {
     perihelion = max(perihelion, @catalog.body(index).orbit.perihelion)
   }
 
@@ -80,7 +80,7 @@ pub fn Survey.farthest(self) -> F64 {
 // It tries the quick search on each pair, and the careful one where that leaves any doubt.
 pub fn Survey.approaches(self, group: Size) -> List<Approach> {
   var visitors = List<Size>()
-  for index in group * @group_size..min((group + 1) * @group_size, @catalog.count()) {
+  for index in group * @group_size..min((group + 1) * @group_size, @catalog.count) {
     if @catalog.body(index).kind is not :planet { visitors.push(index) }
   }
 
@@ -89,6 +89,7 @@ pub fn Survey.approaches(self, group: Size) -> List<Approach> {
   orbits = visitors.map(index => @catalog.body(index).orbit)
   walk = Walk(orbits, settings.density)
   var found = List<Approach>()
+  found.reserve(@group_size * @planets.size * 3 / 2)
   for lane, visitor in visitors {
     sketch = Sketch(walk.outline(lane))
     var samples: Samples? = none
