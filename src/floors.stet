@@ -64,7 +64,7 @@ pub simd fn dips(rows: Outline, near: [u32], frame: Frame, ceiling: F64) -> List
 
     while low != 0 {
       row = start + masks.first_set_bit(low)
-      if row < rows.count { found.push(try floors.dip(row, rows.spacing)) }
+      if row < rows.count { found.push(try floors.dip(row, rows, frame)) }
       low = masks.clear_first_set_bit(low)
     }
   }
@@ -129,17 +129,25 @@ inline fn find_floors(xs: [F64], ys: [F64], frame: Frame, edit floors: [F64]) ->
   masks.bitmask_x32(lane => not (nearest <= from_center[lane] <= 1e10))
 }
 
-// The row may be off either end by up to a turn.
-inline fn Floors.at(self, row: Int) -> F64 {
-  @heights[1 + (if row < 0 { row + @count } else if row >= @count { row - @count } else { row })]
+// Returns the index of a row that may be off either end by up to a turn.
+inline fn wrapped_row(row: Int, count: Size) -> Int {
+  if row < 0 { row + count } else if row >= count { row - count } else { row }
 }
+
+inline fn place_in_plane(rows: Outline, frame: Frame, row: Int) -> (F64, F64) {
+  index = wrapped_row(row, rows.count)
+  (x, y, _) = frame.place(rows.xs[index], rows.ys[index])
+  (x, y)
+}
+
+inline fn Floors.at(self, row: Int) -> F64 { @heights[1 + wrapped_row(row, @count)] }
 
 inline fn Floors.second_difference(self, row: Int) -> F64 {
   @at(row - 1) + @at(row + 1) - 2.0 * @at(row)
 }
 
 // Returns none unless the row is the bottom of a bowl that's too even to hide a second minimum.
-fn Floors.dip(self, row: Size, spacing: F64) -> Dip? {
+fn Floors.dip(self, row: Size, rows: Outline, frame: Frame) -> Dip? {
   (before, floor, after) = (@at(row - 1), @at(row), @at(row + 1))
   var least = F64.infinity(), most = 0.0
   for beside in row - bowl_radius + 1..row + bowl_radius {
@@ -153,8 +161,9 @@ fn Floors.dip(self, row: Size, spacing: F64) -> Dip? {
 
   // A row's nearest column is above its floor by up to this much. The careful search also starts
   // from the nearest pair of all, so the bowl has to hold every row that could have that.
-  brim = floor + 0.3 * spacing * spacing * (1.5 + floor.abs().sqrt())
-  for side in [-1, 1] {
+  brim = floor + 0.3 * rows.spacing * rows.spacing * (1.5 + floor.abs().sqrt())
+  var ends = [0, 0]
+  for end, side in [-1, 1] {
     var out = bowl_radius
     while @at(row + side * out) < brim {
       if out > @count / 4 or not (0.0 < @second_difference(row + side * out) < F64.infinity()) {
@@ -163,7 +172,15 @@ fn Floors.dip(self, row: Size, spacing: F64) -> Dip? {
 
       out += 1
     }
+
+    ends[end] = row + side * out
   }
+
+  // Over the pole of the columns' curve, the nearest point swings right round. The floors have a
+  // sharp ridge there, which can hide between two rows.
+  (x0, y0) = place_in_plane(rows, frame, ends[0])
+  (x1, y1) = place_in_plane(rows, frame, ends[1])
+  if x0 * x1 + y0 * y1 <= 0.0 { return none }
 
   Dip { row, offset: (before - after) / (2.0 * @second_difference(row)), floor, rise: least }
 }

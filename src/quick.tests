@@ -70,3 +70,31 @@ test "it declines a second approach that's right at the limit" {
   found = estimates(halley, earth, 256, 0.2) else panic("it's an ordinary pair")
   expect estimates(halley, earth, 256, found[1].pair.distance()) is none
 }
+
+test "an approach isn't lost where an orbit passes over the pole of a far smaller one" {
+  planet = Orbit { perihelion: 1.6978e-6, node: 141.8167, argument: 20.7785 }
+  comet = Orbit {
+    perihelion: 8.12879e-5,
+    eccentricity: 0.664655,
+    inclination: 90.0,
+    node: 233.26,
+    argument: 269.383,
+  }
+
+  expect approaches.between(Samples(comet, 64), Samples(planet, 64), 0.5).size == 2
+  expect agrees_or_declines(comet, planet, 64, 0.5)
+}
+
+test "nor is it for other such orbits" (seed: u32) {
+  var rng = random.new(seed)
+  planet = Orbit { perihelion: 0.05 * rng.float() + 0.001, eccentricity: 0.2 * rng.float() }
+  comet = Orbit {
+    perihelion: 1.0,
+    eccentricity: rng.float(),
+    inclination: 89.0 + rng.float(),
+    node: 360.0 * rng.float(),
+    argument: 85.0 + 10.0 * rng.float(),
+  }
+
+  expect agrees_or_declines(comet, planet, 64, 2.0)
+}
