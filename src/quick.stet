@@ -33,6 +33,19 @@ pub fn between(first: Sketch, second: Sketch, limit: Limit) -> List<Estimate>? {
   search(second, first, limit)?.map(found => found.swapped())
 }
 
+// Two orbits of the same rank are the same orbit, and their level valley is always declined.
+pub proof fn swapping_changes_no_distance(one: Sketch, other: Sketch, limit: Limit) {
+  require rank(one.outline.orbit) != rank(other.outline.orbit)
+
+  claim if between(one, other, limit) returns some(forward) {
+    if between(other, one, limit) returns backward {
+      backward is some(found) and forward.size == found.size and every i in 0..forward.size {
+        identical(forward[i].pair.distance_squared, found[i].pair.distance_squared)
+      }
+    }
+  }
+}
+
 fn Estimate.swapped(self) -> Estimate {
   Estimate {
     pair: Pair { ..@pair, first: @pair.second, second: @pair.first },
@@ -133,16 +146,26 @@ fn refine_dip(curves: Curves, rows: Outline, dip: Dip) -> Estimate? {
 
 // Keeps the lowest of the minima and the others inside the limit, nearest first. Returns none if
 // the errors could change which those are, or their order.
-fn select(take minima: List<Estimate>, limit: Limit) -> List<Estimate>? {
+fn select(minima: [Estimate], limit: Limit) -> List<Estimate>? {
   claim if result is some(kept) {
     kept.size > 0 and every later in 1..kept.size { kept[later].pair.distance() <= limit }
   }
 
+  // The first is the lowest, and nothing inside the limit is lost.
+  claim if result is some(kept) {
+    every minimum in minima {
+      kept[0].pair.distance_squared <= minimum.pair.distance_squared
+        and is_accounted_for(minimum, kept, limit)
+    }
+  }
+
   if minima.is_empty() { return none }
-  if minima.size == 1 { return minima }
-  minima.sort_by(minimum => minimum.pair.distance_squared)
-  var kept: List<Estimate> = [minima[0]]
-  for minimum in minima[1..] {
+  sorted = minima.sorted_by(minimum => minimum.pair.distance_squared)
+  var kept: List<Estimate> = [sorted[0]]
+  for at in 1..sorted.size {
+    invariant every done in 0..at { is_accounted_for(sorted[done], kept, limit) }
+
+    minimum = sorted[at]
     last = kept[kept.size - 1]
     distance = minimum.pair.distance()
     if distance.is_near(last.pair.distance(), minimum.distance_error + last.distance_error)
@@ -154,4 +177,8 @@ fn select(take minima: List<Estimate>, limit: Limit) -> List<Estimate>? {
   }
 
   kept
+}
+
+spec fn is_accounted_for(minimum: Estimate, kept: [Estimate], limit: Limit) -> Bool {
+  minimum.pair.distance() > limit or any entry in kept { identical(entry, minimum) }
 }
