@@ -1,5 +1,6 @@
-// Finds where two orbits come close: scan the samples, refine each promising dip, and keep one
-// entry for each separate approach.
+// The careful search for where two orbits come close: scan the samples, refine each promising dip,
+// and keep one entry for each separate approach. It takes any two orbits, and the quick search in
+// quick.stet has to agree with it.
 import math { pi }
 import ./orbit { Orbit, wrapped }
 import ./refine { Curves, Pair }

@@ -5,10 +5,9 @@
 // In a Frame, let a row be p and a column be q. No column is nearer the center than the semi-minor
 // axis b, so their squared distance is at least |p|² + b² - 2 p·q. A pair is near only if p·q
 // reaches a level that depends on the row alone, and each row is scaled to put that at `near_bit`.
-import arrays
 import masks
 import cpu/simd512
-import ./orbit { Ellipse }
+import ./orbit { Ellipse, Vector }
 import ./outline { Outline, padding }
 import ./buffers
 
@@ -40,11 +39,15 @@ pub fn Frame.new(rows: Ellipse, columns: Ellipse) -> Frame {
   scale = 1.0 / columns.semi_major
   axes = [columns.major_axis, columns.minor_axis, columns.major_axis.cross(columns.minor_axis)]
   Frame {
-    x_axis: arrays.map(axes, axis => rows.major_axis.dot(axis) * scale),
-    y_axis: arrays.map(axes, axis => rows.minor_axis.dot(axis) * scale),
+    x_axis: components(rows.major_axis, axes, scale),
+    y_axis: components(rows.minor_axis, axes, scale),
     sun: columns.eccentricity,
     semi_minor: columns.semi_minor * scale,
   }
+}
+
+fn components(vector: Vector, axes: [Vector; 3], scale: F64) -> [F64; 3] {
+  [vector.dot(axes[0]) * scale, vector.dot(axes[1]) * scale, vector.dot(axes[2]) * scale]
 }
 
 pub inline fn Frame.place(self, x: F64, y: F64) -> (F64, F64, F64) {
