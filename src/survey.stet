@@ -29,7 +29,7 @@ pub type Survey {
   pub readonly catalog: read Catalog,
   pub readonly settings: Settings,
   planets: List<Planet>,
-  group_size: Size,
+  group_starts: List<Size>,  // the catalog's index of each group's first comet or asteroid
 }
 
 type Planet { index: Size, body: Body, sketch: Sketch, samples: Samples }
@@ -39,17 +39,25 @@ type Meeting { visitor: Size, planet: read Planet, curves: Curves, settings: Set
 
 // Returns none unless there's both a planet and something else.
 pub fn Survey.new(catalog: Catalog, settings: Settings) -> Survey? {
-  var planets = List<Planet>()
+  var planet_indexes = List<Size>()
   for index in 0..catalog.count {
-    body = catalog.body(index)
-    if body.kind is :planet { planets.push(Planet(index, body, settings.density)) }
+    if catalog.body(index).kind is :planet { planet_indexes.push(index) }
   }
 
-  if planets.is_empty() or planets.size == catalog.count { return none }
+  visitor_count = catalog.count - planet_indexes.size
+  if planet_indexes.is_empty() or visitor_count == 0 { return none }
+  planets = planet_indexes.map(index => Planet(index, catalog.body(index), settings.density))
 
   // A short list is cut finer, so that it still keeps every core busy.
-  group_size = (catalog.count - planets.size).ceil_div(64).clamp(1, orbits_at_once)
-  Survey { catalog, settings, planets, group_size }
+  group_size = visitor_count.ceil_div(64).clamp(1, orbits_at_once)
+  var group_starts = List<Size>(), seen = 0
+  for index in 0..catalog.count {
+    if catalog.body(index).kind is :planet { continue }
+    if seen % group_size == 0 { group_starts.push(index) }
+    seen += 1
+  }
+
+  Survey { catalog, settings, planets, group_starts }
 }
 
 fn Planet.new(index: Size, body: Body, density: Density) -> Planet {
@@ -57,7 +65,7 @@ fn Planet.new(index: Size, body: Body, density: Density) -> Planet {
   Planet { index, body, sketch, samples: Samples(body.orbit, density) }
 }
 
-pub fn Survey.group_count(self) -> Size { @catalog.count.ceil_div(@group_size) }
+pub fn Survey.group_count(self) -> Size { @group_starts.size }
 
 pub fn Survey.has_earth(self) -> Bool { @planets.any(planet => planet.body.is_earth()) }
 
@@ -80,16 +88,15 @@ pub fn Survey.farthest(self) -> F64 {
 // It tries the quick search on each pair, and the careful one where that leaves any doubt.
 pub fn Survey.approaches(self, group: Size) -> List<Approach> {
   var visitors = List<Size>()
-  for index in group * @group_size..min((group + 1) * @group_size, @catalog.count) {
+  for index in @group_starts[group]..(@group_starts.get(group + 1) else @catalog.count) {
     if @catalog.body(index).kind is not :planet { visitors.push(index) }
   }
 
-  if visitors.is_empty() { return [] }
   settings = @settings
   orbits = visitors.map(index => @catalog.body(index).orbit)
   walk = Walk(orbits, settings.density)
   var found = List<Approach>()
-  found.reserve(@group_size * @planets.size * 3 / 2)
+  found.reserve(visitors.size * @planets.size * 3 / 2)
   for lane, visitor in visitors {
     sketch = Sketch(walk.outline(lane))
     var samples: Samples? = none

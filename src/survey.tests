@@ -87,3 +87,11 @@ test "an estimate isn't settled if its errors could change anything that's print
   settings = Settings { limit, density: 64, year: 2027 }
   expect Meeting { visitor: 1, planet, curves, settings }.is_settled(estimate) == expected
 }
+
+test "each body is in one group, wherever the planets are in the catalog" {
+  is_planet = List.filled_by(70, index => index % 23 == 0)
+  bodies = is_planet.map(planet => if planet { planet_earth } else { comet(halley) })
+  visitors = List.filled_by(70, index => index).filter(index => not is_planet[index])
+  expect surveyed(bodies, 0.0, 64).map(approach => (Int(approach.body), Int(approach.planet)))
+    == visitors.flat_map(body => [0, 23, 46, 69].map(planet => (body, planet)))
+}
