@@ -7,6 +7,8 @@
 - SPEC.md doesn't say when two approaches are "separate". Here they are if the distance rises
   between them by more than a billionth of the outer point's distance from the Sun. So two orbits
   that stay equally far apart all the way round get one entry, at an arbitrary place.
+- SPEC.md says that every point is compared with every point, so the program does that, though it
+  takes three quarters of the time. May it skip stretches of orbit that are plainly far apart?
 
 ## Rules that must always hold
 1. The closest approach that's reported is never farther than the best sampled pair of points.
@@ -16,6 +18,7 @@
 5. A shower is listed only for an approach to Earth inside my limit, and its meteors come from the
    direction and at the speed that the two orbits give.
 6. A line that isn't an ellipse is refused with its line number. It's never skipped or guessed at.
+7. The quick search never changes the report: it's the one that the careful search alone would give.
 
 ## Other rules
 - Comets and asteroids are treated alike, and are compared only with planets. There has to be at

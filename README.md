@@ -56,21 +56,46 @@ Dates and showers need a planet named Earth.
 | `node` | The longitude of the ascending node | -360 to 360 |
 | `peri` | The argument of perihelion | -360 to 360 |
 
+## Two searches
+
+Both searches compare every sample of one orbit with every sample of the other, using SIMD, and
+refine each promising dip.
+
+- The quick search (src/quick.stet) compares the pairs in bytes, always rounding toward nearness,
+  and refines by Newton's method. Its answer is used only if each dip is a smooth bowl, and its
+  errors are too small to change a printed digit, a date or the order of the entries.
+- The careful search (src/approaches.stet) compares them in full precision, and takes all the other
+  pairs: about 1 in 1,000 of a real catalog's, and those that tie, coincide or both have e above 0.5.
+
 ## Tolerance and speed
 
-- Swapping two orbits changes their distance by nothing: the tolerance is 0.
+- Swapping two orbits changes their printed distance by nothing: the tolerance is 0.
 - In tests, distances are within 0.000000001 AU of a model's, before they're rounded for printing.
 - A dip whose rim is within a sample or two of its bottom can be missed as a second entry. That
   happened to 1 of 40,000 random pairs, and more samples found it.
 - With a limit of 10^14 AU, rounding once gave two needle-thin ellipses extra entries, in 700,000
   extreme pairs.
-- Every pair of samples is compared, with AVX-512 or AVX2 where there is one, in 0.2 to 0.4 ns. On
-  four cores, 10,000 comets against eight planets take 10 s and 50 MB. At 65536 samples, two
-  ordinary orbits take a second or two, and the two longest ellipses 50 s.
+- On four cores, 40,000 orbits against eight planets take about 1.6 s with AVX-512, or 3.2 s with
+  AVX2, and 12 MB. Three quarters of that is comparing the samples, at 0.01 ns a pair. The careful
+  search takes 0.2 to 0.4 ns.
+- At 65536 samples, two ordinary orbits take 0.1 s, or a second or two if they need the careful
+  search, and the two longest ellipses 50 s.
+- Rows are printed as they're found. If the limit or the orbits run to thousands of AU, all the rows
+  are kept until the end, since a late one could widen a column.
 
 ## What's proved, and what's tested
 
-Proved, for every run that finishes:
+Proved of the quick search, whenever it answers:
+- Swapping two different orbits gives the same number of approaches, at exactly the same distances.
+- Of the minima that it has refined, it puts the lowest first, keeps all those inside the limit, and
+  keeps no other.
+
+Only tested: that its byte comparison loses no near sample, that it finds every minimum just once,
+that its closest approach is no farther than any sampled pair, and that it prints what the careful
+search would. Tests compare whole reports with a plain version's (src/plain.tests) on generated
+orbits, and with a saved checksum on 40,000.
+
+Proved of the careful search, for every run that finishes:
 - Refinement never ends farther apart than it began, and the search's closest approach is no farther
   than the nearest pair that the scan reports. That the scan reports the nearest of all the pairs is
   only tested, against a plain version, bit for bit.
@@ -79,11 +104,15 @@ Proved, for every run that finishes:
   one that's kept. No entry after the closest is outside the limit or, by that test, the same as an
   earlier one. Finding the minima, and the ridge test itself, are only tested: against a model with
   a formula for the distance to a circle, and on orbits that touch, coincide or lie in one plane.
-- An approach has a date just when its planet is Earth, and then has meteors just when it's inside
-  the limit.
+
+Proved of both: an approach has a date just when its planet is Earth, and then has meteors just when
+it's inside the limit.
 
 Checked on every call: each date is a real day of the calendar, and each element is in its range.
 
 Only tested: that the date, the radiant and the speed are the right ones, against the equinoxes and
 solstices of 2000 and four known showers; reading the orbits; and the printed tables. That the
 search always ends is only tested too.
+
+Run the scripts with `stet test --thorough --scripts`. Without `--thorough` they get a development
+build, which is too slow for the large ones.
