@@ -117,11 +117,16 @@ test "a reader that goes away ends the tool with 141" with scenarios {
   })
 }
 
+// Text leaves out the sign of a zero, which can decide where a level valley gets its entry.
+fn signed(x: F64) -> Text {
+  if x.bits() == 1 << 63 { "-0" } else { "{x}" }
+}
+
 fn expect_plain_report(bodies: [Body], limit: F64, density: Int = 64, year: Int = 2027) {
   lines = bodies.map(body => {
     Orbit { perihelion, eccentricity, inclination, node, argument } = body.orbit
-    "{body.kind.name} {body.name} q={perihelion} e={eccentricity} i={inclination}"
-      + " node={node} peri={argument}"
+    "{body.kind.name} {body.name} q={perihelion} e={signed(eccentricity)} i={signed(inclination)}"
+      + " node={signed(node)} peri={signed(argument)}"
   })
 
   expect run_command("--limit {limit} --samples {density} --year {year}", input: lines.join("\n"))
@@ -179,4 +184,14 @@ test "so it is when only a late row widens a column" with scenarios {
   names = List.filled_by(10, index => "N{index}")
   bodies = [home] + names.map(name => comet(name, first)) + [comet("Last", last)]
   with_tool(() => expect_plain_report(bodies, 0.0))
+}
+
+test "so it is for an eccentricity of minus zero" with scenarios {
+  circle = Orbit { perihelion: 1.0, eccentricity: -0.0 }
+  with_tool(
+    () => expect_plain_report(
+      [Body { ..home, orbit: Orbit { perihelion: 0.1 } }, comet("X", circle)],
+      0.0,
+    )
+  )
 }
