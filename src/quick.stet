@@ -96,19 +96,41 @@ fn has_a_ridge(dip: Dip) -> Bool {
   dip.rise > 4.0 * ridge * (distance + ridge)
 }
 
-// Runs Newton's method on both anomalies at once. Each derivative here is of half the squared
-// distance.
+// Returns none unless the dip has a minimum that's within a row of it.
 fn refine_dip(curves: Curves, rows: Outline, dip: Dip) -> Estimate? {
   sampled = rows.anomaly(dip.row)
   gap = wrapped(rows.anomaly((dip.row + 1) % rows.count) - sampled)
-  var first = sampled + dip.offset * gap
-  var one = curves.first.point(first)
+  found = try descend(curves, sampled + dip.offset * gap)
+  if (found.pair.first - sampled).abs() > gap { return none }
+  found
+}
+
+// Runs Newton's method on both anomalies at once, from the first curve's point at `start` and the
+// second's that's about nearest it. Each derivative here is of half the squared distance.
+fn descend(curves: Curves, start: F64) -> Estimate? {
+  // It ends at a real pair of points, which are no farther apart than those it began with.
+  claim if result is some(found) {
+    found.pair.distance_squared == square_at(curves, found.pair.first, found.pair.second)
+      and found.pair.distance_squared
+        <= square_at(curves, start, curves.second.anomaly_near(curves.first.position(start)))
+  }
+
+  var first = start, one = curves.first.point(start), start_square = 0.0
   var second = curves.second.anomaly_near(one.position)
   from_sun = one.position.length()
-  for _ in 0..max_newton_steps {
+  spec second_start = second
+  for steps in 0..max_newton_steps {
+    invariant identical(one, curves.first.point(first))
+    invariant if steps == 0 {
+      identical(first, start) and identical(second, second_start)
+    } else {
+      start_square == square_at(curves, start, second_start)
+    }
+
     other = curves.second.point(second)
     apart = other.position - one.position
     pair = Pair { first, second, distance_squared: square(apart) }
+    if steps == 0 { start_square = pair.distance_squared }
 
     // Across the valley, the second point moves alone.
     cross_slope = apart.dot(other.tangent)
@@ -125,7 +147,7 @@ fn refine_dip(curves: Curves, rows: Outline, dip: Dip) -> Estimate? {
 
     noise = rounding_noise(pair, from_sun)
     if -slope * step - cross_slope * cross_step <= noise {
-      if (first - sampled).abs() > gap { return none }
+      if pair.distance_squared > start_square { return none }
       first_error = step.abs() + (stopping_noise * noise / curvature).sqrt()
       cross_error = cross_step.abs() + (stopping_noise * noise / cross_curvature).sqrt()
       return Estimate {
@@ -142,6 +164,10 @@ fn refine_dip(curves: Curves, rows: Outline, dip: Dip) -> Estimate? {
   }
 
   none
+}
+
+spec fn square_at(curves: Curves, first: F64, second: F64) -> F64 {
+  square(curves.second.position(second) - curves.first.position(first))
 }
 
 // Keeps the lowest of the minima and the others inside the limit, nearest first. Returns none if

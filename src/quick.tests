@@ -1,6 +1,6 @@
 import random
 import ./fixtures { any_orbit, earth, halley }
-import ./orbit { Orbit }
+import ./orbit { Ellipse, Orbit }
 import ./outline { Walk }
 import ./samples { Samples }
 
@@ -97,4 +97,11 @@ test "nor is it for other such orbits" (seed: u32) {
   }
 
   expect agrees_or_declines(comet, planet, 64, 2.0)
+}
+
+test "Newton's method goes down to the careful search's minimum, from either side" {
+  curves = Curves { first: Ellipse(halley), second: Ellipse(earth) }
+  careful = approaches.between(Samples(halley, 64), Samples(earth, 64), 0.0)[0]
+  found = descend(curves, careful.first + each(-0.002, 0.0, 0.002)) else panic("it's a clean dip")
+  expect found.covers(careful)
 }
