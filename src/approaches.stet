@@ -175,7 +175,7 @@ spec fn is_accounted_for(curves: Curves, minimum: Pair, kept: [Pair], limit: Lim
 }
 
 // Whether one can set out from one minimum for the other without climbing a ridge.
-fn is_same_approach(curves: Curves, from: Pair, to: Pair) -> Bool {
+pub fn is_same_approach(curves: Curves, from: Pair, to: Pair) -> Bool {
   first = wrapped(to.first - from.first)
   second = wrapped(to.second - from.second)
 

@@ -2,7 +2,7 @@
 // refines each promising dip, but it answers only for ordinary orbits, and says how far its numbers
 // may be from the careful ones. It returns none for a tie, a level valley or anything else that
 // rounding could decide.
-import ./approaches { Limit, least_ridge, rank }
+import ./approaches { Limit, is_same_approach, least_ridge, rank }
 import ./floors { Dip }
 import ./orbit { wrapped }
 import ./outline { Outline }
@@ -56,6 +56,15 @@ fn Estimate.swapped(self) -> Estimate {
 }
 
 fn search(rows: Sketch, columns: Sketch, limit: Limit) -> List<Estimate>? {
+  claim if result is some(found) {
+    found.size > 0
+      and has_no_extra_entry(
+        Curves { first: rows.outline.ellipse, second: columns.outline.ellipse },
+        found,
+        limit,
+      )
+  }
+
   column_points = try columns.columns
   curves = Curves { first: rows.outline.ellipse, second: columns.outline.ellipse }
   frame = Frame(curves.first, curves.second)
@@ -69,7 +78,7 @@ fn search(rows: Sketch, columns: Sketch, limit: Limit) -> List<Estimate>? {
 
   var minima = List<Estimate>()
   for dip in dips { minima.push(try refine_dip(curves, rows.outline, dip)) }
-  found = try select(minima, limit)
+  found = try select(curves, minima, limit)
 
   // Rounding could put a minimum that's on a sampled pair a last bit above that pair.
   closest = found[0]
@@ -171,11 +180,9 @@ spec fn square_at(curves: Curves, first: F64, second: F64) -> F64 {
 }
 
 // Keeps the lowest of the minima and the others inside the limit, nearest first. Returns none if
-// the errors could change which those are, or their order.
-fn select(minima: [Estimate], limit: Limit) -> List<Estimate>? {
-  claim if result is some(kept) {
-    kept.size > 0 and every later in 1..kept.size { kept[later].pair.distance() <= limit }
-  }
+// the errors could change which those are, or their order, or if two of them are one approach.
+fn select(curves: Curves, minima: [Estimate], limit: Limit) -> List<Estimate>? {
+  claim if result is some(kept) { kept.size > 0 and has_no_extra_entry(curves, kept, limit) }
 
   // The first is the lowest, and nothing inside the limit is lost.
   claim if result is some(kept) {
@@ -190,6 +197,7 @@ fn select(minima: [Estimate], limit: Limit) -> List<Estimate>? {
   var kept: List<Estimate> = [sorted[0]]
   for at in 1..sorted.size {
     invariant every done in 0..at { is_accounted_for(sorted[done], kept, limit) }
+    invariant has_no_extra_entry(curves, kept, limit)
 
     minimum = sorted[at]
     last = kept[kept.size - 1]
@@ -199,7 +207,9 @@ fn select(minima: [Estimate], limit: Limit) -> List<Estimate>? {
       return none
     }
 
-    if distance <= limit { kept.push(minimum) }
+    if distance > limit { continue }
+    if kept.any(lower => is_same_approach(curves, minimum.pair, lower.pair)) { return none }
+    kept.push(minimum)
   }
 
   kept
@@ -207,4 +217,13 @@ fn select(minima: [Estimate], limit: Limit) -> List<Estimate>? {
 
 spec fn is_accounted_for(minimum: Estimate, kept: [Estimate], limit: Limit) -> Bool {
   minimum.pair.distance() > limit or any entry in kept { identical(entry, minimum) }
+}
+
+// Each entry after the closest is inside the limit, and is an approach of its own.
+spec fn has_no_extra_entry(curves: Curves, found: [Estimate], limit: Limit) -> Bool {
+  every later in 1..found.size {
+    found[later].pair.distance() <= limit and every earlier in 0..later {
+      not is_same_approach(curves, found[later].pair, found[earlier].pair)
+    }
+  }
 }

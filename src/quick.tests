@@ -105,3 +105,15 @@ test "Newton's method goes down to the careful search's minimum, from either sid
   found = descend(curves, careful.first + each(-0.002, 0.0, 0.002)) else panic("it's a clean dip")
   expect found.covers(careful)
 }
+
+test "it declines two minima that are one approach, even if their distances differ" {
+  curves = Curves { first: Ellipse(halley), second: Ellipse(earth) }
+  found = estimates(halley, earth, 256, 0.2) else panic("it's an ordinary pair")
+  beside = Estimate {
+    ..found[0],
+    pair: curves.pair(found[0].pair.first + 1e-3, found[0].pair.second),
+  }
+
+  expect select(curves, found.reversed(), 0.2) == found
+  expect select(curves, found + [beside], 0.2) is none
+}
