@@ -19,8 +19,20 @@ pub const least_ridge = 1e-9
 pub fn between(first: Samples, second: Samples, limit: Limit) -> List<Pair> {
   claim result.size > 0
 
+  // These two differ only in which point is subtracted from which.
+  claim beats_every_sample(result[0], first, second) or beats_every_sample(result[0], second, first)
+
   if rank(first.orbit) >= rank(second.orbit) { return search(first, second, limit) }
   search(second, first, limit).map(pair => Pair { ..pair, first: pair.second, second: pair.first })
+}
+
+// No sample of one orbit is nearer any sample of the other than this pair's points are.
+pub spec fn beats_every_sample(pair: Pair, first: Samples, second: Samples) -> Bool {
+  every row in 0..first.xs.size {
+    every column in 0..second.xs.size {
+      pair.distance_squared <= first.square_to(row, second, column)
+    }
+  }
 }
 
 // The rounder orbit gives the columns, since a point seldom has more than one trough on it. The
@@ -53,6 +65,9 @@ pub proof fn swapping_changes_no_distance(
 }
 
 fn search(rows: Samples, columns: Samples, limit: Limit) -> List<Pair> {
+  claim result.size > 0
+  claim beats_every_sample(result[0], rows, columns)
+
   grid = Grid { rows, columns, scanned: scan.scan(rows, columns) }
   grid.approaches(limit)
 }

@@ -1,7 +1,7 @@
 // Points along an ellipse, laid out for vector code.
 import math { pi }
 import vectors { vec3 }
-import ./orbit { Ellipse, Orbit, Vector }
+import ./orbit { Ellipse, Orbit, Vector, sum_of_squares }
 import ./buffers
 
 // How many points a circle gets. A longer ellipse gets more, so as to be covered as well.
@@ -16,7 +16,17 @@ pub type Samples {
   pub readonly xs: List<F64>,
   pub readonly ys: List<F64>,
   pub readonly zs: List<F64>,
-} where anomalies.size >= 4, xs.size == anomalies.size, ys.size == xs.size, zs.size == xs.size
+}
+  where anomalies.size >= 4,
+    xs.size == anomalies.size,
+    ys.size == xs.size,
+    zs.size == xs.size,
+    is_in_range(xs),
+    is_in_range(ys),
+    is_in_range(zs)
+
+// The longest ellipse reaches 2e22 AU. A proof needs to know that no distance is a NaN.
+fn is_in_range(coordinates: [F64]) -> Bool { coordinates.all(x => x.abs() <= 1e25) }
 
 // Even steps of anomaly would put a long-period comet's points far apart just where the planets
 // are. Steps of a fixed part of a stride keep each gap small beside its distance from the Sun.
@@ -61,3 +71,14 @@ pub fn Samples.anomaly(self, index: Int) -> F64 { @anomalies[index.floor_mod(@co
 
 // No neighbor of a point is farther from it than this.
 pub fn Samples.gap_bound(self, index: Size) -> F64 { 2.5 * @spacing * @position(index).length() }
+
+// The squared distance of a pair of samples.
+pub spec fn Samples.square_to(self, index: Int, other: Samples, other_index: Int) -> F64 {
+  require 0 <= index < @xs.size, 0 <= other_index < other.xs.size
+
+  sum_of_squares(
+    @xs[index] - other.xs[other_index],
+    @ys[index] - other.ys[other_index],
+    @zs[index] - other.zs[other_index],
+  )
+}
