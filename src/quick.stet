@@ -1,8 +1,9 @@
 // The quick search. Like the careful one in approaches.stet, it compares every pair of samples and
 // refines each promising dip, but it answers only for ordinary orbits, and says how far its numbers
 // may be from the careful ones. It returns none for a tie, a level valley or anything else that
-// rounding could decide.
+// rounding could decide, and unless audit.stet confirms that no pair of samples is nearer.
 import ./approaches { Limit, is_same_approach, least_ridge, rank }
+import ./audit { Least }
 import ./floors { Dip }
 import ./orbit { wrapped }
 import ./outline { Outline }
@@ -17,11 +18,17 @@ const stopping_noise = 12.0
 const max_newton_steps = 8
 
 // An orbit that's ready to be compared. Only a round one can give the columns.
-pub type Sketch { pub readonly outline: Outline, rows: Rows, columns: Columns? }
+pub type Sketch { pub readonly outline: Outline, rows: Rows?, columns: Columns? }
+  claim @rows is none or audit.are_in_range(@outline)
+  claim @columns is none or audit.are_on_their_curve(@outline)
 
 pub fn Sketch.new(take outline: Outline) -> Sketch {
   is_round = outline.ellipse.eccentricity <= sieve.max_eccentricity
-  Sketch { rows: Rows(outline), columns: if is_round { Columns(outline) } else { none }, outline }
+  Sketch {
+    rows: if audit.fits_rows(outline) { Rows(outline) } else { none },
+    columns: if is_round and audit.fits_columns(outline) { Columns(outline) } else { none },
+    outline,
+  }
 }
 
 // A local minimum, and the most that the careful search's could differ from it.
@@ -29,8 +36,22 @@ pub data Estimate { pair: Pair, first_error: F64, second_error: F64, distance_er
 
 // Returns what approaches.between does, to within each estimate's errors.
 pub fn between(first: Sketch, second: Sketch, limit: Limit) -> List<Estimate>? {
+  claim if result is some(found) {
+    found.size > 0
+      and (beats_every_sample(found[0].pair, first.outline, second.outline)
+        or beats_every_sample(found[0].pair, second.outline, first.outline))
+  }
+
   if rank(first.outline.orbit) >= rank(second.outline.orbit) { return search(first, second, limit) }
   search(second, first, limit)?.map(found => found.swapped())
+}
+
+// No row is nearer any column than this pair's points are, in a Frame's units.
+pub spec fn beats_every_sample(pair: Pair, rows: Outline, columns: Outline) -> Bool {
+  unit = columns.ellipse.semi_major
+  every row in 0..rows.xs.size {
+    audit.is_beyond(rows, row, columns, pair.distance_squared / (unit * unit))
+  }
 }
 
 // Two orbits of the same rank are the same orbit, and their level valley is always declined.
@@ -65,14 +86,29 @@ fn search(rows: Sketch, columns: Sketch, limit: Limit) -> List<Estimate>? {
       )
   }
 
+  claim if result is some(found) {
+    beats_every_sample(found[0].pair, rows.outline, columns.outline)
+  }
+
+  // The rows that weren't searched for dips are all too far from every column to have one.
+  claim if result is not none {
+    any floors.dips(_, searched, _, highest) returned _ {
+      every row in 0..rows.outline.xs.size {
+        audit.is_marked(searched, row)
+          or audit.is_beyond(rows.outline, row, columns.outline, highest)
+      }
+    }
+  }
+
+  row_points = try rows.rows
   column_points = try columns.columns
   curves = Curves { first: rows.outline.ellipse, second: columns.outline.ellipse }
   frame = Frame(curves.first, curves.second)
   unit = curves.second.semi_major
-  reach = max(limit / unit, rows.rows.guess(frame).sqrt())
+  reach = max(limit / unit, row_points.guess(frame).sqrt())
   ceiling = promising_ceiling(curves, reach, max(rows.outline.spacing, columns.outline.spacing))
 
-  near = sieve.sift(rows.rows, column_points, frame, ceiling)
+  near = sieve.sift(row_points, column_points, frame, ceiling)
   dips = try floors.dips(rows.outline, near, frame, ceiling)
   if dips.size > 1 and not dips.all(has_a_ridge) { return none }
 
@@ -85,6 +121,12 @@ fn search(rows: Sketch, columns: Sketch, limit: Limit) -> List<Estimate>? {
   is_on_samples = rows.outline.has_sample_near(wrapped(closest.pair.first), closest.first_error)
     and columns.outline.has_sample_near(wrapped(closest.pair.second), closest.second_error)
   if is_on_samples or closest.pair.distance() > reach * unit { return none }
+
+  least = Least { marked: closest.pair.distance_squared / (unit * unit), unmarked: ceiling }
+  if not (least.marked <= ceiling and audit.passes(rows.outline, columns.outline, near, least)) {
+    return none
+  }
+
   found
 }
 
