@@ -67,7 +67,9 @@ pub fn Problem.message(self) -> Text {
   }
 }
 
-pub fn Body.is_earth(self) -> Bool { @kind is :planet and @name.equals_no_case_ascii("Earth") }
+pub fn Body.is_named_earth(self) -> Bool { @name.equals_no_case_ascii("Earth") }
+
+pub fn Body.is_earth(self) -> Bool { @kind is :planet and @is_named_earth() }
 
 pub fn is_printable_ascii(name: Str) -> Bool { name.bytes.skip(0, printable) == name.size }
 

@@ -195,3 +195,18 @@ test "so it is for an eccentricity of minus zero" with scenarios {
     )
   )
 }
+
+test "swapping a planet and a comet gives the same distances" with scenarios {
+  with_tool(() => {
+    swapped = earth.replace("planet", "comet") + halley.replace("comet", "planet")
+    expect run_command("--limit 0.2", input: swapped).stdout == """
+      Closest approaches
+      Body   Planet     Distance AU  From Sun AU  Leg       Earth passes  Day
+      Earth  1P/Halley     0.063814        1.009  outbound
+      Earth  1P/Halley     0.151296        0.995  inbound
+
+      No planet is named Earth, so there are no dates or showers.
+
+      """
+  })
+}

@@ -41,3 +41,12 @@ test "the series agrees with the library's sine" {
     expect sin(x).is_near(x.sin(), 4e-16 * x)
   }
 }
+
+// A planet is walked alone and a comet among others, so swapping them relies on this.
+test "an outline is the same to the last bit in any lane" (seed: u32) {
+  var rng = random.new(seed)
+  orbits = List.filled_by(1 + rng.below(orbits_at_once), _ => any_orbit(edit rng))
+  density = 64 + rng.below(100)
+  walked = Walk(orbits, density)
+  expect every lane, orbit in orbits { walked.outline(lane) == Walk([orbit], density).outline(0) }
+}

@@ -42,7 +42,11 @@ pub fn between(first: Sketch, second: Sketch, limit: Limit) -> List<Estimate>? {
         or beats_every_sample(found[0].pair, second.outline, first.outline))
   }
 
-  if rank(first.outline.orbit) >= rank(second.outline.orbit) { return search(first, second, limit) }
+  (first_rank, second_rank) = (rank(first.outline.orbit), rank(second.outline.orbit))
+
+  // Two orbits of the same rank are the same orbit, and their valley is level.
+  if first_rank == second_rank { return none }
+  if first_rank > second_rank { return search(first, second, limit) }
   search(second, first, limit)?.map(found => found.swapped())
 }
 
@@ -54,20 +58,17 @@ pub spec fn beats_every_sample(pair: Pair, rows: Outline, columns: Outline) -> B
   }
 }
 
-// Two orbits of the same rank are the same orbit, and their level valley is always declined.
-pub proof fn swapping_changes_no_distance(one: Sketch, other: Sketch, limit: Limit) {
-  require rank(one.outline.orbit) != rank(other.outline.orbit)
-
+pub proof fn swapping_only_swaps_the_ends(one: Sketch, other: Sketch, limit: Limit) {
   claim if between(one, other, limit) returns some(forward) {
     if between(other, one, limit) returns backward {
       backward is some(found) and forward.size == found.size and every i in 0..forward.size {
-        identical(forward[i].pair.distance_squared, found[i].pair.distance_squared)
+        identical(found[i], forward[i].swapped()) and identical(forward[i], found[i].swapped())
       }
     }
   }
 }
 
-fn Estimate.swapped(self) -> Estimate {
+pub fn Estimate.swapped(self) -> Estimate {
   Estimate {
     pair: Pair { ..@pair, first: @pair.second, second: @pair.first },
     first_error: @second_error,

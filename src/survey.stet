@@ -3,14 +3,17 @@ import time { Date }
 import ./approaches { Limit }
 import ./calendar { Year }
 import ./catalog { Body, Catalog }
-import ./decimals { distance_places, from_sun_places }
+import ./choice { Question, Track }
 import ./meteors { Meteors }
 import ./outline { Walk, orbits_at_once }
-import ./quick { Estimate, Sketch }
 import ./refine { Curves, Pair }
-import ./samples { Density, Samples }
+import ./samples { Density }
 
 pub data Settings { limit: Limit, density: Density, year: Year }
+
+pub fn Settings.question(self, has_earth: Bool) -> Question {
+  Question { limit: @limit, year: if has_earth { @year } else { none } }
+}
 
 pub data Approach {
   body: Size,  // its index in the catalog
@@ -32,7 +35,7 @@ pub type Survey {
   group_starts: List<Size>,  // the catalog's index of each group's first comet or asteroid
 }
 
-type Planet { index: Size, body: Body, sketch: Sketch, samples: Samples }
+type Planet { index: Size, body: Body, track: Track }
 
 // A comet or an asteroid, and a planet.
 type Meeting { visitor: Size, planet: read Planet, curves: Curves, settings: Settings }
@@ -61,8 +64,9 @@ pub fn Survey.new(catalog: Catalog, settings: Settings) -> Survey? {
 }
 
 fn Planet.new(index: Size, body: Body, density: Density) -> Planet {
-  sketch = Sketch(Walk([body.orbit], density).outline(0))
-  Planet { index, body, sketch, samples: Samples(body.orbit, density) }
+  var track = Track(Walk([body.orbit], density).outline(0), density)
+  track.keep_samples()
+  Planet { index, body, track }
 }
 
 pub fn Survey.group_count(self) -> Size { @group_starts.size }
@@ -78,14 +82,13 @@ pub fn Survey.farthest(self) -> F64 {
   }
 
   for planet in @planets {
-    aphelion = max(aphelion, 2.0 * planet.samples.ellipse.semi_major)
+    aphelion = max(aphelion, 2.0 * planet.track.sketch.outline.ellipse.semi_major)
   }
 
   max(@settings.limit, 2.0 * perihelion) + aphelion
 }
 
 // Returns a group's approaches by body and then by planet, in the order that they were entered.
-// It tries the quick search on each pair, and the careful one where that leaves any doubt.
 pub fn Survey.approaches(self, group: Size) -> List<Approach> {
   var visitors = List<Size>()
   for index in @group_starts[group]..(@group_starts.get(group + 1) else @catalog.count) {
@@ -98,20 +101,17 @@ pub fn Survey.approaches(self, group: Size) -> List<Approach> {
   var found = List<Approach>()
   found.reserve(visitors.size * @planets.size * 3 / 2)
   for lane, visitor in visitors {
-    sketch = Sketch(walk.outline(lane))
-    var samples: Samples? = none
+    var track = Track(walk.outline(lane), settings.density)
+    is_named_earth = @catalog.body(visitor).is_named_earth()
     for planet in @planets {
-      curves = Curves { first: sketch.outline.ellipse, second: planet.samples.ellipse }
-      meeting = Meeting { visitor, planet, curves, settings }
-      if quick.between(sketch, planet.sketch, settings.limit) is some(estimates)
-          and estimates.all(estimate => meeting.is_settled(estimate)) {
-        for estimate in estimates { found.push(meeting.describe(estimate.pair)) }
-        continue
+      curves = Curves {
+        first: track.sketch.outline.ellipse,
+        second: planet.track.sketch.outline.ellipse,
       }
 
-      if samples is none { samples = Samples(orbits[lane], settings.density) }
-      sampled = samples else panic("it was just made")
-      for pair in approaches.between(sampled, planet.samples, settings.limit) {
+      meeting = Meeting { visitor, planet, curves, settings }
+      question = settings.question(is_named_earth or planet.body.is_named_earth())
+      for pair in choice.find(edit track, planet.track, question) {
         found.push(meeting.describe(pair))
       }
     }
@@ -121,6 +121,7 @@ pub fn Survey.approaches(self, group: Size) -> List<Approach> {
 }
 
 fn Meeting.describe(self, pair: Pair) -> Approach {
+  claim identical(result.distance, pair.distance())
   claim (result.passage is not none) == @planet.body.is_earth()
   claim if result.passage is some(passage) {
     (passage.meteors is not none) == (result.distance <= @settings.limit)
@@ -137,43 +138,10 @@ fn Meeting.describe(self, pair: Pair) -> Approach {
 }
 
 fn Meeting.pass(self, pair: Pair) -> Passage {
-  date = @date(pair.second)
+  date = calendar.passing_date(@planet.body.orbit, pair.second, @settings.year)
   if pair.distance() > @settings.limit { return Passage { date, meteors: none } }
-  Passage { date, meteors: @meteors(pair.first, pair.second) }
-}
-
-fn Meeting.date(self, anomaly: F64) -> Date {
-  calendar.passing_date(@planet.body.orbit, anomaly, @settings.year)
-}
-
-fn Meeting.meteors(self, first: F64, second: F64) -> Meteors {
-  Meteors(@curves.first.velocity(first), @curves.second.velocity(second))
-}
-
-// Whether every pair within the estimate's errors would be reported in the very same words.
-fn Meeting.is_settled(self, estimate: Estimate) -> Bool {
-  Estimate { pair, first_error, second_error, distance_error } = estimate
-  visitor = @curves.first
-  half_sin = (pair.first / 2.0).sin().abs()
-  sin = 2.0 * half_sin * (pair.first / 2.0).cos().abs()
-  focus = visitor.semi_major * visitor.eccentricity
-  from_sun = visitor.perihelion + 2.0 * focus * half_sin * half_sin
-  from_sun_error = focus * (sin + first_error) * first_error + distance_error
-  if sin <= first_error
-      or not decimals.is_settled(pair.distance(), distance_error, distance_places)
-      or not decimals.is_settled(from_sun, from_sun_error, from_sun_places) {
-    return false
+  Passage {
+    date,
+    meteors: Meteors(@curves.first.velocity(pair.first), @curves.second.velocity(pair.second)),
   }
-
-  if not @planet.body.is_earth() { return true }
-  if second_error > 1.0 or @date(pair.second - second_error) != @date(pair.second + second_error) {
-    return false
-  }
-
-  if pair.distance() - distance_error > @settings.limit { return true }
-  pair.distance() + distance_error < @settings.limit
-    and @meteors(pair.first, pair.second).is_settled([
-      @meteors(pair.first + first_error, pair.second),
-      @meteors(pair.first, pair.second + second_error),
-    ])
 }

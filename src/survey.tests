@@ -1,5 +1,6 @@
-import ./fixtures { earth, halley }
-import ./orbit { Ellipse, Orbit }
+import random
+import ./fixtures { any_orbit, earth, halley }
+import ./orbit { Orbit }
 
 const planet_earth = Body { kind: :planet, name: "Earth", orbit: earth }
 
@@ -67,31 +68,48 @@ test "no approach is beyond the survey's bound" (home: Orbit, visitor: Orbit, li
   }
 }
 
-test "an estimate isn't settled if its errors could change anything that's printed" {
-  curves = Curves { first: Ellipse(halley), second: Ellipse(earth) }
-  pair = approaches.between(Samples(halley, 64), Samples(earth, 64), 0.1)[0]
-  exact = Estimate { pair, first_error: 0.0, second_error: 0.0, distance_error: 0.0 }
-  planet = Planet(0, planet_earth, 64)
-  (limit, estimate, expected) = each(
-    (0.1, exact, true),
-    (0.1, Estimate { ..exact, distance_error: 1e-6 }, false),
-    (0.0, Estimate { ..exact, first_error: 1e-3 }, false),  // the distance from the Sun
-    // the leg
-    (0.0, Estimate { ..exact, pair: Pair { ..pair, first: 1e-9 }, first_error: 1e-8 }, false),
-    (0.0, Estimate { ..exact, second_error: 0.01 }, false),  // the date
-    (0.0, Estimate { ..exact, second_error: 0.002 }, true),
-    (0.1, Estimate { ..exact, second_error: 0.002 }, false),  // the radiant
-    (pair.distance(), exact, false),
-  )
-
-  settings = Settings { limit, density: 64, year: 2027 }
-  expect Meeting { visitor: 1, planet, curves, settings }.is_settled(estimate) == expected
-}
-
 test "each body is in one group, wherever the planets are in the catalog" {
   is_planet = List.filled_by(70, index => index % 23 == 0)
   bodies = is_planet.map(planet => if planet { planet_earth } else { comet(halley) })
   visitors = List.filled_by(70, index => index).filter(index => not is_planet[index])
   expect surveyed(bodies, 0.0, 64).map(approach => (Int(approach.body), Int(approach.planet)))
     == visitors.flat_map(body => [0, 23, 46, 69].map(planet => (body, planet)))
+}
+
+fn distances(planet: Body, visitor: Body, limit: Limit) -> List<F64> {
+  bodies = [Body { ..planet, kind: :planet }, Body { ..visitor, kind: :comet }]
+  surveyed(bodies, limit).map(approach => approach.distance)
+}
+
+// A member can swap the words `planet` and `comet`, or else the two lines' elements.
+fn swaps_exactly(name: Str, one: Orbit, other: Orbit, limit: Limit) -> Bool {
+  (planet, visitor) = (Body { kind: :planet, name, orbit: one }, comet(other))
+  found = distances(planet, visitor, limit)
+  distances(visitor, planet, limit) == found
+    and distances(Body { ..planet, orbit: other }, comet(one), limit) == found
+}
+
+test "swapping a planet and a comet changes no distance by a bit" (seed: u32) {
+  var rng = random.new(seed)
+  expect swaps_exactly(
+    each("Earth", "Vulcan"),
+    any_orbit(edit rng),
+    any_orbit(edit rng),
+    rng.float(),
+  )
+}
+
+test "nor does it for any orbits that can be entered" (one: Orbit, other: Orbit, limit: Limit) {
+  expect swaps_exactly("Earth", one, other, limit)
+}
+
+test "nor does it where only one order leaves a leg in doubt" {
+  at_perihelion = Orbit { perihelion: 1.2, eccentricity: 0.5, inclination: F64(each(1..20)) }
+  expect swaps_exactly("Vulcan", Orbit { perihelion: 1.0, argument: 10.3 }, at_perihelion, 0.1)
+}
+
+test "nor where only Earth's date or meteors are in doubt" {
+  visitor = Orbit { ..halley, inclination: F64(each(150..170)) }
+  limit = distances(planet_earth, comet(visitor), 0.0)[0]
+  expect swaps_exactly("Earth", earth, visitor, limit)
 }

@@ -1,0 +1,144 @@
+// Chooses the search that answers for two orbits: the quick one if it's sure of all that could be
+// printed, and otherwise the careful one.
+//
+// The report says different things of a planet and a comet, so the quick search has to be sure with
+// either orbit as the planet. That way, swapping them can't change which search answers.
+import ./approaches { Limit }
+import ./calendar { Year, passing_date }
+import ./decimals { distance_places, from_sun_places }
+import ./meteors { Meteors }
+import ./outline { Outline }
+import ./quick { Estimate, Sketch }
+import ./refine { Pair }
+import ./samples { Density, Samples }
+
+// The year is none if neither orbit is named Earth, since there are then no dates or meteors.
+pub data Question { limit: Limit, year: Year? }
+
+// An orbit that's ready for either search. Its samples are made when they're first needed.
+pub type Track { pub readonly sketch: Sketch, pub readonly density: Density, samples: Samples? }
+  claim @samples is none or identical(@samples, samples_of(@sketch, @density))
+
+pub fn Track.new(take outline: Outline, density: Density) -> Track {
+  Track { sketch: Sketch(outline), density, samples: none }
+}
+
+// A proof takes this to be none if the call doesn't return.
+fn samples_of(sketch: Sketch, density: Density) -> Samples? {
+  Samples(sketch.outline.orbit, density)
+}
+
+pub fn Track.keep_samples(edit self) {
+  claim identical(@sketch, old @sketch) and @density == old @density
+
+  if @samples is none { @samples = samples_of(@sketch, @density) }
+}
+
+// Returns the approaches to report, nearest first.
+pub fn find(edit visitor: Track, planet: Track, question: Question) -> List<Pair> {
+  claim identical(visitor.sketch, old visitor.sketch) and visitor.density == old visitor.density
+  claim is_the_answer(result, visitor, planet, question)
+
+  if settled_pairs(visitor.sketch, planet.sketch, question) is some(pairs) { return pairs }
+  visitor.keep_samples()
+  (some(one), some(other)) =
+    (visitor.samples, planet.samples) else panic("a planet keeps its samples")
+  approaches.between(one, other, question.limit)
+}
+
+pub spec fn is_the_answer(
+  pairs: [Pair],
+  visitor: Track,
+  planet: Track,
+  question: Question,
+) -> Bool {
+  settled_pairs(visitor.sketch, planet.sketch, question) returns _
+    and match settled_pairs(visitor.sketch, planet.sketch, question) {
+      some(settled) => identical(pairs, settled)
+      none => samples_of(visitor.sketch, visitor.density) is some(one)
+        and samples_of(planet.sketch, planet.density) is some(other)
+        and approaches.between(one, other, question.limit) returns _
+        and identical(pairs, approaches.between(one, other, question.limit))
+    }
+}
+
+// Whichever orbit is the planet, there are as many approaches, at exactly the same distances.
+pub proof fn swapping_changes_no_distance(
+  one: Track,
+  other: Track,
+  question: Question,
+  forward: [Pair],
+  backward: [Pair],
+) {
+  require one.density == other.density
+  require is_the_answer(forward, one, other, question)
+  require is_the_answer(backward, other, one, question)
+
+  claim forward.size == backward.size
+    and every i in 0..forward.size { forward[i].distance_squared == backward[i].distance_squared }
+
+  both_orders_are_settled(one.sketch, other.sketch, question)
+  both_orders_are_settled(other.sketch, one.sketch, question)
+  approaches.swapping_changes_no_distance(
+    one.sketch.outline.orbit, other.sketch.outline.orbit, one.density, question.limit,
+  )
+}
+
+proof fn both_orders_are_settled(one: Sketch, other: Sketch, question: Question) {
+  claim if settled_pairs(one, other, question) returns some(forward) {
+    if settled_pairs(other, one, question) returns backward {
+      backward is some(found)
+        and forward.size == found.size
+        and every i in 0..forward.size { forward[i].distance_squared == found[i].distance_squared }
+    }
+  }
+
+  quick.swapping_only_swaps_the_ends(one, other, question.limit)
+}
+
+pub fn settled_pairs(first: Sketch, second: Sketch, question: Question) -> List<Pair>? {
+  estimates = try quick.between(first, second, question.limit)
+  is_sure = estimates.all(
+    estimate => is_settled_either_way(first.outline, second.outline, estimate, question)
+  )
+  if is_sure { estimates.map(estimate => estimate.pair) } else { none }
+}
+
+fn is_settled_either_way(
+  first: Outline,
+  second: Outline,
+  estimate: Estimate,
+  question: Question,
+) -> Bool {
+  is_settled(first, second, estimate, question)
+    and is_settled(second, first, estimate.swapped(), question)
+}
+
+// Whether every pair within the estimate's errors would be reported in the very same words.
+fn is_settled(visitor: Outline, planet: Outline, estimate: Estimate, question: Question) -> Bool {
+  Estimate { pair, first_error, second_error, distance_error } = estimate
+  half_sin = (pair.first / 2.0).sin().abs()
+  sin = 2.0 * half_sin * (pair.first / 2.0).cos().abs()
+  focus = visitor.ellipse.semi_major * visitor.ellipse.eccentricity
+  from_sun = visitor.ellipse.perihelion + 2.0 * focus * half_sin * half_sin
+  from_sun_error = focus * (sin + first_error) * first_error + distance_error
+  if sin <= first_error
+      or not decimals.is_settled(pair.distance(), distance_error, distance_places)
+      or not decimals.is_settled(from_sun, from_sun_error, from_sun_places) {
+    return false
+  }
+
+  year = question.year else return true
+  if second_error > 1.0
+      or passing_date(planet.orbit, pair.second - second_error, year)
+        != passing_date(planet.orbit, pair.second + second_error, year) {
+    return false
+  }
+
+  if pair.distance() - distance_error > question.limit { return true }
+  (dust, earth) = (visitor.ellipse.velocity(pair.first), planet.ellipse.velocity(pair.second))
+  pair.distance() + distance_error < question.limit and Meteors(dust, earth).is_settled([
+    Meteors(visitor.ellipse.velocity(pair.first + first_error), earth),
+    Meteors(dust, planet.ellipse.velocity(pair.second + second_error)),
+  ])
+}
