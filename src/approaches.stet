@@ -2,7 +2,7 @@
 // and keep one entry for each separate approach. It takes any two orbits, and the quick search in
 // quick.stet has to agree with it.
 import math { pi }
-import ./orbit { Orbit, wrapped }
+import ./orbit { Ellipse, Orbit, wrapped }
 import ./refine { Curves, Pair }
 import ./samples { Density, Samples }
 import ./scan { Row, Trough }
@@ -21,9 +21,10 @@ pub fn between(first: Samples, second: Samples, limit: Limit) -> List<Pair> {
 
   // These two differ only in which point is subtracted from which.
   claim beats_every_sample(result[0], first, second) or beats_every_sample(result[0], second, first)
+  claim lists_each_once(first.ellipse, second.ellipse, result, limit)
 
   if rank(first.orbit) >= rank(second.orbit) { return search(first, second, limit) }
-  search(second, first, limit).map(pair => Pair { ..pair, first: pair.second, second: pair.first })
+  search(second, first, limit).map(pair => pair.swapped())
 }
 
 // No sample of one orbit is nearer any sample of the other than this pair's points are.
@@ -31,6 +32,21 @@ pub spec fn beats_every_sample(pair: Pair, first: Samples, second: Samples) -> B
   every row in 0..first.xs.size {
     every column in 0..second.xs.size {
       pair.distance_squared <= first.square_to(row, second, column)
+    }
+  }
+}
+
+// Each entry after the closest is inside the limit, and the ridge test tells it from the earlier
+// ones. That test is only run with one of the orbits first.
+pub spec fn lists_each_once(first: Ellipse, second: Ellipse, found: [Pair], limit: Limit) -> Bool {
+  every later in 1..found.size {
+    found[later].distance() <= limit and every earlier in 0..later {
+      not is_same_approach(Curves { first, second }, found[later], found[earlier])
+        or not is_same_approach(
+          Curves { first: second, second: first },
+          found[later].swapped(),
+          found[earlier].swapped(),
+        )
     }
   }
 }

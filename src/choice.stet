@@ -3,7 +3,7 @@
 //
 // The report says different things of a planet and a comet, so the quick search has to be sure with
 // either orbit as the planet. That way, swapping them can't change which search answers.
-import ./approaches { Limit }
+import ./approaches { Limit, beats_every_sample, lists_each_once }
 import ./calendar { Year, passing_date }
 import ./decimals { distance_places, from_sun_places }
 import ./meteors { Meteors }
@@ -38,6 +38,22 @@ pub fn Track.keep_samples(edit self) {
 pub fn find(edit visitor: Track, planet: Track, question: Question) -> List<Pair> {
   claim identical(visitor.sketch, old visitor.sketch) and visitor.density == old visitor.density
   claim is_the_answer(result, visitor, planet, question)
+  claim result.size > 0
+
+  // The first is no farther than any pair of the samples that its search compared.
+  claim quick.beats_every_sample(result[0], visitor.sketch.outline, planet.sketch.outline)
+    or quick.beats_every_sample(result[0], planet.sketch.outline, visitor.sketch.outline)
+    or (visitor.samples is some(one)
+      and planet.samples is some(other)
+      and (beats_every_sample(result[0], one, other) or beats_every_sample(result[0], other, one)))
+
+  // No approach is there twice, and none after the first is outside the limit.
+  claim lists_each_once(
+    visitor.sketch.outline.ellipse, planet.sketch.outline.ellipse, result, question.limit,
+  )
+    or (visitor.samples is some(one)
+      and planet.samples is some(other)
+      and lists_each_once(one.ellipse, other.ellipse, result, question.limit))
 
   if settled_pairs(visitor.sketch, planet.sketch, question) is some(pairs) { return pairs }
   visitor.keep_samples()

@@ -42,6 +42,15 @@ pub fn between(first: Sketch, second: Sketch, limit: Limit) -> List<Estimate>? {
         or beats_every_sample(found[0].pair, second.outline, first.outline))
   }
 
+  claim if result is some(found) {
+    approaches.lists_each_once(
+      first.outline.ellipse,
+      second.outline.ellipse,
+      found.map(estimate => estimate.pair),
+      limit,
+    )
+  }
+
   (first_rank, second_rank) = (rank(first.outline.orbit), rank(second.outline.orbit))
 
   // Two orbits of the same rank are the same orbit, and their valley is level.
@@ -70,7 +79,7 @@ pub proof fn swapping_only_swaps_the_ends(one: Sketch, other: Sketch, limit: Lim
 
 pub fn Estimate.swapped(self) -> Estimate {
   Estimate {
-    pair: Pair { ..@pair, first: @pair.second, second: @pair.first },
+    pair: @pair.swapped(),
     first_error: @second_error,
     second_error: @first_error,
     distance_error: @distance_error,

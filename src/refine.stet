@@ -12,6 +12,8 @@ pub data Curves { first: Ellipse, second: Ellipse }
 
 pub fn Pair.distance(self) -> F64 { @distance_squared.sqrt() }
 
+pub fn Pair.swapped(self) -> Pair { Pair { ..self, first: @second, second: @first } }
+
 pub fn Curves.pair(self, first: F64, second: F64) -> Pair {
   apart = @second.position(second) - @first.position(first)
   Pair { first, second, distance_squared: square(apart) }
