@@ -1,4 +1,6 @@
-import ./fixtures { earth, halley }
+import random
+import ./fixtures { any_ellipse, any_neighbor, earth, halley }
+import ./model
 import ./orbit { Orbit }
 import ./outline { Walk }
 
@@ -30,4 +32,78 @@ test "a doubt about one orbit's leg leaves both orders to the careful search" {
   (first, second) = each((circle, at_perihelion), (at_perihelion, circle))
   expect quick.between(first, second, 0.1) is not none
   expect settled_pairs(first, second, Question { limit: 0.1, year: none }) is none
+}
+
+fn track(orbit: Orbit, density: Int) -> Track {
+  var made = Track(outline_of(orbit, density), density)
+  made.keep_samples()
+  made
+}
+
+fn has_distances(found: [Pair], expected: [model.Minimum]) -> Bool {
+  found.size == expected.size
+    and every index, pair in found { pair.distance().is_near(expected[index].distance, 1e-9) }
+}
+
+// The bounds that drop dips are tightest when the limit is just above an approach, so this tries
+// one on each side of every minimum, with the careful search too. Returns how many minima there
+// are.
+fn expect_the_models_approaches(one: Orbit, other: Orbit) -> Int {
+  var visitor = track(one, 1024)
+  planet = track(other, 1024)
+  all = find(edit visitor, planet, Question { limit: 1e300, year: none })
+  minima = model.minima(one, other, all.map(pair => (pair.first, pair.second)))
+  expect has_distances(all, minima)
+
+  samples = (Samples(one, 1024), Samples(other, 1024))
+  for minimum in minima[1..] {
+    for limit in [max(minimum.distance - 2e-9, 0.0), minimum.distance + 2e-9] {
+      // Rounding decides whether a second crossing is inside a limit of 0.
+      if limit == 0.0 { continue }
+      expected = model.listed(minima, limit)
+      expect has_distances(find(edit visitor, planet, Question { limit, year: none }), expected)
+      expect has_distances(approaches.between(samples.0, samples.1, limit), expected)
+    }
+  }
+
+  minima.size
+}
+
+test "two eccentric orbits have the model's approaches, wherever the limit is" (seed: u32) {
+  var rng = random.new(seed)
+  _ = expect_the_models_approaches(any_ellipse(edit rng), any_ellipse(edit rng))
+}
+
+test "so have two that run side by side" (seed: u32) {
+  var rng = random.new(seed)
+  one = any_ellipse(edit rng)
+  _ = expect_the_models_approaches(one, any_neighbor(edit rng, one))
+}
+
+test "so have orbits with three minima, or four" {
+  (one, other, count) = each(
+    (
+      Orbit { perihelion: 0.12, eccentricity: 0.89, inclination: 113.0, node: 25.0, argument: 7.0 },
+      Orbit { perihelion: 0.88, eccentricity: 0.15 },
+      3,
+    ),
+    (
+      Orbit { perihelion: 0.96, eccentricity: 0.4, inclination: 91.0, node: 158.0 },
+      Orbit { perihelion: 0.68, eccentricity: 0.13 },
+      3,
+    ),
+    (
+      Orbit {
+        perihelion: 0.33,
+        eccentricity: 0.49,
+        inclination: 81.0,
+        node: 170.0,
+        argument: 345.0,
+      },
+      Orbit { perihelion: 0.3, eccentricity: 0.63 },
+      4,
+    ),
+  )
+
+  expect expect_the_models_approaches(one, other) == count
 }

@@ -33,3 +33,22 @@ pub fn any_orbit(edit rng: random.Rng) -> Orbit {
     argument: 360.0 * rng.float(),
   }
 }
+
+// The model can't tell a level floor from many minima, so its orbits are never quite circles.
+pub fn any_ellipse(edit rng: random.Rng) -> Orbit {
+  drawn = any_orbit(edit rng)
+  Orbit { ..drawn, eccentricity: max(drawn.eccentricity, 0.001 + 0.01 * rng.float()) }
+}
+
+// Returns an orbit that runs beside this one, as a fragment's does. Two such have up to four
+// minima.
+pub fn any_neighbor(edit rng: random.Rng, orbit: Orbit) -> Orbit {
+  change = 10.0.pow(-2.5 * rng.float())
+  Orbit {
+    perihelion: orbit.perihelion * (1.0 + change * (rng.float() - 0.5)),
+    eccentricity: orbit.eccentricity * (1.0 - 0.5 * change * rng.float()),
+    inclination: orbit.inclination - 20.0 * change * rng.float(),
+    node: orbit.node - 40.0 * change * rng.float(),
+    argument: orbit.argument - 40.0 * change * rng.float(),
+  }
+}
