@@ -27,7 +27,8 @@
   name may be in any case.
 - Elements may come in any order. Their names are in lower case, so `Q=` is refused.
 - The first mistake in the orbits ends the run, and nothing is printed but its message.
-- An approach that's exactly at the limit is inside it.
+- An approach that's exactly at the limit is inside it. So that rounding can't put one outside, the
+  limit reaches 10^-12 AU (15 cm) farther than it says.
 - Approaches are listed by body and then by planet, in the order entered, and then nearest first.
   Showers are listed by date.
 - A date is Earth's first passage from January 1 of the year on. Earth misses six hours' worth of

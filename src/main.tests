@@ -210,3 +210,32 @@ test "swapping a planet and a comet gives the same distances" with scenarios {
       """
   })
 }
+
+// Returns how many rows the table of approaches has, and how many the table of showers has.
+fn row_counts(visitor: Str, limit: Str) -> (Int, Int) {
+  input = "planet Earth a=1 e=0 i=0 node=0 peri=0\ncomet X {visitor}"
+  lines = run_command("--samples 256 --limit {limit}", input: input).stdout.lines()
+  (lines.count(line => line.starts_with("X ")), lines.count(line => line.starts_with("202")))
+}
+
+test "both approaches are listed if they're exactly at the limit, and not if they're beyond it"
+    with scenarios {
+  (size, limit, less) = each(
+    ("1.1", "0.1", "0.09999999999"),
+    ("1.25", "0.25", "0.24999999999"),
+    ("0.8", "0.2", "0.19999999999"),
+  )
+  turn = each(0..8)
+  circle = "a={size} e=0 i={5 + 20 * turn} node={33 * turn} peri={2 * turn}"
+  with_tool(() => {
+    expect row_counts(circle, limit) == (2, 2)
+    expect row_counts(circle, less) == (1, 0)
+  })
+}
+
+test "so is a perihelion that's at the limit, and a crossing with a limit of 0" with scenarios {
+  with_tool(() => {
+    expect row_counts("q=1.1 e=0.5 i=10 node=0 peri=0", "0.1") == (1, 1)
+    expect row_counts("q=0.5 e=0.9 i=0 node=0 peri=20", "0") == (2, 2)
+  })
+}

@@ -24,11 +24,11 @@ fn survey(bodies: [Body], settings: Settings) -> List<Approach> {
     for planet in bodies.filter(body => body.kind is :planet) {
       one = Samples(visitor.orbit, settings.density)
       other = Samples(planet.orbit, settings.density)
-      for pair in approaches.between(one, other, settings.limit) {
+      for pair in approaches.between(one, other, settings.limit + 1e-12) {
         meteors = Meteors(one.ellipse.velocity(pair.first), other.ellipse.velocity(pair.second))
         passage = Passage {
           date: calendar.passing_date(planet.orbit, pair.second, settings.year),
-          meteors: if pair.distance() <= settings.limit { meteors } else { none },
+          meteors: if pair.distance() <= settings.limit + 1e-12 { meteors } else { none },
         }
 
         found.push(Approach {

@@ -11,8 +11,15 @@ import ./samples { Density }
 
 pub data Settings { limit: Limit, density: Density, year: Year }
 
+// Rounding can put an approach that's exactly at the limit just outside it: in floats, 1.1 - 1 is
+// more than 0.1. So this many AU are allowed for that, which is 15 cm.
+const limit_rounding = 1e-12
+
+// The greatest distance that counts as inside the limit.
+pub fn Settings.reach(self) -> Limit { @limit + limit_rounding }
+
 pub fn Settings.question(self, has_earth: Bool) -> Question {
-  Question { limit: @limit, year: if has_earth { @year } else { none } }
+  Question { limit: @reach(), year: if has_earth { @year } else { none } }
 }
 
 pub data Approach {
@@ -85,7 +92,7 @@ pub fn Survey.farthest(self) -> F64 {
     aphelion = max(aphelion, 2.0 * planet.track.sketch.outline.ellipse.semi_major)
   }
 
-  max(@settings.limit, 2.0 * perihelion) + aphelion
+  max(@settings.reach(), 2.0 * perihelion) + aphelion
 }
 
 // Returns a group's approaches by body and then by planet, in the order that they were entered.
@@ -124,7 +131,7 @@ fn Meeting.describe(self, pair: Pair) -> Approach {
   claim identical(result.distance, pair.distance())
   claim (result.passage is not none) == @planet.body.is_earth()
   claim if result.passage is some(passage) {
-    (passage.meteors is not none) == (result.distance <= @settings.limit)
+    (passage.meteors is not none) == (result.distance <= @settings.limit + 1e-12)
   }
 
   Approach {
@@ -139,7 +146,7 @@ fn Meeting.describe(self, pair: Pair) -> Approach {
 
 fn Meeting.pass(self, pair: Pair) -> Passage {
   date = calendar.passing_date(@planet.body.orbit, pair.second, @settings.year)
-  if pair.distance() > @settings.limit { return Passage { date, meteors: none } }
+  if pair.distance() > @settings.reach() { return Passage { date, meteors: none } }
   Passage {
     date,
     meteors: Meteors(@curves.first.velocity(pair.first), @curves.second.velocity(pair.second)),

@@ -1,6 +1,7 @@
 import random
 import ./fixtures { any_orbit, earth, halley }
 import ./orbit { Orbit }
+import ./samples { Samples }
 
 const planet_earth = Body { kind: :planet, name: "Earth", orbit: earth }
 
@@ -110,6 +111,16 @@ test "nor does it where only one order leaves a leg in doubt" {
 
 test "nor where only Earth's date or meteors are in doubt" {
   visitor = Orbit { ..halley, inclination: F64(each(150..170)) }
-  limit = distances(planet_earth, comet(visitor), 0.0)[0]
+  limit = distances(planet_earth, comet(visitor), 0.0)[0] - limit_rounding
   expect swaps_exactly("Earth", earth, visitor, limit)
+}
+
+test "a second approach is listed right at the limit, to the last bit" {
+  second = approaches.between(Samples(halley, 128), Samples(earth, 128), 0.2)[1].distance()
+  at = second - limit_rounding
+  expect Settings { limit: at, density: 128, year: 2027 }.reach() == second
+
+  found = surveyed([planet_earth, comet(halley)], at)
+  expect found.map(approach => approach.passage?.meteors is not none) == [true, true]
+  expect surveyed([planet_earth, comet(halley)], at.nextafter(0.0)).size == 1
 }
