@@ -1,5 +1,6 @@
-// A model of the approaches, written from the textbook. It calls none of the program's code: it
-// goes by true anomaly, turns each orbit into place by three rotations, and searches a plain grid.
+// A model of the report's numbers, written from the textbook. It calls none of the program's code:
+// it goes by true anomaly, turns each orbit into place by three rotations, and searches a plain
+// grid.
 import math { pi }
 import vectors { Vec3, vec3 }
 import ./orbit { Orbit }
@@ -135,6 +136,68 @@ fn Minimum.is_at(self, one: Orbit, other: Orbit, place: Minimum) -> Bool {
 pub fn listed(found: [Minimum], limit: F64) -> List<Minimum> {
   [found[0]] + found[1..].filter(minimum => minimum.distance <= limit)
 }
+
+// In km/s, from the Sun's GM and the length of an AU.
+fn velocity(orbit: Orbit, anomaly: F64) -> Vec3<F64> {
+  heading(orbit, anomaly) * (1.32712440018e11 / (semi_latus_rectum(orbit) * 149_597_870.7)).sqrt()
+}
+
+// In degrees and km/s.
+pub data Shower { right_ascension: F64, declination: F64, speed: F64, entry_speed: F64 }
+
+// It goes by ecliptic longitude and latitude, as in chapter 13 of Meeus's Astronomical Algorithms.
+pub fn shower(dust: Orbit, earth: Orbit, at: Minimum) -> Shower {
+  motion = velocity(dust, at.first) - velocity(earth, at.second)
+  speed = motion.length()
+  (longitude, latitude) = (motion.y.atan2(motion.x) + pi, (-motion.z / speed).asin())
+  tilt = (84_381.448 / 3600.0).to_radians()
+  Shower {
+    right_ascension: (longitude.sin() * tilt.cos() - latitude.tan() * tilt.sin()).atan2(
+      longitude.cos()
+    ).to_degrees(),
+    declination: (
+      latitude.sin() * tilt.cos() + latitude.cos() * tilt.sin() * longitude.sin()
+    ).asin().to_degrees(),
+    speed,
+    entry_speed: (speed * speed + 11.1 * 11.1).sqrt(),
+  }
+}
+
+// The Julian date as a day of the Gregorian calendar begins, from Meeus's chapter 7.
+pub fn julian_date(year: Int, month: Int, day: Int) -> F64 {
+  (y, m) = if month <= 2 { (year - 1, month + 12) } else { (year, month) }
+  F64(1461 * (y + 4716) / 4 + 306 * (m + 1) / 10 + day + 2 - y / 100 + y / 400) - 1524.5
+}
+
+// Earth's true anomaly at a Julian date in UTC, counting whole turns. The mean longitude is from
+// JPL's table of the planets' elements, whose clock was 64.184 s ahead of UTC in 2000.
+fn earths_anomaly(earth: Orbit, date: F64) -> F64 {
+  centuries = (date + 64.184 / 86_400.0 - 2_451_545.0) / 36_525.0
+  mean = (100.46457166 + 35_999.37244981 * centuries - earth.node - earth.argument).to_radians()
+  turns = 2.0 * pi * (mean / (2.0 * pi)).round()
+
+  // This solves Kepler's equation by halving.
+  var low = -pi, high = pi
+  for _ in 0..40 {
+    middle = (low + high) / 2.0
+    if middle - earth.eccentricity * middle.sin() < mean - turns {
+      low = middle
+    } else {
+      high = middle
+    }
+  }
+
+  turns + true_anomaly(earth, low)
+}
+
+// Whether Earth goes through this true anomaly between two Julian dates.
+pub fn passes(earth: Orbit, anomaly: F64, from: F64, to: F64) -> Bool {
+  turns = [from, to].map(date => ((earths_anomaly(earth, date) - anomaly) / (2.0 * pi)).floor())
+  turns[0] < turns[1]
+}
+
+expect julian_date(2000, 1, 1) == 2_451_544.5
+expect julian_date(1600, 12, 31) == 2_305_812.5
 
 test "two ellipses that are mirror images cross twice" {
   one = Orbit { perihelion: 1.0, eccentricity: 0.5 }

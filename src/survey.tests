@@ -1,5 +1,6 @@
 import random
-import ./fixtures { any_orbit, earth, halley }
+import ./fixtures { any_ellipse, any_orbit, earth, halley }
+import ./model
 import ./orbit { Orbit }
 import ./samples { Samples }
 
@@ -7,9 +8,14 @@ const planet_earth = Body { kind: :planet, name: "Earth", orbit: earth }
 
 fn comet(orbit: Orbit) -> Body { Body { kind: :comet, name: "X", orbit } }
 
-fn surveyed(bodies: [Body], limit: Limit, density: Density = 128) -> List<Approach> {
+fn surveyed(
+  bodies: [Body],
+  limit: Limit,
+  density: Density = 128,
+  year: Year = 2027,
+) -> List<Approach> {
   catalog = Catalog.of(bodies)
-  survey = Survey(catalog, Settings { limit, density, year: 2027 }) else panic("there's a pair")
+  survey = Survey(catalog, Settings { limit, density, year }) else panic("there's a pair")
   List.filled_by(survey.group_count(), group => survey.approaches(group)).flatten()
 }
 
@@ -31,7 +37,16 @@ table parent_of(shower: Shower) -> Orbit {
 // The dust has drifted from its parent's orbit, so the two agree only to a few degrees.
 test "well-known parents give their showers" {
   shower = each(Shower.all)
-  [approach] = surveyed([planet_earth, comet(parent_of(shower))], 0.05) else panic("one approach")
+
+  // Some tables give Earth a slight tilt, and so a node, as JPL's and NASA's fact sheet do.
+  home = each(
+    earth,
+    Orbit { ..earth, inclination: -0.00054346, node: -5.11260389, argument: 108.04266274 },
+    Orbit { ..earth, inclination: 0.00005, node: -11.26064, argument: 114.20783 },
+  )
+
+  bodies = [Body { ..planet_earth, orbit: home }, comet(parent_of(shower))]
+  [approach] = surveyed(bodies, 0.05) else panic("one approach")
   passage = approach.passage else panic("the planet is Earth")
   meteors = passage.meteors else panic("it's inside the limit")
   radiant = meteors.radiant else panic("the dust is moving")
@@ -123,4 +138,78 @@ test "a second approach is listed right at the limit, to the last bit" {
   found = surveyed([planet_earth, comet(halley)], at)
   expect found.map(approach => approach.passage?.meteors is not none) == [true, true]
   expect surveyed([planet_earth, comet(halley)], at.nextafter(0.0)).size == 1
+}
+
+// Earth is there on that day, and hasn't been there earlier in the year. This allows 9 s for the
+// place of the minimum, and 0.4 s for each year from 2000, since the model's year is that much
+// longer.
+fn expect_earths_day(home: Orbit, anomaly: F64, year: Year, date: Date) {
+  slack = 1e-4 + 5e-6 * F64((year - 2000).abs())
+  (day, new_year) =
+    (model.julian_date(date.year, date.month, date.day), model.julian_date(year, 1, 1))
+  expect day >= new_year
+  expect model.passes(home, anomaly, day - slack, day + 1.0 + slack)
+  expect not model.passes(home, anomaly, new_year + slack, day - slack)
+}
+
+fn expect_shower(meteors: Meteors, expected: model.Shower) {
+  expect meteors.speed.is_near(expected.speed, 1e-3)
+  expect meteors.entry_speed.is_near(expected.entry_speed, 1e-3)
+
+  // The place of a minimum is less sure than its distance, and slow dust turns most with it.
+  radiant = meteors.radiant else panic("the drawn orbits differ by more than 1 m/s")
+  apart = (radiant.right_ascension - expected.right_ascension + 180.0).floor_mod(360.0) - 180.0
+  expect 0.0 <= radiant.right_ascension <= 360.0
+  expect (apart * expected.declination.to_radians().cos()).abs() < 0.005
+  expect radiant.declination.is_near(expected.declination, 0.005)
+}
+
+fn expect_the_models_report(home: Orbit, visitor: Orbit, limit: Limit, year: Year) {
+  found = surveyed([Body { ..planet_earth, orbit: home }, comet(visitor)], limit, 1024, year)
+  hints = approaches.between(Samples(visitor, 256), Samples(home, 256), limit)
+  minima =
+    model.listed(model.minima(visitor, home, hints.map(pair => (pair.first, pair.second))), limit)
+  expect found.size == minima.size
+
+  for approach in found {
+    // Two crossings tie, so their order is open.
+    minimum = minima
+        .filter(near => near.distance.is_near(approach.distance, 1e-9))
+        .first_where(
+          near => (near.first.sin() < 0.0) == approach.is_inbound
+            and model.radius(visitor, near.first)
+              .is_near(approach.from_sun, 1e-5 * approach.from_sun)
+        )
+      else panic(
+        "the model has an approach at this distance, on this leg and this far from the Sun"
+      )
+
+    passage = approach.passage else panic("the planet is Earth")
+    expect_earths_day(home, minimum.second, year, passage.date)
+    expect (passage.meteors is not none) == (minimum.distance <= limit)
+    if passage.meteors is some(meteors) {
+      expect_shower(meteors, model.shower(visitor, home, minimum))
+    }
+  }
+}
+
+test "the dates and the showers are the model's, for any Earth and any year" (
+  seed: u32,
+  year: Year,
+) {
+  var rng = random.new(seed)
+  expect_the_models_report(any_ellipse(edit rng), any_ellipse(edit rng), rng.float(), year)
+}
+
+test "so they are for the real Earth, however its plane is written" (seed: u32) {
+  var rng = random.new(seed)
+  node = 360.0 * rng.float() - 180.0
+  home = Orbit {
+    ..earth,
+    inclination: 0.002 * rng.float() - 0.001,
+    node,
+    argument: earth.argument - node,
+  }
+
+  expect_the_models_report(home, any_ellipse(edit rng), rng.float(), 1900 + rng.below(200))
 }
