@@ -92,7 +92,8 @@ pub fn Survey.farthest(self) -> F64 {
     aphelion = max(aphelion, 2.0 * planet.track.sketch.outline.ellipse.semi_major)
   }
 
-  max(@settings.reach(), 2.0 * perihelion) + aphelion
+  // The factor allows for rounding.
+  1.000001 * (max(@settings.reach(), 2.0 * perihelion) + aphelion)
 }
 
 // Returns a group's approaches by body and then by planet, in the order that they were entered.

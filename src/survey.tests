@@ -76,12 +76,28 @@ test "any two orbits that can be entered give finite answers" (home: Orbit, visi
   }
 }
 
-test "no approach is beyond the survey's bound" (home: Orbit, visitor: Orbit, limit: Limit) {
+fn expect_within_bound(home: Orbit, visitor: Orbit, limit: Limit) {
   catalog = Catalog.of([comet(visitor), Body { ..planet_earth, orbit: home }])
   survey = Survey(catalog, Settings { limit, density: 64, year: 2027 }) else panic("there's a pair")
   expect every approach in survey.approaches(0) {
     max(approach.distance, approach.from_sun) <= survey.farthest()
   }
+}
+
+test "no approach is beyond the survey's bound" (home: Orbit, visitor: Orbit, limit: Limit) {
+  expect_within_bound(home, visitor, limit)
+}
+
+test "nor does rounding put the longest ellipse's aphelion beyond it" {
+  longest = Orbit {
+    perihelion: 871_463.0,
+    eccentricity: 1.0.nextafter(0.0),
+    inclination: 1.34,
+    node: -24.0,
+    argument: 94.09717076931844,
+  }
+
+  expect_within_bound(longest, longest, 0.0)
 }
 
 test "each body is in one group, wherever the planets are in the catalog" {
