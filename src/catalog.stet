@@ -109,6 +109,11 @@ pub fn Builder.new() -> Builder { Builder {} }
 pub fn Builder.finish(take self) -> Catalog { take @catalog }
 
 pub fn Builder.add_line(edit self, line: [u8]) {
+  // A line that isn't refused adds a body, unless it has only spaces before any comment.
+  claim if succeeds {
+    @catalog.count == old @catalog.count + 1 or line.cut('#').0.utf8()?.is_blank() == true
+  }
+
   // A comment may be in any encoding, since old mail often is.
   (content, _) = line.cut('#')
   text = content.utf8() else fail Problem.not_utf8

@@ -100,6 +100,19 @@ fn search(rows: Sketch, columns: Sketch, limit: Limit) -> List<Estimate>? {
     beats_every_sample(found[0].pair, rows.outline, columns.outline)
   }
 
+  // Each dip is refined, and its minimum is kept if it's inside the limit.
+  claim if result is some(found) {
+    any floors.dips returned all_dips {
+      all_dips is some(dips) and every dip in dips {
+        refine_dip(
+          Curves { first: rows.outline.ellipse, second: columns.outline.ellipse },
+          rows.outline,
+          dip,
+        ) is some(minimum) and is_accounted_for(minimum, found, limit)
+      }
+    }
+  }
+
   // The rows that weren't searched for dips are all too far from every column to have one.
   claim if result is not none {
     any floors.dips(_, searched, _, highest) returned _ {
@@ -123,7 +136,15 @@ fn search(rows: Sketch, columns: Sketch, limit: Limit) -> List<Estimate>? {
   if dips.size > 1 and not dips.all(has_a_ridge) { return none }
 
   var minima = List<Estimate>()
-  for dip in dips { minima.push(try refine_dip(curves, rows.outline, dip)) }
+  for at, dip in dips {
+    invariant minima.size == at and every done in 0..at {
+      refine_dip(curves, rows.outline, dips[done]) is some(minimum)
+        and identical(minimum, minima[done])
+    }
+
+    minima.push(try refine_dip(curves, rows.outline, dip))
+  }
+
   found = try select(curves, minima, limit)
 
   // Rounding could put a minimum that's on a sampled pair a last bit above that pair.

@@ -44,19 +44,28 @@ test "that holds for any two orbits that can be entered" (
   expect agrees_or_declines(first, second, 64, limit)
 }
 
+// The proof is about the quick search's own samples, and this is about the careful search's.
 test "the closest approach is no farther than any sampled pair" (seed: u32) {
   var rng = random.new(seed)
-  (one, other) = (any_orbit(edit rng), Orbit { ..any_orbit(edit rng), eccentricity: 0.1 })
-  found = estimates(one, other, 64, 0.1) else return
-  closest = found[0].pair
-  (rows, columns) = (Samples(one, 64), Samples(other, 64))
-  curves = Curves { first: rows.ellipse, second: columns.ellipse }
-  expect closest == curves.pair(closest.first, closest.second)
-  expect every first in rows.anomalies {
-    every second in columns.anomalies {
-      closest.distance() <= curves.pair(first, second).distance()
+  density = [64, 64 + rng.below(200), 1024][rng.below(3)]
+  for _ in 0..100 {
+    (one, other) =
+      (any_orbit(edit rng), Orbit { ..any_orbit(edit rng), eccentricity: 0.5 * rng.float() })
+    found = estimates(one, other, density, 0.1) else continue
+    closest = found[0].pair
+    (rows, columns) = (Samples(one, density), Samples(other, density))
+    curves = Curves { first: rows.ellipse, second: columns.ellipse }
+    expect closest == curves.pair(closest.first, closest.second)
+    expect every row in 0..rows.count() {
+      every column in 0..columns.count() {
+        closest.distance_squared <= square(rows.position(row) - columns.position(column))
+      }
     }
+
+    return
   }
+
+  panic("it declined 100 pairs in a row")
 }
 
 test "it declines a tie, a minimum on a sampled pair and two long ellipses" {

@@ -16,8 +16,8 @@ fn sifted(rows: Outline, columns: Outline, reach_squared: F64) -> List<Bool> {
 }
 
 // Each row's squared distance from a finer sampling of the other curve, in a Frame's units.
-fn modeled_squares(rows: Orbit, columns: Orbit) -> List<F64> {
-  (coarse, fine) = (Samples(rows, 64), Samples(columns, 192))
+fn modeled_squares(rows: Orbit, columns: Orbit, density: Int = 64) -> List<F64> {
+  (coarse, fine) = (Samples(rows, density), Samples(columns, 3 * density))
   List.filled_by(coarse.count(), row => {
     squares = List.filled_by(fine.count(), column => {
       (coarse.position(row) - fine.position(column)).length_squared()
@@ -28,16 +28,27 @@ fn modeled_squares(rows: Orbit, columns: Orbit) -> List<F64> {
 }
 
 // Puts the reach right at one row's distance, where rounding matters most.
-fn loses_no_row(rows: Orbit, columns: Orbit, pick: Size) -> Bool {
-  squares = modeled_squares(rows, columns)
+fn loses_no_row(rows: Orbit, columns: Orbit, pick: Size, density: Int = 64) -> Bool {
+  squares = modeled_squares(rows, columns, density)
   reach_squared = squares[pick % squares.size]
-  near = sifted(outline_of(rows, 64), outline_of(columns, 64), reach_squared)
+  near = sifted(outline_of(rows, density), outline_of(columns, density), reach_squared)
   every row, square in squares { near[row] or square > reach_squared }
 }
 
 test "no row that's within reach is lost" (seed: u32, pick: Size) {
   var rng = random.new(seed)
   expect loses_no_row(any_orbit(edit rng), rounder(any_orbit(edit rng)), pick)
+}
+
+test "nor is it with more samples, which leave the columns less to spare" {
+  var rng = random.new(each(0..3))
+  density = each(65, 250, 1024)
+  expect loses_no_row(
+    any_orbit(edit rng),
+    rounder(any_orbit(edit rng)),
+    rng.below(density),
+    density,
+  )
 }
 
 test "nor is it for any orbits that can be entered" (rows: Orbit, columns: Orbit, pick: Size) {
