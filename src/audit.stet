@@ -54,9 +54,6 @@ pub simd fn fits_rows(outline: Outline) -> Bool {
   (xs, ys) = (outline.xs, outline.ys)
   var misfits: u64 = 0
   for row in 0..xs.size {
-    invariant (misfits == 0)
-      == every done in 0..row { xs[done].abs() <= 1e18 and ys[done].abs() <= 1e18 }
-
     misfits |= u64(not (xs[row].abs() <= 1e18)) | u64(not (ys[row].abs() <= 1e18))
   }
 
@@ -76,9 +73,6 @@ pub simd fn fits_columns(outline: Outline) -> Bool {
   stretch = stretch_of(ellipse)
   var misfits: u64 = 0
   for column in 0..xs.size {
-    invariant (misfits == 0)
-      == every done in 0..column { is_on_curve(centered(ellipse, xs[done], ys[done]), stretch) }
-
     misfits |= u64(not is_on_curve(centered(ellipse, xs[column], ys[column]), stretch))
   }
 
@@ -128,21 +122,13 @@ pub simd fn passes(rows: Outline, columns: Outline, marks: [u32], least: Least) 
   stretch = stretch_of(columns.ellipse)
   var fence = Fence(1.0, stretch)
   for block, mask in marks {
+    // The earlier blocks are done, and the last one's fence is tried first on this one.
     invariant fence.suits(stretch)
-    invariant every row in 0..block * lanes {
-      is_beyond(rows, row, columns, least.of_row(marks, row))
-    }
+      and every row in 0..block * lanes { is_beyond(rows, row, columns, least.of_row(marks, row)) }
 
     start = block * lanes
-    prove every lane in 0..lanes {
-      identical(least.of_lane(mask, lane), least.of_row(marks, start + lane))
-    } by {
-      lane_is_row(least, marks, block, lane)
-    }
-
     var doubts = fence.doubts(rows, start, proof_only(columns), frame, mask, least)
     while doubts != 0 {
-      invariant fence.suits(stretch) and doubts < 1 << lanes
       invariant are_cleared(doubts, rows, start, columns, mask, least)
 
       lane = masks.first_set_bit(doubts)

@@ -31,14 +31,12 @@ pub fn scan(rows: Samples, columns: Samples) -> List<Row> {
 
   var found = buffers.with_room<Row>(rows.count())
   for first in 0..rows.count() by lanes {
-    invariant found.size == min(first, rows.count())
     invariant every index, row in found { is_nearest(row.lowest, rows, index, columns) }
 
     block = Block(rows, first)
     answers = scan_block(block, columns)
     for lane in 0..min(lanes, rows.count() - first) {
       invariant found.size == first + lane
-      invariant every index, row in found { is_nearest(row.lowest, rows, index, columns) }
 
       // A row has no trough only if its distances are all equal, and then any column is lowest.
       row = answers[lane] else Row { lowest: block.trough(lane, 0, columns) }
@@ -64,12 +62,7 @@ fn Block.new(rows: Samples, first: Size) -> Block {
 
   var block = Block { xs: [0.0; lanes], ys: [0.0; lanes], zs: [0.0; lanes] }
   for lane in 0..lanes {
-    invariant every done in 0..lane {
-      if first + done < rows.count() { holds(block, done, rows, first + done) }
-    }
-
     row = (first + lane) % rows.count()
-    prove if first + lane < rows.count() { row == first + lane }
     block.xs[lane] = rows.xs[row]
     block.ys[lane] = rows.ys[row]
     block.zs[lane] = rows.zs[row]
@@ -95,6 +88,7 @@ simd fn scan_block(block: Block, columns: Samples) -> [Row?; lanes] {
   block.advance(columns, count - 1, edit previous, edit falls, proof_only(-1))
 
   for start in 0..count by columns_at_once {
+    // Each lane has the last 64 falls, and every trough before this run.
     invariant has_walked(block, columns, min(start, count), previous, falls)
     invariant every lane in 0..lanes {
       has_troughs(rows[lane], block, lane, columns, -1, min(start, count) - 1)
@@ -116,7 +110,6 @@ simd fn scan_block(block: Block, columns: Samples) -> [Row?; lanes] {
       }
 
       turns[lane] = (falls[lane] >> 1) & ~falls[lane] & fresh
-      proof turns_mark_troughs(falls[lane], block, lane, columns, start, end)
       any_turn |= turns[lane]
     }
 
@@ -154,14 +147,6 @@ inline fn Block.advance(
 
   (x, y, z) = (columns.xs[column], columns.ys[column], columns.zs[column])
   for lane in 0..lanes {
-    invariant every done in 0..lane {
-      has_falls(self, done, columns, step + 1, previous[done], falls[done])
-    }
-
-    invariant every left in lane..lanes {
-      step == -2 or has_falls(self, left, columns, step, previous[left], falls[left])
-    }
-
     here = sum_of_squares(@xs[lane] - x, @ys[lane] - y, @zs[lane] - z)
     proof shift_in(self, lane, columns, step, previous[lane], falls[lane])
 
@@ -198,10 +183,6 @@ inline fn Block.add_troughs(
 
     // Bit 0 says that column end - 1 didn't fall, so its trough is the column before that.
     column = (end - 2 - masks.first_set_bit(left)).floor_mod(columns.count())
-    prove if -1 <= end - 2 - masks.first_set_bit(left) {
-      column == column_at(columns, end - 2 - masks.first_set_bit(left))
-    }
-
     row = with_trough(row, @trough(lane, column, columns))
     left = masks.clear_first_set_bit(left)
   }

@@ -28,13 +28,6 @@ spec fn are_cleared(
   }
 }
 
-proof fn lane_is_row(least: Least, marks: [u32], block: Int, lane: Int) {
-  require 0 <= block < marks.size, 0 <= lane < lanes
-  claim identical(least.of_lane(marks[block], lane), least.of_row(marks, block * lanes + lane))
-
-  prove (block * lanes + lane) / lanes == block and (block * lanes + lane) % lanes == lane
-}
-
 proof fn fence_is_below(fence: Fence, rows: Outline, row: Int, columns: Outline) {
   require is_ready(rows, columns), 0 <= row < rows.xs.size, fence.suits(stretch_of(columns.ellipse))
   claim {

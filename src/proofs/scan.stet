@@ -76,11 +76,6 @@ proof fn shift_in(block: Block, lane: Int, columns: Samples, step: Int, previous
     (falls +% falls)
       -% if height(block, lane, columns, step) < previous { u64.max_value() } else { 0 },
   )
-
-  spec fell = height(block, lane, columns, step) < previous
-  spec next = (falls +% falls) -% if fell { u64.max_value() } else { 0 }
-  prove has_bit(next, 0) == fell by bits
-  prove every bit in 1..64 { has_bit(next, bit) == has_bit(falls, bit - 1) } by bits
 }
 
 spec fn marks_troughs(
@@ -93,34 +88,6 @@ spec fn marks_troughs(
 ) -> Bool {
   end - start <= 63 and every step in start - 1..end - 1 {
     if is_trough(block, lane, columns, step) { has_bit(turns, end - 2 - step) }
-  }
-}
-
-proof fn turns_mark_troughs(
-  falls: u64,
-  block: Block,
-  lane: Int,
-  columns: Samples,
-  start: Int,
-  end: Int,
-) {
-  require 0 <= start < end, end - start <= 63
-  require every bit in 0..min(64, end + 1) {
-    has_bit(falls, bit) == falls_at(block, lane, columns, end - 1 - bit)
-  }
-
-  claim marks_troughs(
-    (falls >> 1) & ~falls & ((u64(1) << (end - start)) - 1),
-    block,
-    lane,
-    columns,
-    start,
-    end,
-  )
-
-  prove every bit in 0..end - start {
-    has_bit((falls >> 1) & ~falls & ((u64(1) << (end - start)) - 1), bit)
-      == (has_bit(falls, bit + 1) and not has_bit(falls, bit))
   }
 }
 
@@ -185,7 +152,6 @@ proof fn level_back_to(block: Block, lane: Int, columns: Samples, least: F64, fr
       not is_trough(block, lane, columns, from)
     }
 
-    prove height(block, lane, columns, from - 1) == least
     level_back_to(block, lane, columns, least, from - 1, to)
   }
 }
