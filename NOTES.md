@@ -8,7 +8,10 @@
   between them by more than a billionth of the outer point's distance from the Sun. So two orbits
   that stay equally far apart all the way round get one entry, at an arbitrary place.
 - SPEC.md says that every point is compared with every point, so the program does that, though it
-  takes three quarters of the time. May it skip stretches of orbit that are plainly far apart?
+  takes two thirds of the time. May it skip stretches of orbit that are plainly far apart?
+- Sampling can't see a dip whose rim is within a sample or two of its bottom, so rule 3 can fail for
+  one that shallow (README.md has the rate). Is that acceptable, or should such a dip count as a
+  separate approach, which would take a search that doesn't go by samples?
 
 ## Rules that must always hold
 1. The closest approach that's reported is never farther than the best sampled pair of points.

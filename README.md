@@ -62,22 +62,27 @@ Both searches compare every sample of one orbit with every sample of the other, 
 refine each promising dip.
 
 - The quick search (src/quick.stet) compares the pairs in bytes, always rounding toward nearness,
-  and refines by Newton's method. Its answer is used only if each dip is a smooth bowl, and its
-  errors are too small to change a printed digit, a date or the order of the entries.
+  and refines by Newton's method. Its answer is used only if each dip is a smooth bowl, its errors
+  are too small to change a printed digit, a date or the order of the entries whichever orbit is the
+  planet (src/choice.stet), and an audit confirms that no pair of samples is nearer
+  (src/audit.stet).
 - The careful search (src/approaches.stet) compares them in full precision, and takes all the other
-  pairs: about 1 in 1,000 of a real catalog's, and those that tie, coincide or both have e above 0.5.
+  pairs: about 1 in 1,000 of a real catalog's, and those that tie, coincide or both have e above
+  0.5.
 
 ## Tolerance and speed
 
 - Swapping two orbits changes their printed distance by nothing: the tolerance is 0.
 - In tests, distances are within 0.000000001 AU of a model's, before they're rounded for printing.
-- A dip whose rim is within a sample or two of its bottom can be missed as a second entry. That
-  happened to 1 of 40,000 random pairs, and more samples found it.
+- A dip whose rim is within a sample or two of its bottom can be missed as a second entry. Of 40,000
+  random pairs, that happened to 95 at 64 samples, 7 at 256 and none at the default, though it has
+  been seen there once.
 - With a limit of 10^14 AU, rounding once gave two needle-thin ellipses extra entries, in 700,000
   extreme pairs.
-- On four cores, 40,000 orbits against eight planets take about 1.6 s with AVX-512, or 3.2 s with
-  AVX2, and 12 MB. Three quarters of that is comparing the samples, at 0.01 ns a pair. The careful
-  search takes 0.2 to 0.4 ns.
+- On four cores, 40,000 orbits against eight planets take 0.7 to 1.8 s with AVX-512, depending on
+  the machine, or twice that with AVX2, and 12 MB. Two thirds of that is comparing the samples, at
+  0.01 ns a pair, and a tenth is the checks that the proofs rest on. The careful search takes 0.2 to
+  0.4 ns a pair.
 - At 65536 samples, two ordinary orbits take 0.1 s, or a second or two if they need the careful
   search, and the two longest ellipses 50 s.
 - Rows are printed as they're found. If the limit or the orbits run to thousands of AU, all the rows
@@ -85,34 +90,55 @@ refine each promising dip.
 
 ## What's proved, and what's tested
 
-Proved of the quick search, whenever it answers:
-- Swapping two different orbits gives the same number of approaches, at exactly the same distances.
-- Of the minima that it has refined, it puts the lowest first, keeps all those inside the limit, and
-  keeps no other.
+The numbers are those of the rules in NOTES.md. Each proof is about runs that finish, and counts the
+rounding of floats. The proofs of rules 1 to 3 end at the approaches that `choice.find` returns for
+two orbits, whichever search answers. Taking those to the printed tables is only tested.
 
-Only tested: that its byte comparison loses no near sample, that it finds every minimum just once,
-that its closest approach is no farther than any sampled pair, and that it prints what the careful
-search would. Tests compare whole reports with a plain version's (src/plain.tests) on generated
-orbits, and with a saved checksum on 40,000.
+Where the quick search is *checked on every call*, it's proved that an answer which fails the check
+is never used. The careful search then takes the pair.
 
-Proved of the careful search, for every run that finishes:
-- Refinement never ends farther apart than it began, and the search's closest approach is no farther
-  than the nearest pair that the scan reports. That the scan reports the nearest of all the pairs is
-  only tested, against a plain version, bit for bit.
-- Swapping two orbits gives the same number of approaches, at exactly the same distances.
-- Each refined minimum inside the limit is kept, unless the ridge test says that it's the same as
-  one that's kept. No entry after the closest is outside the limit or, by that test, the same as an
-  earlier one. Finding the minima, and the ridge test itself, are only tested: against a model with
-  a formula for the distance to a circle, and on orbits that touch, coincide or lie in one plane.
+1. **The closest approach is no farther than any pair of the samples that its search compared.**
+   - This is proved of the careful search, from its vector scan on. So is that its refinement never
+     ends farther apart than it began.
+   - For the quick search, both are checked on every call. The audit is proved to pass an answer
+     only if no pair of samples is nearer.
+   - Only tested: that the samples cover their ellipses, that the quick search's samples and its
+     frame of reference give the careful search's distances but for rounding, and that the reported
+     distance is that of two real points.
+2. **Swapping two orbits gives as many approaches, at exactly the same distances.** This is proved,
+   including that the same search answers. Only tested: that the program prepares an orbit in the
+   same way, and asks the same question, for a planet as for a comet. The rule covers swapping two
+   lines' kinds or their elements. Renaming Earth can change which search answers, and then rule 7
+   applies.
+3. **Two approaches inside the limit get two entries, and one never gets two.**
+   - No entry after the closest is outside the limit or, by the ridge test, the same as an earlier
+     one. This is proved of the careful search, and checked on every call of the quick one.
+   - It's proved that the quick search refines each dip that it finds, and that both keep each
+     refined minimum inside the limit, unless the ridge test says that it's one they already have.
+   - That the byte comparison leaves out no row with a sample under the search's ceiling is checked
+     on every call, by the audit.
+   - Only tested: finding the dips, the bounds that drop them, and the ridge test itself. A model
+     (src/model.tests) is set beside two eccentric orbits, with a limit just above and just below
+     each minimum. There are also tests of approaches exactly at the limit, and of orbits that
+     touch, coincide or lie in one plane. A very shallow dip can be missed, as described above.
+4. **Dates.** It's proved that an approach has a date just when its planet is Earth. That the date
+   is on the calendar is checked on every call. That Earth is there on that day is only tested:
+   against the equinoxes and solstices of 2000, and against a model for drawn Earths of any tilt, in
+   any year.
+5. **Showers.** It's proved that an approach to Earth has meteors just when it's inside the limit,
+   which reaches 10^-12 AU farther than it says. Their radiant and speed are only tested, against
+   the model and four known showers.
+6. **Reading.** It's proved that a line is refused or adds a body, unless it's blank or a comment.
+   Each element's range is checked on every call. The values that are read, and the line numbers,
+   are only tested.
+7. **That the quick search prints what the careful one would is only tested,** and its error margins
+   are measured. Tests compare whole reports with a plain version's (src/plain.tests) on generated
+   orbits, and with a saved checksum on 40,000. test/agreement.stet compares the searches at 64 to
+   4096 samples. It fails if an error uses more than 0.6 of its margin, or if the quick search
+   declines more than 1 in 200 ordinary pairs at the default.
 
-Proved of both: an approach has a date just when its planet is Earth, and then has meteors just when
-it's inside the limit.
-
-Checked on every call: each date is a real day of the calendar, and each element is in its range.
-
-Only tested: that the date, the radiant and the speed are the right ones, against the equinoxes and
-solstices of 2000 and four known showers; reading the orbits; and the printed tables. That the
-search always ends is only tested too.
+That the search always ends is only tested too.
 
 Run the scripts with `stet test --thorough --scripts`. Without `--thorough` they get a development
-build, which is too slow for the large ones.
+build, which is too slow for the large ones. After a change to either search, also run
+slow/agreement.sh, which compares two million pairs, at up to 65536 samples, in two minutes.

@@ -113,7 +113,8 @@ fn search(rows: Sketch, columns: Sketch, limit: Limit) -> List<Estimate>? {
     }
   }
 
-  // The rows that weren't searched for dips are all too far from every column to have one.
+  // A row that wasn't searched for dips has no column under the ceiling. That the ceiling is high
+  // enough is only tested.
   claim if result is not none {
     any floors.dips(_, searched, _, highest) returned _ {
       every row in 0..rows.outline.xs.size {
