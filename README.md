@@ -91,8 +91,8 @@ refine each promising dip.
 ## What's proved, and what's tested
 
 The numbers are those of the rules in NOTES.md. Each proof is about runs that finish, and counts the
-rounding of floats. The proofs of rules 1 to 3 end at the approaches that `choice.find` returns for
-two orbits, whichever search answers. Taking those to the printed tables is only tested.
+rounding of floats. The proofs of rules 1 to 3 end, at the latest, at the approaches that
+`choice.find` returns for two orbits. Taking those to the printed tables is only tested.
 
 Where the quick search is *checked on every call*, it's proved that an answer which fails the check
 is never used. The careful search then takes the pair.
@@ -115,6 +115,7 @@ is never used. The careful search then takes the pair.
      one. This is proved of the careful search, and checked on every call of the quick one.
    - It's proved that the quick search refines each dip that it finds, and that both keep each
      refined minimum inside the limit, unless the ridge test says that it's one they already have.
+     Those proofs end inside each search.
    - That the byte comparison leaves out no row with a sample under the search's ceiling is checked
      on every call, by the audit.
    - Only tested: finding the dips, the bounds that drop them, and the ridge test itself. A model
