@@ -88,6 +88,15 @@ test "a mistake is reported with its file and line, and nothing is printed" with
   })
 }
 
+test "a comment doesn't hide the next line if they end with CR alone" with scenarios {
+  with_tool(() => {
+    expect run_command(
+      "earth halley - --samples 64",
+      input: "# planets\r" + mars.replace("\n", "\r"),
+    ) == run_command("earth halley mars --samples 64")
+  })
+}
+
 test "there has to be something to compare" with scenarios {
   with_tool(() => {
     expect run_command(each("", "earth mars", "halley"), input: "")
