@@ -97,6 +97,47 @@ test "a comment doesn't hide the next line if they end with CR alone" with scena
   })
 }
 
+table LineEnd | text: Str {
+  lf          | "\n"
+  cr_lf       | "\r\n"
+  cr          | "\r"
+}
+
+// A line as a member might write it. A comment may look like an orbit.
+data WrittenLine { has_orbit: Bool, has_comment: Bool, end: LineEnd }
+
+type Document = List<WrittenLine> where it.size <= 8
+
+// Each orbit is named for its line. No line is empty, since CR and then LF would be one line end.
+fn written(lines: [WrittenLine]) -> Text {
+  var text = ""
+  for index, line in lines {
+    text.add(if line.has_orbit { halley.trim().replace("1P/Halley", "N{index}") } else { " " })
+    if line.has_comment { text.add("# {mars.trim()}") }
+    text.add(line.end.text)
+  }
+
+  text
+}
+
+test "every orbit is read, and every line is counted, however the lines end" (lines: Document)
+    with scenarios {
+  var names: List<Text> = ["1P/Halley"]
+  for index, line in lines {
+    if line.has_orbit { names.push("N{index}") }
+  }
+
+  with_tool(() => {
+    printed = run_command("earth halley - --samples 64 --limit 0", input: written(lines)).stdout
+    expect printed.lines()
+        .filter(row => row.contains(" Earth      0.063814 "))
+        .map(row => "{row.cut(' ').0}")
+      == names
+    expect run_command("earth halley -", input: written(lines) + "comet X q=1")
+      == refused(1, "standard input, line {lines.size + 1}: e= is missing")
+  })
+}
+
 test "there has to be something to compare" with scenarios {
   with_tool(() => {
     expect run_command(each("", "earth mars", "halley"), input: "")
