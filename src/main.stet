@@ -32,9 +32,12 @@ type Failure = bad_orbits(Text) | read_failed(Text) | write_failed(Text)
 
 fn read_orbits(edit builder: Builder, file: cli.File?) {
   var line_number = 0
-  io.reader_or_stdin(file?.path()).each_line(line => {
-    line_number += 1
-    builder.add_line(line)
+  io.reader_or_stdin(file?.path()).each_line(text => {
+    // The reader splits at LF and CR LF, but a CR alone ends a line too.
+    for line in text.split('\r') {
+      line_number += 1
+      builder.add_line(line)
+    }
   }) catch e {
     source = if file is some(named) { named.text() } else { "standard input" }
     match e {
