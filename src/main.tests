@@ -97,6 +97,13 @@ test "a comment doesn't hide the next line if they end with CR alone" with scena
   })
 }
 
+test "Earth is still Earth where mail has put no-break spaces after its name" with scenarios {
+  with_tool(() => {
+    expect run_command("- halley --samples 64", input: earth.replace("Earth", "Earth\u{a0} \u{a0}"))
+      == run_command("earth halley --samples 64")
+  })
+}
+
 table LineEnd | text: Str {
   lf          | "\n"
   cr_lf       | "\r\n"
