@@ -1,3 +1,5 @@
+import random
+
 fn read_lines(text: Str) -> Catalog {
   var builder = Builder()
   for line in text.lines() { builder.add_line(line) }
@@ -30,6 +32,28 @@ test "any orbit that's written out reads back the same" (kind: Kind, orbit: Orbi
   line = "{kind.name} X q={orbit.perihelion} e={orbit.eccentricity} i={orbit.inclination}"
     + " node={orbit.node} peri={orbit.argument}"
   expect read_lines(line) == Catalog.of([Body { kind, name: "X", orbit }])
+}
+
+// Unicode's White_Space characters, but for LF and CR.
+const spaces = "\t\u{b}\u{c} \u{85}\u{a0}\u{1680}\u{2000}\u{2001}\u{2002}\u{2003}\u{2004}\u{2005}"
+  + "\u{2006}\u{2007}\u{2008}\u{2009}\u{200a}\u{2028}\u{2029}\u{202f}\u{205f}\u{3000}"
+
+// Returns a run of one to three spaces of any kind.
+fn any_gap(edit rng: random.Rng) -> Text {
+  kinds = spaces.char_list()
+  var gap = ""
+  for _ in 0..=rng.below(3) { gap.push_char(kinds[rng.below(kinds.size)]) }
+  gap
+}
+
+test "a line reads the same with any spaces around its words" (seed: u32) {
+  var rng = random.new(seed)
+  name = each("Earth", "C/1861 G1 Thatcher", "Honda-Mrkos-Pajdu\u{161}\u{e1}kov\u{e1}")
+  line = "planet {name} q=1 e=0.5 i=2 node=3 peri=4"
+  var spaced = any_gap(edit rng)
+  for word in line.split(' ') { spaced.add("{word}{any_gap(edit rng)}") }
+  expect read_lines(spaced) == read_lines(line)
+  expect read_lines(spaced).name(0) == name
 }
 
 test "only a comment may be in another encoding" {
