@@ -28,6 +28,8 @@
   least one planet, and one comet or asteroid.
 - A name may have spaces, but not `=` or `#`, and can be used only once, whatever its case. Earth's
   name may be in any case.
+- Any of Unicode's spaces, such as the no-break ones in mail, is a space. A run of them in a name is
+  read as one plain space.
 - Elements may come in any order. Their names are in lower case, so `Q=` is refused.
 - The first mistake in the orbits ends the run, and nothing is printed but its message.
 - An approach that's exactly at the limit is inside it. So that rounding can't put one outside, the

@@ -151,15 +151,16 @@ type Values = [F64?; 6]
 
 // The name runs from the kind to the first element, so it may have spaces.
 fn parse_line(text: Str, edit name: Text) -> (Kind, Orbit) {
-  var words = text.words()
-  first = words.next() else panic("the line isn't blank")
+  // Mail often has no-break spaces where its writer typed plain ones.
+  words = unicode.words(text)
+  first = words.first() else panic("the line isn't blank")
   kind = Kind.from_name(first)
     else Kind.from_name(first.lower_ascii())
     else fail Problem.unknown_kind(first)
 
   name.clear()
   var values: Values = [none; 6], is_in_name = true
-  while words.next() is some(word) {
+  for word in words[1..] {
     (label, number) = word.cut('=')
     is_in_name = is_in_name and number is none
     if is_in_name {

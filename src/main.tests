@@ -1,5 +1,6 @@
 // These tests run the real main on a simulated machine.
 import random
+import unicode
 import server/scenarios { CommandResult, run_command, start_command }
 import ./catalog { Body }
 import ./fixtures { any_orbit }
@@ -186,8 +187,11 @@ fn expect_plain_report(bodies: [Body], limit: F64, density: Int = 64, year: Int 
       + " node={signed(node)} peri={signed(argument)}"
   })
 
+  // A name is read with one plain space between its words.
+  names = bodies.map(body => unicode.words(body.name).join(" "))
+  as_read = List.filled_by(bodies.size, index => Body { ..bodies[index], name: names[index] })
   expect run_command("--limit {limit} --samples {density} --year {year}", input: lines.join("\n"))
-    == CommandResult { stdout: plain.report(bodies, Settings { limit, density, year }) }
+    == CommandResult { stdout: plain.report(as_read, Settings { limit, density, year }) }
 }
 
 const home = Body { kind: :planet, name: "Earth", orbit: fixtures.earth }
