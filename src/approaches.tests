@@ -46,6 +46,12 @@ test "orbits that touch have one approach" {
   expect are_near(distances(touching, unit_circle, 0.05), [0.0])
 }
 
+test "so do two that are nearly parabolas, and touch at perihelion" {
+  flat = Orbit { perihelion: 1.0, eccentricity: 0.9999999999999 }
+  tilted = Orbit { perihelion: 1.0, eccentricity: 0.999999999999999, inclination: 1.0 }
+  expect between(sampled(tilted, 1024), sampled(flat, 1024), 0.1).size == 1
+}
+
 test "orbits that are equally far apart all the way round have one approach" {
   circle = Orbit { perihelion: 1.02, inclination: each(0.0, 180.0), argument: each(0.0, 10.0) }
   expect are_near(distances(circle, unit_circle, 0.05), [0.02])
