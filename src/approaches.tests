@@ -52,6 +52,23 @@ test "so do two that are nearly parabolas, and touch at perihelion" {
   expect between(sampled(tilted, 1024), sampled(flat, 1024), 0.1).size == 1
 }
 
+// Two orbits with one perihelion, in planes that cross along their major axes, meet there. Their
+// far ends are well outside the limit, since one orbit is several times as long as the other.
+test "so do any two with the same perihelion, however long they are" (seed: u32) {
+  var rng = random.new(seed)
+  perihelion = 10.0.pow(12.0 * rng.float() - 6.0)
+  shortfall = 10.0.pow(-15.0 * rng.float().sqrt())
+  shorter = Orbit { perihelion, eccentricity: 1.0 - shortfall, node: 360.0 * rng.float() }
+  longer = Orbit {
+    ..shorter,
+    eccentricity: 1.0 - max(shortfall * 10.0.pow(-1.0 - 3.0 * rng.float()), F64.epsilon() / 2.0),
+    inclination: 1.0 + 178.0 * rng.float(),
+  }
+
+  found = between(sampled(longer, 64), sampled(shorter, 64), 0.1 * perihelion)
+  expect are_near(found.map(pair => pair.distance() / perihelion), [0.0])
+}
+
 test "orbits that are equally far apart all the way round have one approach" {
   circle = Orbit { perihelion: 1.02, inclination: each(0.0, 180.0), argument: each(0.0, 10.0) }
   expect are_near(distances(circle, unit_circle, 0.05), [0.02])
