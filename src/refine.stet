@@ -3,7 +3,10 @@
 // Where two orbits run side by side, their distance forms a long, narrow valley over the two
 // anomalies. So this drops to the valley's floor by moving the second point alone, and then
 // searches along the floor by moving the first.
-import ./orbit { Ellipse, Point, Square, Vector, sum_of_squares }
+//
+// Each step wraps its anomaly. A point can go right round a long ellipse, and near 2 pi the floats
+// are too far apart to find a minimum at its perihelion.
+import ./orbit { Ellipse, Point, Square, Vector, sum_of_squares, wrapped }
 
 // A point on each of two ellipses, by their anomalies.
 pub data Pair { first: F64, second: F64, distance_squared: Square }
@@ -27,8 +30,8 @@ pub fn Curves.refine(self, start: Pair, longest_step: F64) -> Pair {
   var best = @slide(start), step = longest_step
   loop {
     change = step * @first.stride(best.first)
-    ahead = @floor_at(best.first + change, best.second)
-    behind = @floor_at(best.first - change, best.second)
+    ahead = @floor_at(wrapped(best.first + change), best.second)
+    behind = @floor_at(wrapped(best.first - change), best.second)
     lower = if behind.distance_squared < ahead.distance_squared { behind } else { ahead }
     rise = max(ahead.distance_squared, behind.distance_squared) - best.distance_squared
     if lower.distance_squared < best.distance_squared {
@@ -62,7 +65,7 @@ fn Curves.slide(self, start: Pair) -> Pair {
   var best = start
   var step = newton_step(@second.point(start.second), target, @second.stride(start.second))
   while step.expected_gain() > rounding_noise(best, from_sun) {
-    second = best.second + step.change
+    second = wrapped(best.second + step.change)
     point = @second.point(second)
     tried = Pair { first: start.first, second, distance_squared: square(point.position - target) }
     if tried.distance_squared < best.distance_squared {
