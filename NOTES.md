@@ -10,8 +10,11 @@
 - SPEC.md says that every point is compared with every point, so the program does that, though it
   takes two thirds of the time. May it skip stretches of orbit that are plainly far apart?
 - Sampling can't see a dip whose rim is within a sample or two of its bottom, so rule 3 can fail for
-  one that shallow (README.md has the rate). Is that acceptable, or should such a dip count as a
-  separate approach, which would take a search that doesn't go by samples?
+  one that narrow, and it can be the closer of two (README.md has the rates). At the default,
+  `q=0.990085 e=0.973266 i=0.2496 node=51.8787 peri=355.9826` gets its shower of 2027-11-11, but not
+  that of 2027-11-07, whose rim is 660 km high. `--samples 2048` lists both. Is that acceptable, or
+  should such a dip count as a separate approach, which would take a search that doesn't go by
+  samples?
 
 ## Rules that must always hold
 1. The closest approach that's reported is never farther than the best sampled pair of points.
@@ -29,13 +32,14 @@
 - A name may have spaces, but not `=` or `#`, and can be used only once, whatever its case. Earth's
   name may be in any case.
 - Any of Unicode's spaces, such as the no-break ones in mail, is a space. A run of them in a name is
-  read as one plain space.
+  read as one plain space. A character with no width, such as U+200B, stays part of the name.
 - Elements may come in any order. Their names are in lower case, so `Q=` is refused.
 - The first mistake in the orbits ends the run, and nothing is printed but its message.
 - An approach that's exactly at the limit is inside it. So that rounding can't put one outside, the
   limit reaches 10^-12 AU (15 cm) farther than it says.
 - Approaches are listed by body and then by planet, in the order entered, and then nearest first.
   Showers are listed by date.
+- An approach that's exactly at perihelion or aphelion may be called either inbound or outbound.
 - A date is Earth's first passage from January 1 of the year on. Earth misses six hours' worth of
   its orbit in a common year, and an approach there gets January 1 of the next year.
 - Dust that moves at under 1 m/s relative to Earth has no radiant, and shows `-` for RA and Dec.

@@ -73,12 +73,16 @@ refine each promising dip.
 ## Tolerance and speed
 
 - Swapping two orbits changes their printed distance by nothing: the tolerance is 0.
-- In tests, distances are within 0.000000001 AU of a model's, before they're rounded for printing.
-- A dip whose rim is within a sample or two of its bottom can be missed as a second entry. Of 40,000
-  random pairs, that happened to 95 at 64 samples, 7 at 256 and none at the default, though it has
-  been seen there once.
-- With a limit of 10^14 AU, rounding once gave two needle-thin ellipses extra entries, in 700,000
-  extreme pairs.
+- In tests, distances are within 0.000000001 AU of a model's, before they're rounded for printing,
+  unless a dip is missed.
+- A dip whose rim is within a sample or two of its bottom can be missed. Of 40,000 random pairs,
+  that happened to 95 at 64 samples, 7 at 256 and none at the default. It's commoner for an orbit
+  that grazes the planet's, in nearly its plane: 1 in 15 of those at 64 samples, and 1 in 270 at the
+  default. Give such an orbit more `--samples`.
+- The dip that's missed can be the closer of two. Against Earth, that has made a closest distance
+  too large by 0.00004 AU at 64 samples, and by 0.0000002 AU at the default.
+- Rounding can give two needle-thin ellipses extra entries at their far ends. That has been seen
+  only billions of AU from the Sun, or for two orbits that are all but identical.
 - On four cores, 40,000 orbits against eight planets take 0.7 to 1.8 s with AVX-512, depending on
   the machine, or twice that with AVX2, and 12 MB. Two thirds of that is comparing the samples, at
   0.01 ns a pair, and a tenth is the checks that the proofs rest on. The careful search takes 0.2 to
@@ -87,6 +91,7 @@ refine each promising dip.
   search, and the two longest ellipses 50 s.
 - Rows are printed as they're found. If the limit or the orbits run to thousands of AU, all the rows
   are kept until the end, since a late one could widen a column.
+- Each planet takes 0.1 MB at the default, so enter a long list as comets or asteroids.
 
 ## What's proved, and what's tested
 
@@ -112,7 +117,9 @@ is never used. The careful search then takes the pair.
    applies.
 3. **Two approaches inside the limit get two entries, and one never gets two.**
    - No entry after the closest is outside the limit or, by the ridge test, the same as an earlier
-     one. This is proved of the careful search, and checked on every call of the quick one.
+     one. This is proved of the careful search, and checked on every call of the quick one. The
+     ridge test asks whether the distance rises between two entries, so it passes a repeat if
+     refinement stopped short of the bottom. That it reaches the bottom is only tested.
    - It's proved that the quick search refines each dip that it finds, and that both keep each
      refined minimum inside the limit, unless the ridge test says that it's one they already have.
      Those proofs end inside each search.
@@ -122,16 +129,16 @@ is never used. The careful search then takes the pair.
      (src/model.tests) is set beside two eccentric orbits, with a limit just above and just below
      each minimum. There are also tests of approaches exactly at the limit, and of orbits that
      touch, coincide or lie in one plane. A very shallow dip can be missed, as described above.
-4. **Dates.** It's proved that an approach has a date just when its planet is Earth. That the date
-   is on the calendar is checked on every call. That Earth is there on that day is only tested:
-   against the equinoxes and solstices of 2000, and against a model for drawn Earths of any tilt, in
-   any year.
+4. **Dates.** It's proved that an approach has a date just when its planet is Earth, though knowing
+   Earth by its name is only tested. That the date is on the calendar is checked on every call. That
+   Earth is there on that day is only tested: against the equinoxes and solstices of 2000, and
+   against a model for drawn Earths of any tilt, in any year.
 5. **Showers.** It's proved that an approach to Earth has meteors just when it's inside the limit,
    which reaches 10^-12 AU farther than it says. Their radiant and speed are only tested, against
    the model and four known showers.
 6. **Reading.** It's proved that a line is refused or adds a body, unless it's blank or a comment.
-   Each element's range is checked on every call. The values that are read, and the line numbers,
-   are only tested.
+   Each element's range is checked on every call. Only tested: cutting a file into lines, their
+   numbers, that a good line is accepted, and the values that are read.
 7. **That the quick search prints what the careful one would is only tested,** and its error margins
    are measured. Tests compare whole reports with a plain version's (src/plain.tests) on generated
    orbits, and with a saved checksum on 40,000. test/agreement.stet compares the searches at 64 to
