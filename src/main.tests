@@ -98,6 +98,44 @@ test "a comment doesn't hide the next line if they end with CR alone" with scena
   })
 }
 
+test "nor does it if they end as a word processor's do" with scenarios {
+  with_tool(() => {
+    input = earth
+      + "# May\u{2028}"
+      + halley.replace("1P/", "")
+      + "# August\u{b}"
+      + "comet Swift-Tuttle q=0.959516 e=0.963226 i=113.4538 node=139.3812 peri=152.9822\n"
+      + "# April\u{85}comet Thatcher q=0.9207 e=0.983465 i=79.7733 node=31.8674 peri=213.4496\n"
+    expect run_command("--year 2027", input: input) == CommandResult {
+      stdout: """
+        Closest approaches
+        Body          Planet  Distance AU  From Sun AU  Leg       Earth passes  Day
+        Halley        Earth      0.063814        0.986  outbound  2027-05-08    128
+        Swift-Tuttle  Earth      0.000440        1.014  outbound  2027-08-12    224
+        Thatcher      Earth      0.002005        1.003  inbound   2027-04-22    112
+
+        Possible showers, within 0.1 AU of Earth's orbit
+        Date        Day  Body          Distance AU  RA deg  Dec deg  Speed km/s  Entry km/s
+        2027-04-22  112  Thatcher         0.002005   272.0     33.5        47.1        48.4
+        2027-05-08  128  Halley           0.063814   338.3      1.4        66.5        67.4
+        2027-08-12  224  Swift-Tuttle     0.000440    45.8     57.7        59.4        60.4
+
+        """,
+    }
+  })
+}
+
+test "a mistake after such lines has the right number" with scenarios {
+  with_tool(() => {
+    input = earth.replace("\n", "\u{2029}")
+      + "# a comment\u{c}"
+      + halley.replace("\n", "\r\n")
+      + "# another\u{2028}comet Open q=1 e=1.5 i=0 node=0 peri=0\n"
+    expect run_command("--year 2027", input: input)
+      == refused(1, "standard input, line 5: {Problem.not_an_ellipse.message()}")
+  })
+}
+
 test "Earth is still Earth where mail has put no-break spaces after its name" with scenarios {
   with_tool(() => {
     expect run_command("- halley --samples 64", input: earth.replace("Earth", "Earth\u{a0} \u{a0}"))
