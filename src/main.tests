@@ -143,10 +143,16 @@ test "Earth is still Earth where mail has put no-break spaces after its name" wi
   })
 }
 
-table LineEnd | text: Str {
-  lf          | "\n"
-  cr_lf       | "\r\n"
-  cr          | "\r"
+// Each way that Unicode has to force a new line.
+table LineEnd         | text: Str {
+  lf                  | "\n"
+  cr_lf               | "\r\n"
+  cr                  | "\r"
+  vertical_tab        | "\u{b}"
+  form_feed           | "\u{c}"
+  next_line           | "\u{85}"
+  line_separator      | "\u{2028}"
+  paragraph_separator | "\u{2029}"
 }
 
 // A line as a member might write it. A comment may look like an orbit.
@@ -181,6 +187,31 @@ test "every orbit is read, and every line is counted, however the lines end" (li
       == names
     expect run_command("earth halley -", input: written(lines) + "comet X q=1")
       == refused(1, "standard input, line {lines.size + 1}: e= is missing")
+  })
+}
+
+test "two line ends in a row count as two, unless they're CR and LF" with scenarios {
+  (one, other) = (each(LineEnd.all), each(LineEnd.all))
+  line = if one is :cr and other is :lf { 2 } else { 3 }
+  with_tool(() => {
+    expect run_command("", input: "# a comment{one.text}{other.text}comet X q=1")
+      == refused(1, "standard input, line {line}: e= is missing")
+  })
+}
+
+// The first two have a byte 0x85 in UTF-8, and the others are Windows-1252's ellipsis and Latin-1's
+// e with an acute accent.
+test "a comment in any encoding runs to the end of its line, and no farther" with scenarios {
+  other = each(
+    copy "\u{c5}".bytes,
+    copy "\u{2005}".bytes,
+    List.filled(1, u8(0x85)),
+    List.filled(1, u8(0xE9)),
+  )
+  input = concat(["# ", other, "moon", other, each(LineEnd.all).text, "comet X q=1"])
+  with_tool(() => {
+    scenarios.write_file("mail", input)
+    expect run_command("mail") == refused(1, "mail, line 2: e= is missing")
   })
 }
 
