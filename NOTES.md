@@ -23,7 +23,8 @@
 4. Every approach to Earth has a day that's on the calendar, and it's the day that Earth is there.
 5. A shower is listed only for an approach to Earth inside my limit, and its meteors come from the
    direction and at the speed that the two orbits give.
-6. A line that isn't an ellipse is refused with its line number. It's never skipped or guessed at.
+6. An orbit that I see on a line of its own is read, or refused with its line number. It's never
+   skipped or guessed at.
 7. The quick search never changes the report: it's the one that the careful search alone would give.
 
 ## Other rules
@@ -31,8 +32,10 @@
   least one planet, and one comet or asteroid.
 - A name may have spaces, but not `=` or `#`, and can be used only once, whatever its case. Earth's
   name may be in any case.
-- Any of Unicode's spaces, such as the no-break ones in mail, is a space. A run of them in a name is
-  read as one plain space. A character with no width, such as U+200B, stays part of the name.
+- CR LF is one line end, and any other two in a row are two.
+- Any of Unicode's spaces that doesn't end a line, such as the no-break ones in mail, is a space. A
+  run of them in a name is read as one plain space. A character with no width, such as U+200B, stays
+  part of the name.
 - Elements may come in any order. Their names are in lower case, so `Q=` is refused.
 - The first mistake in the orbits ends the run, and nothing is printed but its message.
 - An approach that's exactly at the limit is inside it. So that rounding can't put one outside, the

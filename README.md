@@ -46,7 +46,8 @@ if output was lost.
     comet  1P/Halley  q=0.585978 e=0.967143 i=162.2627 node=58.4201 peri=111.3325  # a comment
 
 A line has `planet`, `comet` or `asteroid`, a name, and five elements for the ecliptic of J2000.
-Dates and showers need a planet named Earth. Lines may end with LF, CR LF or CR.
+Dates and showers need a planet named Earth. Lines may end with LF, CR LF, CR, U+000B, U+000C,
+U+0085, U+2028 or U+2029.
 
 | Element | Meaning | Range |
 |-|-|-|

@@ -7,6 +7,7 @@ import time
 import ./approaches { Limit }
 import ./calendar { Year }
 import ./catalog { Builder, Problem }
+import ./lines
 import ./report { Piece, Showers }
 import ./samples { Density }
 import ./survey { Settings, Survey }
@@ -33,8 +34,7 @@ type Failure = bad_orbits(Text) | read_failed(Text) | write_failed(Text)
 fn read_orbits(edit builder: Builder, file: cli.File?) {
   var line_number = 0
   io.reader_or_stdin(file?.path()).each_line(text => {
-    // The reader splits at LF and CR LF, but a CR alone ends a line too.
-    for line in text.split('\r') {
+    for line in lines.as_seen(text).split('\n') {
       line_number += 1
       builder.add_line(line)
     }
