@@ -143,6 +143,34 @@ test "Earth is still Earth where mail has put no-break spaces after its name" wi
   })
 }
 
+test "Earth is still Earth, and a number a number, beside an unseen character" with scenarios {
+  with_tool(() => {
+    input = "planet \u{200e}Earth\u{200b} a=1.000003 e=0.016711 i=0 node=0 peri=102.9377\u{2060}\n"
+      + "\u{200b}\n"
+      + "\u{feff}comet Halley q=0.\u{200b}585978 e=0.967143 i=162.2627 node=58.4201"
+      + " peri=111.3325\u{200f}\n"
+    expect run_command("--year 2027", input: input) == CommandResult {
+      stdout: """
+        Closest approaches
+        Body    Planet  Distance AU  From Sun AU  Leg       Earth passes  Day
+        Halley  Earth      0.063814        0.986  outbound  2027-05-08    128
+
+        Possible showers, within 0.1 AU of Earth's orbit
+        Date        Day  Body    Distance AU  RA deg  Dec deg  Speed km/s  Entry km/s
+        2027-05-08  128  Halley     0.063814   338.3      1.4        66.5        67.4
+
+        """,
+    }
+  })
+}
+
+test "two files that begin with a byte-order mark can be joined" with scenarios {
+  with_tool(() => {
+    expect run_command("--samples 64", input: "\u{feff}{earth}\u{feff}{halley}")
+      == run_command("earth halley --samples 64")
+  })
+}
+
 // Each way that Unicode has to force a new line.
 table LineEnd         | text: Str {
   lf                  | "\n"
