@@ -243,6 +243,55 @@ test "a comment in any encoding runs to the end of its line, and no farther" wit
   })
 }
 
+table Unseen         | text: Str {
+  zero_width_space   | "\u{200b}"
+  left_to_right_mark | "\u{200e}"
+  right_to_left_mark | "\u{200f}"
+  word_joiner        | "\u{2060}"
+  byte_order_mark    | "\u{feff}"
+}
+
+// Returns the text with a run of unseen characters, which may be empty, in each of its gaps.
+fn sprinkled(edit rng: random.Rng, text: Str) -> Text {
+  var out = ""
+  rarity = 2 + rng.below(10)
+  for character in text.char_list() {
+    while rng.below(rarity) == 0 { out.add(Unseen.all[rng.below(Unseen.all.size)].text) }
+    out.push_char(character)
+  }
+
+  out + Unseen.all[rng.below(Unseen.all.size)].text
+}
+
+test "unseen characters change no report and no refusal, wherever they are" (
+  lines: Document,
+  seed: u32,
+) with scenarios {
+  var rng = random.new(seed)
+  last = each("", "comet EARTH q=1 e=0 i=0 node=0 peri=0", "comet  q=1", "comet X q=1,5\r\n")
+  input = earth + halley + written(lines) + last
+  with_tool(() => {
+    expect run_command("--samples 64", input: sprinkled(edit rng, input))
+      == run_command("--samples 64", input: input)
+  })
+}
+
+test "nor does one between two line ends, even a CR and its LF" with scenarios {
+  (one, other) = (each(LineEnd.all).text, each(LineEnd.all).text)
+  with_tool(() => {
+    expect run_command("", input: "#{one}\u{200b}{other}comet X q=1")
+      == run_command("", input: "#{one}{other}comet X q=1")
+  })
+}
+
+test "any other character with no width stays in a name" with scenarios {
+  name = "Earth" + each("\u{ad}", "\u{200c}", "\u{200d}", "\u{202c}", "\u{2061}", "\u{fe0f}")
+  with_tool(() => {
+    expect run_command("earth halley - --samples 64", input: mars.replace("Mars", name)).exit_code
+      == 0
+  })
+}
+
 test "there has to be something to compare" with scenarios {
   with_tool(() => {
     expect run_command(each("", "earth mars", "halley"), input: "")
