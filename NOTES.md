@@ -26,6 +26,8 @@
 6. An orbit that I see on a line of its own is read, or refused with its line number. It's never
    skipped or guessed at.
 7. The quick search never changes the report: it's the one that the careful search alone would give.
+8. Adding U+200B, U+200E, U+200F, U+2060 or U+FEFF anywhere in the orbits changes nothing in the
+   report.
 
 ## Other rules
 - Comets and asteroids are treated alike, and are compared only with planets. There has to be at
@@ -34,8 +36,8 @@
   name may be in any case.
 - CR LF is one line end, and any other two in a row are two.
 - Any of Unicode's spaces that doesn't end a line, such as the no-break ones in mail, is a space. A
-  run of them in a name is read as one plain space. A character with no width, such as U+200B, stays
-  part of the name.
+  run of them in a name is read as one plain space. A character with no width, other than the five
+  that are ignored, stays part of the name.
 - Elements may come in any order. Their names are in lower case, so `Q=` is refused.
 - The first mistake in the orbits ends the run, and nothing is printed but its message.
 - An approach that's exactly at the limit is inside it. So that rounding can't put one outside, the

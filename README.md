@@ -47,7 +47,8 @@ if output was lost.
 
 A line has `planet`, `comet` or `asteroid`, a name, and five elements for the ecliptic of J2000.
 Dates and showers need a planet named Earth. Lines may end with LF, CR LF, CR, U+000B, U+000C,
-U+0085, U+2028 or U+2029.
+U+0085, U+2028 or U+2029. Five unseen characters are ignored wherever they stand: U+200B, U+200E,
+U+200F, U+2060 and U+FEFF.
 
 | Element | Meaning | Range |
 |-|-|-|
@@ -145,6 +146,8 @@ is never used. The careful search then takes the pair.
    orbits, and with a saved checksum on 40,000. test/agreement.stet compares the searches at 64 to
    4096 samples. It fails if an error uses more than 0.6 of its margin, or if the quick search
    declines more than 1 in 200 ordinary pairs at the default.
+8. **That the five unseen characters change nothing is only tested,** by sprinkling them through
+   drawn files.
 
 That the search always ends is only tested too.
 

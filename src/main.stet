@@ -33,12 +33,15 @@ type Failure = bad_orbits(Text) | read_failed(Text) | write_failed(Text)
 
 fn read_orbits(edit builder: Builder, file: cli.File?) {
   var line_number = 0
-  io.reader_or_stdin(file?.path()).each_line(text => {
-    for line in lines.as_seen(text).split('\n') {
-      line_number += 1
-      builder.add_line(line)
+  {
+    var reader = io.reader_or_stdin(file?.path())
+    while reader.read_until('\n') is some(text) {
+      for line in lines.as_seen(text).split('\n') {
+        line_number += 1
+        builder.add_line(line)
+      }
     }
-  }) catch e {
+  } catch e {
     source = if file is some(named) { named.text() } else { "standard input" }
     match e {
       Problem(problem) =>

@@ -367,7 +367,7 @@ test "so it is for names that are wide, invisible or unsafe to print" with scena
   name = each(
     "\u{5f57}\u{661f}\u{5f57}",
     "Vaisa\u{308}la",
-    "\u{200e}",
+    "\u{2061}",
     "a\u{1b}[0m\u{202e}",
     "far\u{3000}",
     "\u{1f469}\u{200d}\u{1f680}\u{1f1eb}",
