@@ -107,3 +107,32 @@ test "so have orbits with three minima, or four" {
 
   expect expect_the_models_approaches(one, other) == count
 }
+
+// The model is told where the dip was planted, so it doesn't rely on the program to find it. It
+// measures each ridge itself, to about a part in a hundred.
+fn expect_each_separate_approach(planted: model.Planted, home: Orbit, density: Int) {
+  var visitor = track(planted.visitor, density)
+  planet = track(home, density)
+  all = find(edit visitor, planet, Question { limit: 1e300, year: none })
+  hints = all.map(pair => (pair.first, pair.second)) + [planted.place]
+  minima = model.minima(planted.visitor, home, hints)
+  ridges = minima.map(minimum => model.ridge(planted.visitor, home, minimum))
+  if ridges.any(ridge => ridge.is_near(1e-9, 2e-11)) { return }
+
+  separate = minima.filter(minimum => model.ridge(planted.visitor, home, minimum) > 1e-9)
+  expect has_distances(all, separate)
+  for minimum in separate {
+    limit = minimum.distance + 2e-9
+    found = find(edit visitor, planet, Question { limit, year: none })
+    expect has_distances(found, model.listed(separate, limit))
+  }
+}
+
+test "a dip gets an entry just if its ridge is high enough, however narrow it is" (seed: u32) {
+  var rng = random.new(seed)
+  home = if rng.below(2) == 0 { earth } else { any_ellipse(edit rng) }
+  density = if rng.below(4) == 0 { 1024 + rng.below(1024) } else { 1024 }
+  for _ in 0..4 {
+    expect_each_separate_approach(model.any_narrow_dip(edit rng, home), home, density)
+  }
+}

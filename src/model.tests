@@ -2,8 +2,9 @@
 // it goes by true anomaly, turns each orbit into place by three rotations, and searches a plain
 // grid.
 import math { pi }
+import random
 import vectors { Vec3, vec3 }
-import ./orbit { Orbit }
+import ./orbit { Eccentricity, Orbit, Perihelion }
 
 const grid_size = 160
 
@@ -132,6 +133,50 @@ fn Minimum.is_at(self, one: Orbit, other: Orbit, place: Minimum) -> Bool {
     < 1e-5 * radius(one, @first)
 }
 
+// Returns how far the distance has to rise on the way from a minimum to anywhere lower, as a part
+// of the outer point's distance from the Sun. It stops looking at 1e-8.
+pub fn ridge(one: Orbit, other: Orbit, at: Minimum) -> F64 {
+  from_sun = max(radius(one, at.first), radius(other, at.second))
+  apart = position(one, at.first) - position(other, at.second)
+  ((u, du), (v, dv)) = (derivatives(one, at.first), derivatives(other, at.second))
+
+  // It creeps in the direction where the distance curves least, and keeps to the lowest place
+  // across that.
+  difference = apart.dot(du) / u.dot(u) + apart.dot(dv) / v.dot(v)
+  angle = (-2.0 * u.dot(v) / (u.length() * v.length())).atan2(difference) / 2.0
+  across = (angle.cos() / u.length(), angle.sin() / v.length())
+  along = (-angle.sin() / u.length(), angle.cos() / v.length())
+  var lowest = 1e-8
+  for side in [-1.0, 1.0] {
+    var first = at.first, second = at.second, highest = 0.0
+    var step = 1e-8 * min(radius(one, at.first), radius(other, at.second))
+    while highest < lowest and step < 0.1 * from_sun {
+      (first, second) = (first + side * step * along.0, second + side * step * along.1)
+      for _ in 0..3 {
+        shift = newton_step(one, other, first, second, across)
+        (first, second) = (first + shift * across.0, second + shift * across.1)
+      }
+
+      rise = (distance(one, other, first, second) - at.distance) / from_sun
+      highest = max(highest, rise)
+      if rise < -1e-12 { lowest = highest }
+      step *= 1.03
+    }
+  }
+
+  lowest
+}
+
+// Returns how far to go in a direction to reach the least distance, or 0 if that's not in a bowl.
+fn newton_step(one: Orbit, other: Orbit, first: F64, second: F64, direction: (F64, F64)) -> F64 {
+  apart = position(one, first) - position(other, second)
+  ((u, du), (v, dv)) = (derivatives(one, first), derivatives(other, second))
+  (s, t) = direction
+  motion = u * s - v * t
+  curvature = motion.dot(motion) + apart.dot(du * (s * s) - dv * (t * t))
+  if curvature > 0.0 { -apart.dot(motion) / curvature } else { 0.0 }
+}
+
 // What the report should list: the closest, and the others inside the limit.
 pub fn listed(found: [Minimum], limit: F64) -> List<Minimum> {
   [found[0]] + found[1..].filter(minimum => minimum.distance <= limit)
@@ -140,6 +185,76 @@ pub fn listed(found: [Minimum], limit: F64) -> List<Minimum> {
 // In km/s, from the Sun's GM and the length of an AU.
 fn velocity(orbit: Orbit, anomaly: F64) -> Vec3<F64> {
   heading(orbit, anomaly) * (1.32712440018e11 / (semi_latus_rectum(orbit) * 149_597_870.7)).sqrt()
+}
+
+// An orbit that was made to have a narrow dip, or a stretch that only just fails to be one. The
+// place is by its eccentric anomaly and the planet's.
+pub data Planted { visitor: Orbit, place: (F64, F64) }
+
+// It picks two points and two headings that are at right angles to the line between them, so the
+// distance is level there. Then it bends the visitor's path until the distance hardly curves
+// either. Lengths along the paths are its coordinates, and the Sun's GM is 1.
+pub fn any_narrow_dip(edit rng: random.Rng, planet: Orbit) -> Planted {
+  loop {
+    anomaly = 2.0 * pi * rng.float() - pi
+    home = position(planet, anomaly)
+    motion = heading(planet, anomaly) / semi_latus_rectum(planet).sqrt()
+    forward = motion / motion.length()
+    pole = in_space(planet, 1.0, 0.0).cross(in_space(planet, 0.0, 1.0))
+    turn = 2.0 * pi * rng.float()
+    outward = pole * turn.sin() + forward.cross(pole) * turn.cos()
+    bending = outward.dot(home) / (home.length().powi(3) * motion.length_squared())
+
+    // One visitor in four passes near the center of the planet's curvature.
+    gap = if rng.below(4) == 0 {
+      (10.0.pow(-4.0 * rng.float()) - 1.0) / bending
+    } else {
+      home.length() * 10.0.pow(0.5 - 6.0 * rng.float())
+    }
+
+    place = home + outward * gap
+    speed_squared = (2.0 - 1.8 * rng.float().powi(2)) / place.length()
+    planets_curve = 1.0 + gap * bending
+    visitors_curve = 1.0 - gap * outward.dot(place) / (place.length().powi(3) * speed_squared)
+    width = 10.0.pow(-1.5 - 2.5 * rng.float()) * if rng.below(8) == 0 { -1.0 } else { 1.0 }
+    cos_squared = planets_curve * visitors_curve
+      - width * (planets_curve * gap.abs() / place.length()).sqrt()
+    if not (planets_curve > 0.0 and 0.0 <= cos_squared <= 1.0 and gap.abs() < 9.0 * home.length()) {
+      continue
+    }
+
+    (cos, sin) = (cos_squared.sqrt(), (1.0 - cos_squared).sqrt())
+    course = forward * cos.copysign(rng.float() - 0.3) + forward.cross(outward) * sin
+    (visitor, passing) = orbit_through(place, course * speed_squared.sqrt()) else continue
+    return Planted {
+      visitor,
+      place: (eccentric_anomaly(visitor, passing), eccentric_anomaly(planet, anomaly)),
+    }
+  }
+}
+
+// Returns the orbit of a body that has this place and motion, and its true anomaly.
+fn orbit_through(place: Vec3<F64>, motion: Vec3<F64>) -> (Orbit, F64)? {
+  momentum = place.cross(motion)
+  apse = motion.cross(momentum) - place / place.length()
+  node = momentum.x.atan2(-momentum.y)
+  toward_node = vec3(node.cos(), node.sin(), 0.0)
+  past_node = momentum.cross(toward_node) / momentum.length()
+  argument = apse.dot(past_node).atan2(apse.dot(toward_node))
+  orbit = Orbit {
+    perihelion: try Perihelion.of(momentum.length_squared() / (1.0 + apse.length())),
+    eccentricity: try Eccentricity.of(apse.length()),
+    inclination: momentum.x.hypot(momentum.y).atan2(momentum.z).to_degrees(),
+    node: node.to_degrees(),
+    argument: argument.to_degrees(),
+  }
+
+  (orbit, place.dot(past_node).atan2(place.dot(toward_node)) - argument)
+}
+
+fn eccentric_anomaly(orbit: Orbit, anomaly: F64) -> F64 {
+  e = orbit.eccentricity
+  2.0 * (((1.0 - e) / (1.0 + e)).sqrt() * (anomaly / 2.0).tan()).atan()
 }
 
 // In degrees and km/s.
