@@ -6,13 +6,10 @@ import ./orbit { Ellipse, Orbit, wrapped }
 import ./refine { Curves, Pair }
 import ./samples { Density, Samples }
 import ./scan { Row, Trough }
+import ./valley { ridge_at }
 
 // A distance in AU.
 pub type Limit = F64 where it >= 0.0
-
-// Two minima are one approach unless the distance rises between them by more than this part of
-// the outer point's distance from the Sun.
-pub const least_ridge = 1e-9
 
 // Returns the closest approach, however far it is, and then the others that are inside the limit,
 // nearest first. Each pair has its anomalies in the order of the arguments.
@@ -152,7 +149,7 @@ fn Grid.dips(self, reach: F64) -> List<Pair> {
       })
 
       // Every row of a level stretch is a dip, and refining them all would take very long.
-      if not is_on_a_slope and not dips.any(dip => is_same_approach(curves, floor, dip)) {
+      if not is_on_a_slope and not dips.any(dip => is_in_sight(curves, floor, dip, 1.0)) {
         dips.push(floor)
       }
     }
@@ -205,22 +202,39 @@ spec fn is_accounted_for(curves: Curves, minimum: Pair, kept: [Pair], limit: Lim
   }
 }
 
-// Whether one can set out from one minimum for the other without climbing a ridge.
+// Whether one can get from one minimum to another without climbing a ridge.
+//
+// The straight way is only tried at a few places, which can all be well below its top, so it has to
+// pass with room to spare. It can also climb the side of a valley that bends, so the floor decides.
 pub fn is_same_approach(curves: Curves, from: Pair, to: Pair) -> Bool {
+  is_in_sight(curves, from, to, 0.5)
+    or is_along_the_floor(curves, from, to)
+    or is_along_the_floor(curves.swapped(), from.swapped(), to.swapped())
+}
+
+// The floor may lead to another point of the second curve than `to`'s, in another valley.
+fn is_along_the_floor(curves: Curves, from: Pair, to: Pair) -> Bool {
+  rim = from.distance() + ridge_at(curves, from)
+  [1.0, -1.0].any(direction => {
+    valley.walk(curves, from, to, direction, rim) is some(end) and is_in_sight(curves, end, to, 0.5)
+  })
+}
+
+// Whether one can set out straight from one pair for the other without climbing this part of a
+// ridge.
+fn is_in_sight(curves: Curves, from: Pair, to: Pair, part_of_ridge: F64) -> Bool {
   first = wrapped(to.first - from.first)
   second = wrapped(to.second - from.second)
+  rim = from.distance() + part_of_ridge * ridge_at(curves, from)
 
   // Half an orbit apart, the short ways round the two curves may be in opposite directions.
-  is_level(curves, from, first, second)
-    or is_level(curves, from, first, second - (2.0 * pi).copysign(second))
+  is_level(curves, from, first, second, rim)
+    or is_level(curves, from, first, second - (2.0 * pi).copysign(second), rim)
 }
 
 // Whether the distance stays down while the two anomalies change by these amounts. A minimum's rim
 // may be very near it, so this looks at a half of the way, a quarter, an eighth and so on.
-fn is_level(curves: Curves, from: Pair, first: F64, second: F64) -> Bool {
-  from_sun =
-    max(curves.first.position(from.first).length(), curves.second.position(from.second).length())
-  rim = from.distance() + least_ridge * from_sun
+fn is_level(curves: Curves, from: Pair, first: F64, second: F64, rim: F64) -> Bool {
   every halvings in 1..=24 {
     part = 1.0.ldexp(-halvings)
     curves.pair(from.first + part * first, from.second + part * second).distance() <= rim

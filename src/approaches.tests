@@ -69,6 +69,26 @@ test "so do any two with the same perihelion, however long they are" (seed: u32)
   expect are_near(found.map(pair => pair.distance() / perihelion), [0.0])
 }
 
+// The comet's perihelion is inside the circle, by as much as the ridge between the crossings.
+test "two crossings are separate just if the ridge between them is over a billionth" {
+  (depth, count) = each((0.5e-9, 1), (0.98e-9, 1), (1.02e-9, 2), (1.3e-9, 2), (1e-7, 2))
+  comet = Orbit { perihelion: 1.0 - depth, eccentricity: each(0.1, 0.9), argument: each(0.0, 10.0) }
+  expect distances(comet, unit_circle, 0.05).size == count
+}
+
+// The model makes the ridge of the second minimum 2.1e-10.
+test "a dip whose ridge is too low gets no entry, though its valley bends" {
+  comet = Orbit {
+    perihelion: 0.9623957291157198,
+    eccentricity: 0.30835994838883823,
+    inclination: 143.44862251404422,
+    node: -0.5285327787635686,
+    argument: -1.4881166883829482,
+  }
+
+  expect between(sampled(comet, 1024), sampled(earth, 1024), 1.0).size == 1
+}
+
 test "orbits that are equally far apart all the way round have one approach" {
   circle = Orbit { perihelion: 1.02, inclination: each(0.0, 180.0), argument: each(0.0, 10.0) }
   expect are_near(distances(circle, unit_circle, 0.05), [0.02])

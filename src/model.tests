@@ -217,8 +217,8 @@ pub fn any_narrow_dip(edit rng: random.Rng, planet: Orbit) -> Planted {
     planets_curve = 1.0 + gap * bending
     visitors_curve = 1.0 - gap * outward.dot(place) / (place.length().powi(3) * speed_squared)
     width = 10.0.pow(-1.5 - 2.5 * rng.float()) * if rng.below(8) == 0 { -1.0 } else { 1.0 }
-    cos_squared = planets_curve * visitors_curve
-      - width * (planets_curve * gap.abs() / place.length()).sqrt()
+    cos_squared =
+      planets_curve * visitors_curve - width * (planets_curve * gap.abs() / place.length()).sqrt()
     if not (planets_curve > 0.0 and 0.0 <= cos_squared <= 1.0 and gap.abs() < 9.0 * home.length()) {
       continue
     }

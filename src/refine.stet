@@ -17,6 +17,8 @@ pub fn Pair.distance(self) -> F64 { @distance_squared.sqrt() }
 
 pub fn Pair.swapped(self) -> Pair { Pair { ..self, first: @second, second: @first } }
 
+pub fn Curves.swapped(self) -> Curves { Curves { first: @second, second: @first } }
+
 pub fn Curves.pair(self, first: F64, second: F64) -> Pair {
   apart = @second.position(second) - @first.position(first)
   Pair { first, second, distance_squared: square(apart) }
