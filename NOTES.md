@@ -1,25 +1,14 @@
 # Notes
 
 ## Open questions
-- SPEC.md has members enter only an ellipse, and that doesn't say where Earth is on a given day.
-  The program takes Earth's place from its real mean longitude and its real year, and the rest from
-  the ellipse that was entered. Should members be able to enter an epoch of their own?
-- SPEC.md doesn't say when two approaches are "separate". Here they are if the distance rises
-  between them by more than a billionth of the outer point's distance from the Sun. So two orbits
-  that stay equally far apart all the way round get one entry, at an arbitrary place.
-- SPEC.md says that every point is compared with every point, so the program does that, though it
-  takes two thirds of the time. May it skip stretches of orbit that are plainly far apart?
-- Sampling can't see a dip whose rim is within a sample or two of its bottom, so rule 3 can fail for
-  one that narrow, and it can be the closer of two (README.md has the rates). At the default,
-  `q=0.990085 e=0.973266 i=0.2496 node=51.8787 peri=355.9826` gets its shower of 2027-11-11, but not
-  that of 2027-11-07, whose rim is 660 km high. `--samples 2048` lists both. Is that acceptable, or
-  should such a dip count as a separate approach, which would take a search that doesn't go by
-  samples?
+None.
 
 ## Rules that must always hold
 1. The closest approach that's reported is never farther than the best sampled pair of points.
 2. Swapping two orbits doesn't change their distance by more than the stated tolerance.
-3. Two separate approaches inside my limit get two entries, and one approach never gets two.
+3. At the default samples or more, two separate approaches inside my limit get two entries, however
+   narrow either is, and the closest approach is the nearest of them all. One approach never gets
+   two.
 4. Every approach to Earth has a day that's on the calendar, and it's the day that Earth is there.
 5. A shower is listed only for an approach to Earth inside my limit, and its meteors come from the
    direction and at the speed that the two orbits give.
@@ -30,6 +19,13 @@
    report.
 
 ## Other rules
+- The ridge rule: two approaches are separate if the distance rises between them by more than a
+  billionth of the outer point's distance from the Sun. So a place where the distance only levels
+  off gets no entry, and two orbits that stay equally far apart all the way round get one, at an
+  arbitrary place.
+- Every sample is compared with every sample, and no stretch of an orbit is skipped.
+- Members don't enter an epoch. Earth's place on a day comes from its real mean longitude and its
+  real year, and the rest from the ellipse that was entered.
 - Comets and asteroids are treated alike, and are compared only with planets. There has to be at
   least one planet, and one comet or asteroid.
 - A name may have spaces, but not `=` or `#`, and can be used only once, whatever its case. Earth's

@@ -1,6 +1,7 @@
 // The careful search for where two orbits come close: scan the samples, refine each promising dip,
-// and keep one entry for each separate approach. It takes any two orbits, and the quick search in
-// quick.stet has to agree with it.
+// look between the samples for dips that are too narrow to show, and keep one entry for each
+// separate approach. It takes any two orbits, and the quick search in quick.stet has to agree with
+// it.
 import math { pi }
 import ./orbit { Ellipse, Orbit, wrapped }
 import ./refine { Curves, Pair }
@@ -105,12 +106,25 @@ fn Grid.approaches(self, limit: Limit) -> List<Pair> {
   step = @rows.spacing / 8.0
   closest = curves.refine(@best_sampled(), step)
   var minima: List<Pair> = [closest]
-  for dip in @dips(reach: max(limit, closest.distance())) {
+  reach = max(limit, closest.distance())
+  leads = @leads(reach)
+  for dip in @dips(leads) {
     // Two minima can hide in one dip, as when an orbit just cuts across another. Starting on each
     // side of it too finds both.
     for offset in [0.0, -2.0, 2.0] {
       first = dip.first + offset * @rows.spacing * curves.first.stride(dip.first)
       minima.push(curves.refine(curves.floor_at(first, dip.second), step))
+    }
+  }
+
+  // Most of these were found above. A second try at one mustn't change which of two that tie is
+  // listed first.
+  for bottom in @bottoms(leads) + @crosswise_bottoms(reach) {
+    rim = bottom.distance() + ridge_at(curves, bottom)
+    if not minima.any(
+      known => known.distance() <= rim and is_same_approach(curves, bottom, known)
+    ) {
+      minima.push(bottom)
     }
   }
 
@@ -128,34 +142,78 @@ fn Grid.best_sampled(self) -> Pair {
   best
 }
 
-// Returns the troughs that may be beside a minimum of `reach` or less, and where the valley's floor
-// is no higher than at the rows on either side. A tie counts, or a minimum that's halfway between
-// two rows could be lost to rounding.
+// Returns the valley's floor at each lead where it's no higher than at the rows on either
+// side. A tie counts, or a minimum that's halfway between two rows could be lost to rounding.
 //
 // Comparing a cell with its neighbors in the grid wouldn't do. In a narrow valley, that mostly
 // shows which samples happen to line up.
-fn Grid.dips(self, reach: F64) -> List<Pair> {
+fn Grid.dips(self, leads: [Lead]) -> List<Pair> {
   curves = @curves()
   var dips = List<Pair>()
-  for index, row in @scanned {
-    for candidate in [some(row.lowest), row.second] {
-      trough = candidate else continue
-      if not @is_promising(index, trough, reach) { continue }
+  for lead in leads {
+    floor = curves.floor_at(lead.sampled.first, lead.sampled.second)
+    is_on_a_slope = [lead.row - 1, lead.row + 1].any(beside => {
+      curves.is_clearly_below(curves.floor_at(@rows.anomaly(beside), floor.second), floor)
+    })
 
-      sampled = @pair(index, trough)
-      floor = curves.floor_at(sampled.first, sampled.second)
-      is_on_a_slope = [index - 1, index + 1].any(beside => {
-        curves.is_clearly_below(curves.floor_at(@rows.anomaly(beside), floor.second), floor)
-      })
-
-      // Every row of a level stretch is a dip, and refining them all would take very long.
-      if not is_on_a_slope and not dips.any(dip => is_in_sight(curves, floor, dip, 1.0)) {
-        dips.push(floor)
-      }
+    // Every row of a level stretch is a dip, and refining them all would take very long.
+    if not is_on_a_slope and not dips.any(dip => is_in_sight(curves, floor, dip)) {
+      dips.push(floor)
     }
   }
 
   dips
+}
+
+// Returns the minima that are within a row of a lead, even if the rows show no dip.
+fn Grid.bottoms(self, leads: [Lead]) -> List<Pair> {
+  leads.flat_map(lead => valley.bottoms(@curves(), lead.sampled, @span(lead.sampled)))
+}
+
+// Near a center of the columns' curvature, a valley can run along a row, and so lie wholly between
+// two. It then crosses the columns, so this searches with those as the rows.
+fn Grid.crosswise_bottoms(self, reach: F64) -> List<Pair> {
+  is_needed = any row in 0..@scanned.size {
+    @is_promising(row, @scanned[row].lowest, reach) and @is_near_a_center(row, reach)
+  }
+
+  if not is_needed { return [] }
+  crosswise = Grid { rows: @columns, columns: @rows, scanned: scan.scan(@columns, @rows) }
+  crosswise.bottoms(crosswise.leads(reach)).map(bottom => bottom.swapped())
+}
+
+// An ellipse's centers of curvature are at least b² / a from it, and within (a e)² / b of its own
+// center. This allows twice as much, and takes no account of the height above its plane.
+fn Grid.is_near_a_center(self, row: Size, reach: F64) -> Bool {
+  ellipse = @columns.ellipse
+  focus = ellipse.semi_major * ellipse.eccentricity
+  place = @rows.position(row)
+  from_center = (place.dot(ellipse.major_axis) + focus).hypot(place.dot(ellipse.minor_axis))
+  2.0 * reach >= ellipse.semi_minor.powi(2) / ellipse.semi_major
+    and from_center <= 2.0 * (focus * focus / ellipse.semi_minor + @rows.gap_bound(row))
+}
+
+// How far it is from a pair's row to the next.
+fn Grid.span(self, sampled: Pair) -> F64 { @rows.spacing * @rows.ellipse.stride(sampled.first) }
+
+// A trough that may be beside a minimum.
+data Lead { row: Size, sampled: Pair }
+
+// Returns the leads to every minimum of `reach` or less.
+fn Grid.leads(self, reach: F64) -> List<Lead> {
+  var found = List<Lead>()
+  for index, row in @scanned {
+    for candidate in [some(row.lowest), row.second] {
+      trough = candidate else continue
+      sampled = @pair(index, trough)
+      if @is_promising(index, trough, reach)
+          and not valley.is_steep(@curves(), sampled, @span(sampled)) {
+        found.push(Lead { row: index, sampled })
+      }
+    }
+  }
+
+  found
 }
 
 // The squared distance is level at a minimum, so at the samples around one it's higher only by
@@ -202,30 +260,30 @@ spec fn is_accounted_for(curves: Curves, minimum: Pair, kept: [Pair], limit: Lim
   }
 }
 
-// Whether one can get from one minimum to another without climbing a ridge.
-//
-// The straight way is only tried at a few places, which can all be well below its top, so it has to
-// pass with room to spare. It can also climb the side of a valley that bends, so the floor decides.
+// Whether one can get from one minimum to another, or to lower ground, without climbing a ridge.
+// A valley that runs along one curve is only seen well with that one first.
 pub fn is_same_approach(curves: Curves, from: Pair, to: Pair) -> Bool {
-  is_in_sight(curves, from, to, 0.5)
-    or is_along_the_floor(curves, from, to)
+  is_along_the_floor(curves, from, to)
     or is_along_the_floor(curves.swapped(), from.swapped(), to.swapped())
 }
 
-// The floor may lead to another point of the second curve than `to`'s, in another valley.
+// A floor that falls well below `from` needn't be followed, since `from` is then part of whatever
+// approach it leads to. One that stays level may pass `to` by, in another valley.
 fn is_along_the_floor(curves: Curves, from: Pair, to: Pair) -> Bool {
-  rim = from.distance() + ridge_at(curves, from)
+  ridge = ridge_at(curves, from)
   [1.0, -1.0].any(direction => {
-    valley.walk(curves, from, to, direction, rim) is some(end) and is_in_sight(curves, end, to, 0.5)
+    end = valley.walk(curves, from, to, direction, ridge)
+    rise = end.distance() - from.distance()
+    rise < -ridge or (rise <= ridge and is_in_sight(curves, end, to))
   })
 }
 
-// Whether one can set out straight from one pair for the other without climbing this part of a
-// ridge.
-fn is_in_sight(curves: Curves, from: Pair, to: Pair, part_of_ridge: F64) -> Bool {
+// Whether one can set out straight from one pair for the other without climbing a ridge. This is
+// rough: it can miss a ridge's top, or climb the side of a valley that bends.
+fn is_in_sight(curves: Curves, from: Pair, to: Pair) -> Bool {
   first = wrapped(to.first - from.first)
   second = wrapped(to.second - from.second)
-  rim = from.distance() + part_of_ridge * ridge_at(curves, from)
+  rim = from.distance() + ridge_at(curves, from)
 
   // Half an orbit apart, the short ways round the two curves may be in opposite directions.
   is_level(curves, from, first, second, rim)

@@ -89,6 +89,49 @@ test "a dip whose ridge is too low gets no entry, though its valley bends" {
   expect between(sampled(comet, 1024), sampled(earth, 1024), 1.0).size == 1
 }
 
+// Here it's 7.4e-13, and the valley turns back before it reaches the closest approach.
+test "nor does one whose valley doesn't lead straight to another" {
+  planet = Orbit {
+    perihelion: 0.33911492789959113,
+    eccentricity: 0.5571453190352738,
+    inclination: 91.68484568738806,
+    node: 122.42234173865658,
+    argument: 87.43629953548185,
+  }
+
+  comet = Orbit {
+    perihelion: 0.2413832163240227,
+    eccentricity: 0.978901584021028,
+    inclination: 91.66499560965067,
+    node: -148.24689390923785,
+    argument: -84.88222865732688,
+  }
+
+  expect between(sampled(comet, 1024), sampled(planet, 1024), 1.0).size == 1
+}
+
+// The model makes its ridge 1.2e-9.
+test "a dip isn't lost where its valley lies between two rows" {
+  planet = Orbit {
+    perihelion: 0.28300312801831556,
+    eccentricity: 0.6053514623211159,
+    inclination: 59.01544157585859,
+    node: 74.30731263018549,
+    argument: 315.89535688651114,
+  }
+
+  comet = Orbit {
+    perihelion: 0.7299885867396891,
+    eccentricity: 0.9737677338961965,
+    inclination: 20.060570719672114,
+    node: -49.5427150671677,
+    argument: -57.22612164016646,
+  }
+
+  found = between(sampled(comet, 1024), sampled(planet, 1024), 2.0).map(pair => pair.distance())
+  expect are_near(found, [0.076113997632, 1.120505510362])
+}
+
 test "orbits that are equally far apart all the way round have one approach" {
   circle = Orbit { perihelion: 1.02, inclination: each(0.0, 180.0), argument: each(0.0, 10.0) }
   expect are_near(distances(circle, unit_circle, 0.05), [0.02])

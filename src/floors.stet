@@ -2,7 +2,8 @@
 // rows that passed the sieve, and the dips among them. Lengths are in a Frame's units.
 //
 // It answers only where the floors leave no doubt: each dip has to be a smooth bowl, several rows
-// wide, that rounding couldn't have made. Anything else is left to the careful search.
+// wide, that rounding couldn't have made, and no other may be hiding between two rows. Anything
+// else is left to the careful search.
 import masks
 import cpu/simd512
 import ./outline { Outline }
@@ -27,14 +28,14 @@ pub data Dip {
   rise: F64,  // the least second difference of the floors in its bowl
 }
 
-// The floors are infinite for rows that were sifted out. They begin with a copy of the last row's,
-// and have a copy of the first's after the last.
+// The floors are infinite for rows that were sifted out. They begin with copies of the last two
+// rows', and have copies of the first two's after the last.
 type Floors { heights: List<F64>, count: Size }
 
 // Returns the dips whose floors are at most `ceiling`. Every such row has to be in `near`.
 pub simd fn dips(rows: Outline, near: [u32], frame: Frame, ceiling: F64) -> List<Dip>? {
   simd512.enable()
-  var heights = buffers.filled(rows.xs.size + 2, F64.infinity())
+  var heights = buffers.filled(rows.xs.size + 4, F64.infinity())
   var doubts: u32 = 0
   for block, mask in near {
     if mask == 0 { continue }
@@ -44,22 +45,27 @@ pub simd fn dips(rows: Outline, near: [u32], frame: Frame, ceiling: F64) -> List
       rows.xs[start..end],
       rows.ys[start..end],
       frame,
-      edit heights[start + 1..end + 1],
+      edit heights[start + 2..end + 2],
     )
   }
 
   if doubts != 0 { return none }
-  (heights[0], heights[rows.count + 1]) = (heights[rows.count], heights[1])
+  heights.copy_items(rows.count, 0, 2)
+  heights.copy_items(2, rows.count + 2, 2)
 
   floors = Floors { heights, count: rows.count }
   var found = List<Dip>()
   for block, mask in near {
     if mask == 0 { continue }
     start = block * lanes
-    around = floors.heights[start..start + lanes + 2]
+    around = floors.heights[start..start + lanes + 4]
+    ledges =
+      u64(masks.bitmask_x32(lane => around[lane + 2] <= ceiling and is_ledge(around, lane + 2)))
+    if ledges != 0 and start + masks.first_set_bit(ledges) < rows.count { return none }
+
     var low = u64(masks.bitmask_x32(lane => {
-      around[lane + 1]
-        <= min_of(ceiling, min_of(around[lane], around[lane + 2]) + noise(around[lane + 1]))
+      around[lane + 2]
+        <= min_of(ceiling, min_of(around[lane + 1], around[lane + 3]) + noise(around[lane + 2]))
     }))
 
     while low != 0 {
@@ -70,6 +76,18 @@ pub simd fn dips(rows: Outline, near: [u32], frame: Frame, ceiling: F64) -> List
   }
 
   found
+}
+
+// Whether the floors level off at this row, so that a dip could hide beside it. Between a narrow
+// dip and its rim, both the slope and the curvature are small beside the change in curvature. A
+// row that's beside one that was sifted out is too high for such a dip to matter.
+inline fn is_ledge(floors: [F64], row: Size) -> Bool {
+  (before, after) = (floors[row] - floors[row - 1], floors[row + 1] - floors[row])
+  curvature = after - before
+  change = (before - (floors[row - 1] - floors[row - 2]) - curvature).abs()
+    + (floors[row + 2] - floors[row + 1] - after - curvature).abs()
+  margin = change + noise(floors[row])
+  (before + after).abs() <= 2.0 * margin and curvature.abs() <= margin < F64.infinity()
 }
 
 // Unlike `min`, this is one instruction, since it takes no care over NaNs or the sign of 0.
@@ -140,7 +158,7 @@ inline fn place_in_plane(rows: Outline, frame: Frame, row: Int) -> (F64, F64) {
   (x, y)
 }
 
-inline fn Floors.at(self, row: Int) -> F64 { @heights[1 + wrapped_row(row, @count)] }
+inline fn Floors.at(self, row: Int) -> F64 { @heights[2 + wrapped_row(row, @count)] }
 
 inline fn Floors.second_difference(self, row: Int) -> F64 {
   @at(row - 1) + @at(row + 1) - 2.0 * @at(row)

@@ -53,6 +53,18 @@ test "what isn't an even bowl is left in doubt" {
   expect dips_of(each(level, touching, glancing, halfway), unit_circle, 0.01) is none
 }
 
+test "so is a ledge, where a dip could hide between two rows" {
+  grazer = Orbit {
+    perihelion: 0.990085,
+    eccentricity: 0.973266,
+    inclination: 0.2496,
+    node: 51.8787,
+    argument: 355.9826,
+  }
+
+  expect dips_of(grazer, earth, 0.01) is none
+}
+
 test "so is a row near the center of a flattened curve" {
   diving = Orbit { perihelion: 0.01, eccentricity: 0.99, inclination: 20.0 }
   expect dips_of(diving, Orbit { perihelion: 1.0, eccentricity: 0.4 }, 0.01) is none

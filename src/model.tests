@@ -69,7 +69,7 @@ fn polish(one: Orbit, other: Orbit, start: (F64, F64)) -> Minimum? {
     (a, b, c) = (u.dot(u) + apart.dot(du), -u.dot(v), v.dot(v) - apart.dot(dv))
     if a > 0.0 and a * c > b * b {
       (s, t) = ((b * h - c * g) / (a * c - b * b), (b * g - a * h) / (a * c - b * b))
-      if (u * s).length() + (v * t).length() < 1e-5 * radius(one, first) {
+      if (u * s).length() / radius(one, first) + (v * t).length() / radius(other, second) < 1e-5 {
         return Minimum {
           first: first + s,
           second: second + t,
@@ -129,52 +129,40 @@ pub fn minima(one: Orbit, other: Orbit, hints: [(F64, F64)]) -> List<Minimum> {
 }
 
 fn Minimum.is_at(self, one: Orbit, other: Orbit, place: Minimum) -> Bool {
-  distance(one, one, @first, place.first) + distance(other, other, @second, place.second)
-    < 1e-5 * radius(one, @first)
+  distance(one, one, @first, place.first) / radius(one, @first)
+      + distance(other, other, @second, place.second) / radius(other, @second)
+    < 1e-5
 }
 
 // Returns how far the distance has to rise on the way from a minimum to anywhere lower, as a part
 // of the outer point's distance from the Sun. It stops looking at 1e-8.
 pub fn ridge(one: Orbit, other: Orbit, at: Minimum) -> F64 {
-  from_sun = max(radius(one, at.first), radius(other, at.second))
-  apart = position(one, at.first) - position(other, at.second)
-  ((u, du), (v, dv)) = (derivatives(one, at.first), derivatives(other, at.second))
-
-  // It creeps in the direction where the distance curves least, and keeps to the lowest place
-  // across that.
-  difference = apart.dot(du) / u.dot(u) + apart.dot(dv) / v.dot(v)
-  angle = (-2.0 * u.dot(v) / (u.length() * v.length())).atan2(difference) / 2.0
-  across = (angle.cos() / u.length(), angle.sin() / v.length())
-  along = (-angle.sin() / u.length(), angle.cos() / v.length())
-  var lowest = 1e-8
-  for side in [-1.0, 1.0] {
-    var first = at.first, second = at.second, highest = 0.0
-    var step = 1e-8 * min(radius(one, at.first), radius(other, at.second))
-    while highest < lowest and step < 0.1 * from_sun {
-      (first, second) = (first + side * step * along.0, second + side * step * along.1)
-      for _ in 0..3 {
-        shift = newton_step(one, other, first, second, across)
-        (first, second) = (first + shift * across.0, second + shift * across.1)
-      }
-
-      rise = (distance(one, other, first, second) - at.distance) / from_sun
-      highest = max(highest, rise)
-      if rise < -1e-12 { lowest = highest }
-      step *= 1.03
-    }
-  }
-
-  lowest
+  swapped = Minimum { ..at, first: at.second, second: at.first }
+  min(
+    min(climb(one, other, at, 1.0), climb(one, other, at, -1.0)),
+    min(climb(other, one, swapped, 1.0), climb(other, one, swapped, -1.0)),
+  )
 }
 
-// Returns how far to go in a direction to reach the least distance, or 0 if that's not in a bowl.
-fn newton_step(one: Orbit, other: Orbit, first: F64, second: F64, direction: (F64, F64)) -> F64 {
-  apart = position(one, first) - position(other, second)
-  ((u, du), (v, dv)) = (derivatives(one, first), derivatives(other, second))
-  (s, t) = direction
-  motion = u * s - v * t
-  curvature = motion.dot(motion) + apart.dot(du * (s * s) - dv * (t * t))
-  if curvature > 0.0 { -apart.dot(motion) / curvature } else { 0.0 }
+// The first point creeps away to one side, and the second keeps as near to it as small moves can.
+fn climb(one: Orbit, other: Orbit, at: Minimum, side: F64) -> F64 {
+  from_sun = max(radius(one, at.first), radius(other, at.second))
+  var first = at.first, second = at.second, step = 1e-9, highest = 0.0
+  while highest < 1e-8 and step < 0.1 {
+    first += side * step
+    for _ in 0..4 {
+      apart = position(other, second) - position(one, first)
+      (v, dv) = derivatives(other, second)
+      second -= (apart.dot(v) / (v.dot(v) + apart.dot(dv)).abs()).clamp(-1e-3, 1e-3)
+    }
+
+    rise = (distance(one, other, first, second) - at.distance) / from_sun
+    if rise < -1e-12 { return highest }
+    highest = max(highest, rise)
+    step *= 1.03
+  }
+
+  1e-8
 }
 
 // What the report should list: the closest, and the others inside the limit.

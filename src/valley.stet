@@ -23,9 +23,10 @@ data Spot {
   pair: Pair,
   slope: F64,
   curvature: F64,
-  most_curvature: F64,  // no floor near here curves up more sharply
-  ridge: F64,
-  noise: F64,
+  speed: F64,  // the lengths of the first point's tangent and bend
+  bend: F64,
+  ridge: F64,  // in AU
+  noise: F64,  // well over what rounding can do to the squared distance
 }
 
 // It's in the valley that `second` is in.
@@ -42,22 +43,56 @@ fn Spot.new(curves: Curves, first: F64, second: F64) -> Spot {
     pair,
     slope: 2.0 * (following * apart.dot(other.tangent) - apart.dot(one.tangent)),
     curvature: 2.0 * (one.tangent.length_squared() - apart.dot(one.bend) - following * alignment),
-    most_curvature: 2.0 * (one.tangent.length_squared() + pair.distance() * one.bend.length()),
+    speed: one.tangent.length(),
+    bend: one.bend.length(),
     ridge: least_ridge * max(one.position.length(), other.position.length()),
-    noise: rounding_noise(pair, one.position.length()),
+    noise: 32.0 * rounding_noise(pair, one.position.length()),
   }
 }
 
+// No floor within `span` of here curves up more sharply than it would if the second point stood
+// still.
+fn Spot.most_curvature(self, span: F64) -> F64 {
+  speed = @speed + @bend * span
+  2.0 * (speed * speed + (@pair.distance() + speed * span) * @bend)
+}
+
+// Whether the floor is too steep here to have come up from a bottom that's within `span`.
+pub fn is_steep(curves: Curves, at: Pair, span: F64) -> Bool {
+  spot = Spot(curves, at.first, at.second)
+  spot.slope.abs() * span > spot.most_curvature(span) * span * span + spot.noise
+}
+
+// Returns the floor's local minima whose first anomalies are within `span` of this pair's.
+pub fn bottoms(curves: Curves, around: Pair, span: F64) -> List<Pair> {
+  middle = Spot(curves, around.first, around.second)
+  spots = follow(curves, middle, -span).reversed() + [middle] + follow(curves, middle, span)
+  var found = List<Pair>()
+  for at in 1..spots.size {
+    (before, after) = (spots[at - 1], spots[at])
+    if not (before.slope < 0.0 <= after.slope) { continue }
+
+    // The slope also turns where a valley drops into another, and by rounding on a level floor.
+    bottom = flatter_of(before, after)
+    is_level = bottom.slope.powi(2) <= 2.0 * bottom.most_curvature(0.0) * bottom.noise
+    if is_level and spots.any(spot => curves.is_clearly_below(bottom.pair, spot.pair)) {
+      found.push(bottom.pair)
+    }
+  }
+
+  found
+}
+
 // Follows the floor to where the first anomaly is `to`'s, forward if `direction` is 1 and backward
-// if it's -1. Returns none if the distance passes `rim` on the way.
-pub fn walk(curves: Curves, from: Pair, to: Pair, direction: F64, rim: F64) -> Pair? {
+// if it's -1. It stops short where the distance is more than `leeway` above or below `from`'s.
+pub fn walk(curves: Curves, from: Pair, to: Pair, direction: F64, leeway: F64) -> Pair {
   var spot = Spot(curves, from.first, from.second)
   loop {
     ahead = direction * wrapped(to.first - spot.pair.first)
     left = if ahead < 0.0 { ahead + 2.0 * pi } else { ahead }
     step = min(left, walking_step * curves.first.stride(spot.pair.first))
     for next in follow(curves, spot, direction * step) {
-      if next.pair.distance() > rim { return none }
+      if not next.pair.distance().is_near(from.distance(), leeway) { return next.pair }
       spot = next
     }
 
@@ -69,42 +104,59 @@ pub fn walk(curves: Curves, from: Pair, to: Pair, direction: F64, rim: F64) -> P
 // every top and bottom on the way.
 fn follow(curves: Curves, start: Spot, change: F64) -> List<Spot> {
   var passed = List<Spot>(), last = start
-  var ahead: List<Spot> = [Spot(curves, start.pair.first + change, start.pair.second)]
-  while ahead.pop() is some(next) {
-    width = wrapped(next.pair.first - last.pair.first)
-    if has_nothing_between(last, next, width) {
+
+  // These are first anomalies, so that each spot is found from the last, and stays in its valley.
+  var ahead: List<F64> = [start.pair.first + change]
+  while ahead.last() is some(first) {
+    next = Spot(curves, first, last.pair.second)
+    if place_to_look(last, next) is some(between) {
+      ahead.push(between)
+    } else {
+      _ = ahead.pop()
       passed.push(next)
       last = next
-    } else {
-      ahead.push(next)
-      ahead.push(Spot(curves, last.pair.first + width / 2.0, last.pair.second))
     }
   }
 
   passed
 }
 
-// Whether the floor has no top or bottom that's worth finding between two spots. That always holds
+// Returns a first anomaly between two spots', if there may be a top or a bottom there. There's none
 // once they're near enough, even where a valley ends and the floor drops into another.
-fn has_nothing_between(one: Spot, other: Spot, width: F64) -> Bool {
-  deepest = one.most_curvature * width * width
-  if deepest <= 32.0 * one.noise { return true }
-
-  // The floor turns, so close in on the place until rounding hides it.
-  if (one.slope < 0.0) != (other.slope < 0.0)
-      and ((other.slope - one.slope) * width).abs() > one.noise {
-    return false
-  }
+fn place_to_look(one: Spot, other: Spot) -> F64? {
+  width = wrapped(other.pair.first - one.pair.first)
+  deepest = one.most_curvature(width.abs()) * width * width
+  if deepest <= one.noise { return none }
 
   // If the slope changed evenly, the two curvatures and the change of height would all agree with
-  // it. It can stray from that by no more than they do, and has to reach 0 to make a dip.
+  // it. It strays from that by no more than they do.
   change = other.slope - one.slope
   climb = other.pair.distance_squared - one.pair.distance_squared
   straying = max((one.curvature * width - change).abs(), (other.curvature * width - change).abs())
     + 6.0 * (climb / width - (one.slope + other.slope) / 2.0).abs()
+  turns = (one.slope < 0.0) != (other.slope < 0.0)
+  flatter = flatter_of(one, other)
 
-  // A dip that's much shallower than a ridge doesn't matter.
+  // A slope that only rises or only falls is 0 once at most, and Newton's method finds where.
+  if straying < change.abs() / 3.0 {
+    step = -flatter.slope / flatter.curvature
+    return if turns and (step * flatter.slope).abs() > one.noise {
+      flatter.pair.first + step
+    } else {
+      none
+    }
+  }
+
+  // Otherwise it may stray to 0 and back, but a dip that's far shallower than a ridge is no matter.
   slight = one.ridge * (2.0 * one.pair.distance() + one.ridge) / 64.0
-  straying < min(one.slope.abs(), other.slope.abs())
-    or min(straying * width.abs(), deepest) <= slight
+  may_dip = straying >= flatter.slope.abs() and min(straying * width.abs(), deepest) > slight
+  if may_dip or (turns and (change * width).abs() > one.noise) {
+    one.pair.first + width / 2.0
+  } else {
+    none
+  }
+}
+
+fn flatter_of(one: Spot, other: Spot) -> Spot {
+  if other.slope.abs() < one.slope.abs() { other } else { one }
 }
