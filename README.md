@@ -64,25 +64,21 @@ Both searches compare every sample of one orbit with every sample of the other, 
 refine each promising dip.
 
 - The quick search (src/quick.stet) compares the pairs in bytes, always rounding toward nearness,
-  and refines by Newton's method. Its answer is used only if each dip is a smooth bowl, its errors
-  are too small to change a printed digit, a date or the order of the entries whichever orbit is the
-  planet (src/choice.stet), and an audit confirms that no pair of samples is nearer
-  (src/audit.stet).
-- The careful search (src/approaches.stet) compares them in full precision, and takes all the other
-  pairs: about 1 in 1,000 of a real catalog's, and those that tie, coincide or both have e above
-  0.5.
+  and refines by Newton's method. Its answer is used only if each dip is a smooth bowl, the distance
+  doesn't level off where another could hide (src/floors.stet), its errors are too small to change a
+  printed digit, a date or the order of the entries whichever orbit is the planet (src/choice.stet),
+  and an audit confirms that no pair of samples is nearer (src/audit.stet).
+- The careful search (src/approaches.stet) compares them in full precision, and then looks between
+  the samples for dips that are too narrow to show (src/valley.stet). It takes all the other pairs:
+  about 1 in 1,000 of a real catalog's, and those that tie, coincide or both have e above 0.5.
 
 ## Tolerance and speed
 
 - Swapping two orbits changes their printed distance by nothing: the tolerance is 0.
-- In tests, distances are within 0.000000001 AU of a model's, before they're rounded for printing,
-  unless a dip is missed.
-- A dip whose rim is within a sample or two of its bottom can be missed. Of 40,000 random pairs,
-  that happened to 95 at 64 samples, 7 at 256 and none at the default. It's commoner for an orbit
-  that grazes the planet's, in nearly its plane: 1 in 15 of those at 64 samples, and 1 in 270 at the
-  default. Give such an orbit more `--samples`.
-- The dip that's missed can be the closer of two. Against Earth, that has made a closest distance
-  too large by 0.00004 AU at 64 samples, and by 0.0000002 AU at the default.
+- In tests, distances are within 0.000000001 AU of a model's, before they're rounded for printing.
+- With fewer samples than the default, a dip may be missed. Of 20,000 orbits that were built to have
+  the hardest kind, a narrow one near a center of the planet's curvature, that happened to 1 at 64
+  samples. It happened to none of 40,000 with narrow dips of all kinds, at 64 samples or at 256.
 - Rounding can give two needle-thin ellipses extra entries at their far ends. That has been seen
   only billions of AU from the Sun, or for two orbits that are all but identical.
 - On four cores, 40,000 orbits against eight planets take 0.7 to 1.8 s with AVX-512, depending on
@@ -90,7 +86,8 @@ refine each promising dip.
   0.01 ns a pair, and a tenth is the checks that the proofs rest on. The careful search takes 0.2 to
   0.4 ns a pair.
 - At 65536 samples, two ordinary orbits take 0.1 s, or a second or two if they need the careful
-  search, and the two longest ellipses 50 s.
+  search, and the two longest ellipses 50 s. The careful search takes twice as long for an orbit
+  that passes near a center of the other's curvature, if an approach there could be listed.
 - Rows are printed as they're found. If the limit or the orbits run to thousands of AU, all the rows
   are kept until the end, since a late one could widen a column.
 - Each planet takes 0.1 MB at the default, so enter a long list as comets or asteroids.
@@ -120,17 +117,19 @@ is never used. The careful search then takes the pair.
 3. **Two approaches inside the limit get two entries, and one never gets two.**
    - No entry after the closest is outside the limit or, by the ridge test, the same as an earlier
      one. This is proved of the careful search, and checked on every call of the quick one. The
-     ridge test asks whether the distance rises between two entries, so it passes a repeat if
-     refinement stopped short of the bottom. That it reaches the bottom is only tested.
+     claim asks the same ridge test as the code, so it would share a mistake in it.
    - It's proved that the quick search refines each dip that it finds, and that both keep each
-     refined minimum inside the limit, unless the ridge test says that it's one they already have.
-     Those proofs end inside each search.
+     refined minimum inside the limit, unless the ridge test says that it's no approach of its own.
+     Those proofs end inside each search, and the careful one's begins after it has dropped the
+     narrow dips that it already had.
    - That the byte comparison leaves out no row with a sample under the search's ceiling is checked
      on every call, by the audit.
-   - Only tested: finding the dips, the bounds that drop them, and the ridge test itself. A model
-     (src/model.tests) is set beside two eccentric orbits, with a limit just above and just below
-     each minimum. There are also tests of approaches exactly at the limit, and of orbits that
-     touch, coincide or lie in one plane. A very shallow dip can be missed, as described above.
+   - Only tested: finding the dips, however narrow, the bounds that drop them, that refinement
+     reaches the bottom, and the ridge test itself. So it's only tested that the closest approach is
+     the nearest of them all. A model (src/model.tests) is set beside two eccentric orbits, with a
+     limit just above and just below each minimum. It also builds orbits around dips of any width,
+     and stretches that only level off, and measures each ridge itself. There are tests too of
+     approaches exactly at the limit, and of orbits that touch, coincide or lie in one plane.
 4. **Dates.** It's proved that an approach has a date just when its planet is Earth, though knowing
    Earth by its name is only tested. That the date is on the calendar is checked on every call. That
    Earth is there on that day is only tested: against the equinoxes and solstices of 2000, and
