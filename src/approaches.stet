@@ -81,6 +81,7 @@ pub proof fn swapping_changes_no_distance(
 fn search(rows: Samples, columns: Samples, limit: Limit) -> List<Pair> {
   claim result.size > 0
   claim beats_every_sample(result[0], rows, columns)
+  claim has_no_extra_entry(Curves { first: rows.ellipse, second: columns.ellipse }, result, limit)
 
   grid = Grid { rows, columns, scanned: scan.scan(rows, columns) }
   grid.approaches(limit)
@@ -101,6 +102,7 @@ fn Grid.pair(self, row: Size, trough: Trough) -> Pair {
 fn Grid.approaches(self, limit: Limit) -> List<Pair> {
   claim result.size > 0
   claim every row in @scanned { result[0].distance_squared <= row.lowest.distance_squared }
+  claim has_no_extra_entry(@curves(), result, limit)
 
   curves = @curves()
   step = @rows.spacing / 8.0
@@ -234,10 +236,7 @@ fn separate(curves: Curves, minima: [Pair], limit: Limit) -> List<Pair> {
 
   // Nothing inside the limit is lost, nothing outside it is added, and nothing is there twice.
   claim every minimum in minima { is_accounted_for(curves, minimum, result, limit) }
-  claim every later in 1..result.size {
-    result[later].distance() <= limit
-      and every earlier in 0..later { not is_same_approach(curves, result[later], result[earlier]) }
-  }
+  claim has_no_extra_entry(curves, result, limit)
 
   sorted = minima.sorted_by(minimum => minimum.distance_squared)
   var kept: List<Pair> = [sorted[0]]
@@ -252,6 +251,13 @@ fn separate(curves: Curves, minima: [Pair], limit: Limit) -> List<Pair> {
   }
 
   kept
+}
+
+spec fn has_no_extra_entry(curves: Curves, found: [Pair], limit: Limit) -> Bool {
+  every later in 1..found.size {
+    found[later].distance() <= limit
+      and every earlier in 0..later { not is_same_approach(curves, found[later], found[earlier]) }
+  }
 }
 
 spec fn is_accounted_for(curves: Curves, minimum: Pair, kept: [Pair], limit: Limit) -> Bool {
