@@ -14,9 +14,13 @@ None.
    direction and at the speed that the two orbits give.
 6. An orbit that I see on a line of its own is read, or refused with its line number. It's never
    skipped or guessed at.
-7. The quick search never changes the report: it's the one that the careful search alone would give.
+7. The quick search never changes the report: it's the one that the careful search alone would give,
+   down to the minutes in the table of when to watch.
 8. Adding U+200B, U+200E, U+200F, U+2060 or U+FEFF anywhere in the orbits changes nothing in the
    report.
+9. With `--site`, every shower gets a row in the table of when to watch. Every good moment of its
+   night is in exactly one of its rows, and no other moment is in any.
+10. `--site` changes nothing in the first two tables, and each passage falls on its shower's date.
 
 ## Other rules
 - The ridge rule: two approaches are separate if the distance rises between them by more than a
@@ -39,10 +43,18 @@ None.
 - An approach that's exactly at the limit is inside it. So that rounding can't put one outside, the
   limit reaches 10^-12 AU (15 cm) farther than it says.
 - Approaches are listed by body and then by planet, in the order entered, and then nearest first.
-  Showers are listed by date.
+  Showers are listed by date, and those of one date in that same order, whatever their times.
 - An approach that's exactly at perihelion or aphelion may be called either inbound or outbound.
 - A date is Earth's first passage from January 1 of the year on. Earth misses six hours' worth of
   its orbit in a common year, and an approach there gets January 1 of the next year.
 - Dust that moves at under 1 m/s relative to Earth has no radiant, and shows `-` for RA and Dec.
 - A radiant isn't corrected for Earth's gravity or spin, and a shower is listed even if it would be
   in the daytime sky.
+- A site's two numbers and `--horizon` are written like any other number here, so `+51.5` and `1e1`
+  will do. A site has no spaces, and no letters for north or east.
+- With `--site` and no `--year`, it's this year that has to be from 1900 to 2100. The night of a
+  passage in one of those years may reach outside them.
+- A radiant that's exactly at `--horizon` is high enough, and a height that's exactly between two
+  degrees is rounded up. Both can last all night at a pole. So that rounding can't decide them, a
+  radiant counts as higher by 10^-14 in the sine of its height.
+- `too low`, `never dark` and `daytime` are judged at the night's 144 moments, and not between them.
