@@ -32,3 +32,28 @@ test "going round the orbit visits every day of the year in order, and only thos
   expect Set.of(days) == Set.of(List.filled_by(366, day => day))
   expect List.filled_by(4000, i => i).count(i => days[(i + 1) % 4000] < days[i]) == 1
 }
+
+// On this circle, Earth is at anomaly 0 as 2000 begins.
+const circle = Orbit { perihelion: 1.0, argument: longitude_in_2000 }
+
+fn anomaly_after(minutes: F64) -> F64 { 2.0 * pi * minutes / (1440.0 * sidereal_year) }
+
+test "a passage is rounded down to its minute, so that it stays on its date" {
+  (minutes, expected, date) = each(
+    (0.01, 0, "2000-01-01"),
+    (0.99, 0, "2000-01-01"),
+    (1439.9999, 1439, "2000-01-01"),
+    (1440.0001, 1440, "2000-01-02"),
+    (-0.01, 525_969, "2000-12-31"),
+  )
+
+  minute = passing_minute(circle, anomaly_after(minutes), 2000)
+  expect minute - start_of(new_years_day(2000)) == expected
+  expect "{date_of(minute)}" == date
+}
+
+test "the last instant before midnight is still in the day's last minute" {
+  expect (1.0.nextafter(0.0) * F64(minutes_per_day)).floor() == 1439.0
+}
+
+expect "{date_of(-1)}" == "1969-12-31"

@@ -27,7 +27,7 @@ fn survey(bodies: [Body], settings: Settings) -> List<Approach> {
       for pair in approaches.between(one, other, settings.limit + 1e-12) {
         meteors = Meteors(one.ellipse.velocity(pair.first), other.ellipse.velocity(pair.second))
         passage = Passage {
-          date: calendar.passing_date(planet.orbit, pair.second, settings.year),
+          minute: calendar.passing_minute(planet.orbit, pair.second, settings.year),
           meteors: if pair.distance() <= settings.limit + 1e-12 { meteors } else { none },
         }
 
@@ -64,7 +64,7 @@ fn approach_table(found: [Approach]) -> Text {
       if approach.is_inbound { "inbound" } else { "outbound" },
     ]
 
-    if approach.passage is some(passage) { row += date_cells(passage.date) }
+    if approach.passage is some(passage) { row += date_cells(passage.date()) }
     rows.push(row)
   }
 
@@ -82,7 +82,7 @@ fn shower_table(found: [Approach], limit: F64) -> Text {
   var showers = List<Shower>()
   for approach in found {
     if approach.passage is some(passage) and passage.meteors is some(meteors) {
-      showers.push(Shower { date: passage.date, approach, meteors })
+      showers.push(Shower { date: passage.date(), approach, meteors })
     }
   }
 

@@ -83,7 +83,7 @@ fn Layout.rows(self, catalog: Catalog, approaches: [Approach]) -> List<u8> {
     out.extend(leg(approach))
     if approach.passage is some(passage) {
       out.grow_by(@leg + 2 - leg(approach).size, ' ')
-      out.extend(date_cells(passage.date, "Earth passes".size))
+      out.extend(date_cells(passage.date(), "Earth passes".size))
     }
 
     out.push('\n')
@@ -136,7 +136,7 @@ pub fn Layout.piece(self, survey: Survey, approaches: [Approach]) -> Piece {
         speed: i32(digits(meteors.speed, meteor_places)),
         entry_speed: i32(digits(meteors.entry_speed, meteor_places)),
         radiant: meteors.radiant.map(radiant_digits),
-        day: u16(time.days_between(new_years_day, passage.date)),
+        day: u16(time.days_between(new_years_day, passage.date())),
       })
     }
   }

@@ -1,7 +1,7 @@
 // Sets each comet and asteroid against each planet.
 import time { Date }
 import ./approaches { Limit }
-import ./calendar { Year }
+import ./calendar { Minute, Year }
 import ./catalog { Body, Catalog }
 import ./choice { Question, Track }
 import ./meteors { Meteors }
@@ -32,7 +32,9 @@ pub data Approach {
 }
 
 // Earth's visit to an approach. It has meteors only if the approach is inside the limit.
-pub data Passage { date: Date, meteors: Meteors? }
+pub data Passage { minute: Minute, meteors: Meteors? }
+
+pub fn Passage.date(self) -> Date { calendar.date_of(@minute) }
 
 // The work is cut into groups of bodies, which can be done in any order.
 pub type Survey {
@@ -146,10 +148,10 @@ fn Meeting.describe(self, pair: Pair) -> Approach {
 }
 
 fn Meeting.pass(self, pair: Pair) -> Passage {
-  date = calendar.passing_date(@planet.body.orbit, pair.second, @settings.year)
-  if pair.distance() > @settings.reach() { return Passage { date, meteors: none } }
+  minute = calendar.passing_minute(@planet.body.orbit, pair.second, @settings.year)
+  if pair.distance() > @settings.reach() { return Passage { minute, meteors: none } }
   Passage {
-    date,
+    minute,
     meteors: Meteors(@curves.first.velocity(pair.first), @curves.second.velocity(pair.second)),
   }
 }

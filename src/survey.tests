@@ -50,7 +50,7 @@ test "well-known parents give their showers" {
   passage = approach.passage else panic("the planet is Earth")
   meteors = passage.meteors else panic("it's inside the limit")
   radiant = meteors.radiant else panic("the dust is moving")
-  expect (passage.date.day_of_year() - shower.day).abs() <= 1
+  expect (passage.date().day_of_year() - shower.day).abs() <= 1
   expect radiant.right_ascension.is_near(shower.right_ascension, 3.0)
   expect radiant.declination.is_near(shower.declination, 1.0)
   expect meteors.speed.is_near(shower.speed, 1.0)
@@ -168,6 +168,13 @@ fn expect_earths_day(home: Orbit, anomaly: F64, year: Year, date: Date) {
   expect not model.passes(home, anomaly, new_year + slack, day - slack)
 }
 
+// The same goes for the minute.
+fn expect_earths_minute(home: Orbit, anomaly: F64, year: Year, minute: Minute) {
+  slack = 1e-4 + 5e-6 * F64((year - 2000).abs())
+  start = model.julian_date(1970, 1, 1) + F64(minute) / 1440.0
+  expect model.passes(home, anomaly, start - slack, start + 1.0 / 1440.0 + slack)
+}
+
 fn expect_shower(meteors: Meteors, expected: model.Shower) {
   expect meteors.speed.is_near(expected.speed, 1e-3)
   expect meteors.entry_speed.is_near(expected.entry_speed, 1e-3)
@@ -201,7 +208,8 @@ fn expect_the_models_report(home: Orbit, visitor: Orbit, limit: Limit, year: Yea
       )
 
     passage = approach.passage else panic("the planet is Earth")
-    expect_earths_day(home, minimum.second, year, passage.date)
+    expect_earths_day(home, minimum.second, year, passage.date())
+    expect_earths_minute(home, minimum.second, year, passage.minute)
     expect (passage.meteors is not none) == (minimum.distance <= limit)
     if passage.meteors is some(meteors) {
       expect_shower(meteors, model.shower(visitor, home, minimum))
