@@ -4,7 +4,7 @@
 // The report says different things of a planet and a comet, so the quick search has to be sure with
 // either orbit as the planet. That way, swapping them can't change which search answers.
 import ./approaches { Limit, beats_every_sample, lists_each_once }
-import ./calendar { Year, passing_date }
+import ./calendar { Year, date_of, passing_minute }
 import ./decimals { distance_places, from_sun_places }
 import ./meteors { Meteors }
 import ./outline { Outline }
@@ -12,8 +12,9 @@ import ./quick { Estimate, Sketch }
 import ./refine { Pair }
 import ./samples { Density, Samples }
 
-// The year is none if neither orbit is named Earth, since there are then no dates or meteors.
-pub data Question { limit: Limit, year: Year? }
+// The year is none if neither orbit is named Earth, since there are then no dates or meteors. A
+// shower's minute has to be sure only if it's going to be printed.
+pub data Question { limit: Limit, year: Year?, needs_minutes: Bool = false }
 
 // An orbit that's ready for either search. Its samples are made when they're first needed.
 pub type Track { pub readonly sketch: Sketch, pub readonly density: Density, samples: Samples? }
@@ -145,13 +146,13 @@ fn is_settled(visitor: Outline, planet: Outline, estimate: Estimate, question: Q
   }
 
   year = question.year else return true
-  if second_error > 1.0
-      or passing_date(planet.orbit, pair.second - second_error, year)
-        != passing_date(planet.orbit, pair.second + second_error, year) {
-    return false
-  }
+  if second_error > 1.0 { return false }
+  earliest = passing_minute(planet.orbit, pair.second - second_error, year)
+  latest = passing_minute(planet.orbit, pair.second + second_error, year)
+  if date_of(earliest) != date_of(latest) { return false }
 
   if pair.distance() - distance_error > question.limit { return true }
+  if question.needs_minutes and earliest != latest { return false }
   (dust, earth) = (visitor.ellipse.velocity(pair.first), planet.ellipse.velocity(pair.second))
   pair.distance() + distance_error < question.limit and Meteors(dust, earth).is_settled([
     Meteors(visitor.ellipse.velocity(pair.first + first_error), earth),

@@ -25,6 +25,20 @@ test "an estimate isn't settled if its errors could change anything that's print
   expect is_settled(outline_of(halley), outline_of(earth), estimate, question) == expected
 }
 
+test "a doubt about the minute matters only for a shower, and only if minutes are printed" {
+  pair = approaches.between(Samples(halley, 64), Samples(earth, 64), 0.1)[0]
+  (limit, second_error, needs_minutes, expected) = each(
+    (0.1, 1e-8, true, true),
+    (0.1, 1e-5, true, false),  // Earth takes 50 s to go this far.
+    (0.1, 1e-5, false, true),
+    (0.0, 1e-5, true, true),
+  )
+
+  estimate = Estimate { pair, first_error: 0.0, second_error, distance_error: 0.0 }
+  question = Question { limit, year: 2027, needs_minutes }
+  expect is_settled(outline_of(halley), outline_of(earth), estimate, question) == expected
+}
+
 test "a doubt about one orbit's leg leaves both orders to the careful search" {
   circle = Sketch(outline_of(Orbit { perihelion: 1.0, argument: 10.3 }))
   at_perihelion =
@@ -134,5 +148,57 @@ test "a dip gets an entry just if its ridge is high enough, however narrow it is
   density = if rng.below(4) == 0 { 1024 + rng.below(1024) } else { 1024 }
   for _ in 0..4 {
     expect_each_separate_approach(model.any_narrow_dip(edit rng, home), home, density)
+  }
+}
+
+// Turning both orbits about the ecliptic's pole moves the passage, and changes nothing else.
+fn turned(orbit: Orbit, degrees: F64) -> Orbit { Orbit { ..orbit, node: degrees + orbit.node } }
+
+fn careful_minute(visitor: Orbit, home: Orbit, year: Year) -> Int {
+  pair = approaches.between(Samples(visitor, 64), Samples(home, 64), 0.1)[0]
+  passing_minute(home, pair.second, year)
+}
+
+// Returns the turn, to the last bit, that takes the passage into the next minute or the next day.
+fn turn_to_the_edge(visitor: Orbit, home: Orbit, year: Year, minutes: Int) -> F64 {
+  before = careful_minute(visitor, home, year).floor_div(minutes)
+  var low = 0.0, high = 1.0
+  for _ in 0..52 {
+    middle = (low + high) / 2.0
+    minute = careful_minute(turned(visitor, middle), turned(home, middle), year)
+    if minute.floor_div(minutes) == before { low = middle } else { high = middle }
+  }
+
+  high
+}
+
+// The orbits miss each other by anything from nothing, where the quick search's errors are least,
+// to 0.01 AU.
+test "both searches give one minute and one date, however near the passage is to the next" (
+  seed: u32,
+) {
+  var rng = random.new(seed)
+  (needs_minutes, minutes) = each((true, 1), (false, 1440))
+  year = 1900 + rng.below(201)
+  home = Orbit { perihelion: 1.0, argument: 360.0 * rng.float() }
+  true_anomaly = 20.0 + 100.0 * rng.float()
+  miss = if rng.below(2) == 0 { 0.0 } else { 10.0.pow(-2.0 - 10.0 * rng.float()) }
+  visitor = Orbit {
+    perihelion: (1.0 + miss) * (1.0 + 0.8 * true_anomaly.to_radians().cos()) / 1.8,
+    eccentricity: 0.8,
+    inclination: 20.0 + 140.0 * rng.float(),
+    node: 359.0 * rng.float(),
+    argument: -true_anomaly,
+  }
+
+  edge = turn_to_the_edge(visitor, home, year, minutes)
+  for step in -20..=20 {
+    turn = edge + F64(step.sign()) * 1e-14 * 2.5.powi(step.abs())
+    (one, other) = (turned(visitor, turn), turned(home, turn))
+    var visitors_track = track(one, 64)
+    found =
+      find(edit visitors_track, track(other, 64), Question { limit: 0.1, year, needs_minutes })
+    expect passing_minute(other, found[0].second, year).floor_div(minutes)
+      == careful_minute(one, other, year).floor_div(minutes)
   }
 }
