@@ -6,7 +6,7 @@ import ./catalog { Catalog, is_printable_ascii }
 import ./decimals { add_digits, add_fixed, digits, distance_places, from_sun_places, meteor_places }
 import ./meteors { Radiant }
 import ./survey { Approach, Survey }
-import ./calendar
+import ./calendar { Year }
 import ./buffers
 
 // Any length in AU that's less than this is narrower than its column's heading.
@@ -195,19 +195,34 @@ pub fn Showers.write<E>(take self, survey: Survey, write: fn([u8]) fails E) {
   write("Date        Day  {"Body".pad_end(body_width)}  {"Distance AU".pad_start(distance_width)}")
   write("  RA deg  Dec deg  Speed km/s  Entry km/s\n")
 
+  @write_rows(survey.settings.year, write, (edit out, date, showers) => {
+    lead = date_cells(date, 0) + "  "
+    for shower in showers {
+      out.extend(lead)
+      add_name(edit out, catalog.name(shower.body), body_width + 2)
+      add_fixed(edit out, shower.distance, distance_places, distance_width)
+      shower.add_meteors(edit out)
+    }
+  })
+}
+
+// Passes the showers to `add_rows` in order, a few of one date at a time, and writes what it adds.
+// Each page has to be sorted by day.
+fn Showers.write_rows<E>(
+  self,
+  year: Year,
+  write: fn([u8]) fails E,
+  add_rows: fn(edit List<u8>, Date, [Shower]),
+) {
   // Each day takes its showers from the front of each page in turn.
   var out = List<u8>(), taken = List.filled(@pages.size, 0)
-  first_day = calendar.new_years_day(survey.settings.year).day_number()
+  first_day = calendar.new_years_day(year).day_number()
   for day in 0..=calendar.latest_day {
-    lead = date_cells(Date.from_day_number(first_day + day), 0) + "  "
+    date = Date.from_day_number(first_day + day)
     for index, page in @pages {
-      while page.get(taken[index]) is some(shower) and shower.day == day {
-        taken[index] += 1
-        out.extend(lead)
-        add_name(edit out, catalog.name(shower.body), body_width + 2)
-        add_fixed(edit out, shower.distance, distance_places, distance_width)
-        shower.add_meteors(edit out)
-      }
+      start = taken[index]
+      while page.get(taken[index]) is some(shower) and shower.day == day { taken[index] += 1 }
+      if taken[index] > start { add_rows(edit out, date, page[start..taken[index]]) }
 
       if out.size >= write_size {
         write(out)
