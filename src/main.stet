@@ -8,9 +8,14 @@ import ./approaches { Limit }
 import ./calendar { Year }
 import ./catalog { Builder, Problem }
 import ./lines
+import ./night { Observer }
 import ./report { Piece, Showers }
 import ./samples { Density }
+import ./site { Horizon, Site }
+import ./sky
 import ./survey { Settings, Survey }
+
+const default_horizon = 10.0
 
 // Finds where comet and asteroid orbits approach planetary ones, and lists possible meteor showers.
 //
@@ -22,14 +27,20 @@ data Options {
   limit: Limit = 0.1,       // list every approach within this many AU
   samples: Density = 1024,  // points on a circular orbit; a long one gets more
   year: Year?,              // the year to give dates for, in place of this one
-}
+  site: Site?,              // say when to watch each shower from here, in degrees north and east
+  horizon: Horizon?,        // the least useful height for a radiant, in place of 10 degrees
+} where site is not none or horizon is none, "--horizon needs --site"
 
 Options is cli.Cli {
-  files as "FILE", limit as "--limit AU", year as "--year YEAR"
+  files as "FILE",
+  limit as "--limit AU",
+  year as "--year YEAR",
+  site as "--site LAT,LON",
+  horizon as "--horizon DEG"
 }
 
 // The ways that a run can fail. Each one holds the message for the user.
-type Failure = bad_orbits(Text) | read_failed(Text) | write_failed(Text)
+type Failure = bad_orbits(Text) | bad_option(Text) | read_failed(Text) | write_failed(Text)
 
 fn read_orbits(edit builder: Builder, file: cli.File?) {
   var line_number = 0
@@ -81,13 +92,22 @@ fn print_piece(edit showers: Showers, piece: Piece) {
   showers.add(piece.showers)
 }
 
+fn Options.settings(self) -> Settings {
+  year = @year else this_year()
+  if @site is not none and not (sky.first_year <= year <= sky.last_year) {
+    fail Failure.bad_option("--site needs a year from {sky.first_year} to {sky.last_year}")
+  }
+
+  observer = @site.map(place => Observer { site: place, horizon: @horizon else default_horizon })
+  Settings { limit: @limit, density: @samples, year, observer }
+}
+
 fn run(options: Options) {
+  settings = options.settings()
   var builder = Builder()
   if options.files.is_empty() { read_orbits(edit builder, none) }
   for file in options.files { read_orbits(edit builder, file.file()) }
 
-  year = options.year else this_year()
-  settings = Settings { limit: options.limit, density: options.samples, year }
   catalog = builder.finish()
   survey = Survey(catalog, settings)
     else fail Failure.bad_orbits("enter at least one planet, and at least one comet or asteroid")
@@ -106,7 +126,7 @@ fn main() -> u8 {
   run(options) catch failure {
     return match failure {
       :bad_orbits(message) => report_error(1, message)
-      :read_failed(message) => report_error(2, message)
+      :bad_option(message) | :read_failed(message) => report_error(2, message)
       :write_failed(message) => report_error(3, message)
     }
   }

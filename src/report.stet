@@ -6,6 +6,7 @@ import ./catalog { Catalog, is_printable_ascii }
 import ./decimals { add_digits, add_fixed, digits, distance_places, from_sun_places, meteor_places }
 import ./meteors { Radiant }
 import ./survey { Approach, Survey }
+import ./timetable { Timetable, date_and_time }
 import ./calendar { Year }
 import ./buffers
 
@@ -119,7 +120,8 @@ pub type Shower {
   speed: i32,
   entry_speed: i32,
   radiant: (i16, i16)?,
-  day: u16,  // counted from New Year's Day
+  day: u16,     // counted from New Year's Day
+  minute: u16,  // when Earth passes, counted from that day's start
 }
 
 // A group's rows of the table of approaches, and its showers.
@@ -130,13 +132,15 @@ pub fn Layout.piece(self, survey: Survey, approaches: [Approach]) -> Piece {
   var showers = List<Shower>()
   for approach in approaches {
     if approach.passage is some(passage) and passage.meteors is some(meteors) {
+      date = passage.date()
       showers.push(Shower {
         body: approach.body,
         distance: approach.distance,
         speed: i32(digits(meteors.speed, meteor_places)),
         entry_speed: i32(digits(meteors.entry_speed, meteor_places)),
         radiant: meteors.radiant.map(radiant_digits),
-        day: u16(time.days_between(new_years_day, passage.date())),
+        day: u16(time.days_between(new_years_day, date)),
+        minute: u16(passage.minute - calendar.start_of(date)),
       })
     }
   }
@@ -204,6 +208,22 @@ pub fn Showers.write<E>(take self, survey: Survey, write: fn([u8]) fails E) {
       shower.add_meteors(edit out)
     }
   })
+
+  observer = survey.settings.observer else return
+  write("\nWhen to watch from {observer.site} (UTC)\n")
+  write(
+    "Earth passes      {"Body".pad_end(body_width)}  From              To     Best   Height deg  Moon\n"
+  )
+
+  var timetable = Timetable(observer)
+  @write_rows(survey.settings.year, write, (edit out, date, showers) => {
+    for shower in showers {
+      passage = calendar.start_of(date) + shower.minute
+      var lead = concat([date_and_time(passage), "  "])
+      add_name(edit lead, catalog.name(shower.body), body_width + 2)
+      timetable.add_rows(edit out, lead, passage, shower.printed_radiant())
+    }
+  })
 }
 
 // Passes the showers to `add_rows` in order, a few of one date at a time, and writes what it adds.
@@ -232,6 +252,12 @@ fn Showers.write_rows<E>(
   }
 
   write(out)
+}
+
+fn Shower.printed_radiant(self) -> Radiant? {
+  (right_ascension, declination) = try @radiant
+  scale = 10.0.powi(meteor_places)
+  Radiant { right_ascension: F64(right_ascension) / scale, declination: F64(declination) / scale }
 }
 
 // Even an orbit that's inside the Sun gives speeds that are narrower than their headings.

@@ -6,6 +6,10 @@ import ./calendar { Minute, minutes_per_day }
 import ./orbit { Vector }
 import ./site { Site }
 
+// The years that the formulas may be used for.
+pub const first_year = 1900
+pub const last_year = 2100
+
 // The formulas count days from 2000-01-01 12:00 UTC.
 const epoch = calendar.start_of(calendar.new_years_day(2000)) + 12 * 60
 

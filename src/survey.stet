@@ -5,11 +5,12 @@ import ./calendar { Minute, Year }
 import ./catalog { Body, Catalog }
 import ./choice { Question, Track }
 import ./meteors { Meteors }
+import ./night { Observer }
 import ./outline { Walk, orbits_at_once }
 import ./refine { Curves, Pair }
 import ./samples { Density }
 
-pub data Settings { limit: Limit, density: Density, year: Year }
+pub data Settings { limit: Limit, density: Density, year: Year, observer: Observer? = none }
 
 // Rounding can put an approach that's exactly at the limit just outside it: in floats, 1.1 - 1 is
 // more than 0.1. So this many AU are allowed for that, which is 15 cm.
@@ -19,7 +20,11 @@ const limit_rounding = 1e-12
 pub fn Settings.reach(self) -> Limit { @limit + limit_rounding }
 
 pub fn Settings.question(self, has_earth: Bool) -> Question {
-  Question { limit: @reach(), year: if has_earth { @year } else { none } }
+  Question {
+    limit: @reach(),
+    year: if has_earth { @year } else { none },
+    needs_minutes: @observer is not none,
+  }
 }
 
 pub data Approach {
@@ -47,7 +52,7 @@ pub type Survey {
 type Planet { index: Size, body: Body, track: Track }
 
 // A comet or an asteroid, and a planet.
-type Meeting { visitor: Size, planet: read Planet, curves: Curves, settings: Settings }
+type Meeting { visitor: Size, planet: read Planet, curves: Curves, settings: read Settings }
 
 // Returns none unless there's both a planet and something else.
 pub fn Survey.new(catalog: Catalog, settings: Settings) -> Survey? {
