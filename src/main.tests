@@ -443,7 +443,13 @@ fn signed(x: F64) -> Text {
   if x.bits() == 1 << 63 { "-0" } else { "{x}" }
 }
 
-fn expect_plain_report(bodies: [Body], limit: F64, density: Int = 64, year: Int = 2027) {
+fn expect_plain_report(
+  bodies: [Body],
+  limit: F64,
+  density: Int = 64,
+  year: Int = 2027,
+  observer: Observer? = none,
+) {
   lines = bodies.map(body => {
     Orbit { perihelion, eccentricity, inclination, node, argument } = body.orbit
     "{body.kind.name} {body.name} q={perihelion} e={signed(eccentricity)} i={signed(inclination)}"
@@ -453,8 +459,10 @@ fn expect_plain_report(bodies: [Body], limit: F64, density: Int = 64, year: Int 
   // A name is read with one plain space between its words.
   names = bodies.map(body => unicode.words(body.name).join(" "))
   as_read = List.filled_by(bodies.size, index => Body { ..bodies[index], name: names[index] })
-  expect run_command("--limit {limit} --samples {density} --year {year}", input: lines.join("\n"))
-    == CommandResult { stdout: plain.report(as_read, Settings { limit, density, year }) }
+  options = "--limit {limit} --samples {density} --year {year}"
+    + if observer is some(member) { " --site {member.site} --horizon {member.horizon}" } else { "" }
+  expect run_command(options, input: lines.join("\n"))
+    == CommandResult { stdout: plain.report(as_read, Settings { limit, density, year, observer }) }
 }
 
 const home = Body { kind: :planet, name: "Earth", orbit: fixtures.earth }
@@ -472,6 +480,49 @@ test "the report is the plain version's" (seed: u32) with scenarios {
   ]
 
   with_tool(() => expect_plain_report(bodies, rng.float(), 64 + rng.below(64), 1 + rng.below(9998)))
+}
+
+fn observer_at(place: Str, horizon: Horizon) -> Observer {
+  Observer { site: Site.read(place) else panic("it's a site"), horizon }
+}
+
+// The poles, the date line, and longitudes whose noon is one of the moments are all common.
+fn any_observer(edit rng: random.Rng) -> Observer {
+  latitude = if rng.below(4) == 0 {
+    90.0 * F64(rng.below(3) - 1)
+  } else {
+    180.0 * rng.float() - 90.0
+  }
+
+  longitude = match rng.below(4) {
+    0 => 180.0 * F64(rng.below(3) - 1)
+    1 => 2.5 * F64(rng.below(145) - 72)
+    else => 360.0 * rng.float() - 180.0
+  }
+
+  observer_at("{latitude},{longitude}", [0.0, 10.0, 90.0 * rng.float().powi(2)][rng.below(3)])
+}
+
+test "so it is from any site, which only adds to the report" (seed: u32) with scenarios {
+  var rng = random.new(seed)
+  bodies = [home, Body { kind: :planet, name: "Nine", orbit: any_orbit(edit rng) }]
+    + ["A", "A longer name", "\u{5f57}\u{661f}"].map(name => comet(name, any_orbit(edit rng)))
+  (limit, year, observer) = (rng.float(), 1900 + rng.below(201), any_observer(edit rng))
+  with_tool(() => {
+    expect_plain_report(bodies, limit, 64, year, observer)
+    expect_plain_report(bodies, limit, 64, year)
+  })
+}
+
+test "so it is for showers that share their dates and nights, in any order" with scenarios {
+  // These pass over two days, and the later ones are entered first.
+  names = List.filled_by(12, index => "N{index}")
+  bodies = [home] + List.filled_by(names.size, index => {
+    comet(names[index], Orbit { ..fixtures.halley, node: fixtures.halley.node - 0.2 * F64(index) })
+  })
+
+  observer = observer_at(each("-33.9,151.2", "20,-155"), 10.0)
+  with_tool(() => expect_plain_report(bodies, 0.2, 64, 2027, observer))
 }
 
 test "so it is for any orbits that can be entered" (first: Orbit, second: Orbit, limit: Limit)
@@ -773,6 +824,16 @@ test "a bad site, horizon or year for a site is refused by name, before any orbi
   with_tool(() => {
     result = run_command(options, input: each(earth + halley, "a mistake"))
     expect result.exit_code == 2 and result.stdout == "" and result.stderr.contains(name)
+  })
+}
+
+test "this year has to suit a site too, if no other is given" with scenarios {
+  with_tool(() => {
+    expect run_command("earth halley --samples 64 --site 0,0").exit_code == 0
+    scenarios.move_clock(24h * 366 * 80)
+    expect run_command("earth halley --samples 64 --site 0,0")
+      == refused(2, "--site needs a year from 1900 to 2100")
+    expect run_command("earth halley --samples 64").exit_code == 0
   })
 }
 

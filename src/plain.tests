@@ -6,6 +6,8 @@ import ./approaches
 import ./calendar
 import ./catalog { Body }
 import ./meteors { Meteors, Radiant }
+import ./night { Observer }
+import ./plain_watch { Place }
 import ./samples { Samples }
 import ./survey { Passage, Settings }
 
@@ -48,7 +50,7 @@ fn survey(bodies: [Body], settings: Settings) -> List<Approach> {
 
 pub fn report(bodies: [Body], settings: Settings) -> Text {
   found = survey(bodies, settings)
-  approach_table(found) + "\n" + shower_table(found, settings.limit)
+  approach_table(found) + "\n" + shower_tables(found, settings.limit, settings.observer)
 }
 
 fn approach_table(found: [Approach]) -> Text {
@@ -72,9 +74,9 @@ fn approach_table(found: [Approach]) -> Text {
     + unicode.format_table(rows, [:left, :left, :right, :right, :left, :left, :right])
 }
 
-type Shower { date: Date, approach: read Approach, meteors: Meteors }
+type Shower { date: Date, minute: Int, approach: read Approach, meteors: Meteors }
 
-fn shower_table(found: [Approach], limit: F64) -> Text {
+fn shower_tables(found: [Approach], limit: F64, observer: Observer?) -> Text {
   if found.all(approach => approach.passage is none) {
     return "No planet is named Earth, so there are no dates or showers.\n"
   }
@@ -82,7 +84,7 @@ fn shower_table(found: [Approach], limit: F64) -> Text {
   var showers = List<Shower>()
   for approach in found {
     if approach.passage is some(passage) and passage.meteors is some(meteors) {
-      showers.push(Shower { date: passage.date(), approach, meteors })
+      showers.push(Shower { date: passage.date(), minute: passage.minute, approach, meteors })
     }
   }
 
@@ -110,6 +112,21 @@ fn shower_table(found: [Approach], limit: F64) -> Text {
 
   "Possible showers, within {limit} AU of Earth's orbit\n"
     + unicode.format_table(rows, [:left, :right, :left, :right, :right, :right, :right, :right])
+    + if observer is some(member) { "\n" + watch_table(member, showers) } else { "" }
+}
+
+fn watch_table(observer: Observer, showers: [Shower]) -> Text {
+  Observer { site, horizon } = observer
+  place = Place { typed: "{site}", latitude: site.latitude, longitude: site.longitude, horizon }
+  plain_watch.watch_table(place, showers.map(shower => {
+    (right_ascension, declination) = radiant_cells(shower.meteors.radiant)
+    plain_watch.Shower {
+      body: shower.approach.body,
+      passage: shower.minute,
+      right_ascension,
+      declination,
+    }
+  }))
 }
 
 fn date_cells(date: Date) -> List<Text> { ["{date}", "{date.day_of_year()}"] }

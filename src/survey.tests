@@ -3,6 +3,7 @@ import ./fixtures { any_ellipse, any_orbit, earth, halley }
 import ./model
 import ./orbit { Orbit }
 import ./samples { Samples }
+import ./site { Site }
 
 const planet_earth = Body { kind: :planet, name: "Earth", orbit: earth }
 
@@ -236,4 +237,11 @@ test "so they are for the real Earth, however its plane is written" (seed: u32) 
   }
 
   expect_the_models_report(home, any_ellipse(edit rng), rng.float(), 1900 + rng.below(200))
+}
+
+test "the quick search is asked to be sure of minutes just if there's a site" {
+  settings = Settings { limit: 0.1, density: 64, year: 2027 }
+  observer = Observer { site: Site.read("0,0") else panic("it's a site"), horizon: 10.0 }
+  expect not settings.question(true).needs_minutes
+  expect Settings { ..settings, observer }.question(true).needs_minutes
 }
