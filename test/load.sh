@@ -9,3 +9,9 @@ awk -f "$here/catalog.awk" > catalog
 [ "$(cksum < catalog)" = "3727721037 3221252" ] || { echo "awk made another catalog"; exit 1; }
 timeout 100 "$PROGRAM" "$here/../orbits/planets.txt" catalog --year 2027 > out
 [ "$(cksum < out)" = "1599894675 24319661" ] || { echo "the report has changed: $(head out)"; exit 1; }
+
+# A site only adds to that report. This checksum is from a build with the quick search taken out.
+# Nine rows differ if the quick search isn't asked to be sure of its minutes.
+timeout 100 "$PROGRAM" "$here/../orbits/planets.txt" catalog --year 2027 --site 51.5,-0.1 > watch
+head -n "$(wc -l < out)" watch | cmp - out
+[ "$(cksum < watch)" = "269600682 27019014" ] || { echo "the times have changed: $(tail watch)"; exit 1; }
