@@ -36,9 +36,43 @@ and Entry adds Earth's gravity.
 | `--limit AU` | 0.1 | How near an approach has to be to count as a possible shower, or as a second entry |
 | `--year YEAR` | this year | The year to give dates for, from 1 to 9998 |
 | `--samples N` | 1024 | The points on a circular orbit, from 64 to 65536. A long ellipse gets up to 9 times as many |
+| `--site LAT,LON` | none | Where you watch from, in decimal degrees north and east, within ±90 and ±180. The year has to be from 1900 to 2100 |
+| `--horizon DEG` | 10 | The least useful height for a radiant, from 0 to 90. It needs `--site` |
 
 It exits with 1 for a mistake in the orbits, 2 for a bad option or a file that it can't read, and 3
 if output was lost.
+
+## When to watch
+
+If there are showers, `--site` adds a third table. From Sydney:
+
+    $ grep Earth orbits/planets.txt | tmp/meet - orbits/parents.txt --year 2027 --site -33.9,151.2
+    ...
+    When to watch from -33.9,151.2 (UTC)
+    Earth passes      Body                From              To     Best   Height deg  Moon
+    2027-04-22 14:20  C/1861 G1 Thatcher  2027-04-22 15:00  19:20  17:50          23   96%
+    2027-05-08 20:52  1P/Halley           2027-05-08 16:20  19:30  19:30          46  down
+    2027-08-12 16:51  109P/Swift-Tuttle   too low
+    2027-11-18 00:00  55P/Tempel-Tuttle   2027-11-17 16:30  17:40  17:40          22   84%
+    2027-12-15 03:02  3200 Phaethon       2027-12-15 12:50  17:30  15:20          23   95%
+
+**A real shower's peak can be days from the passage,** since its dust has drifted from the parent's
+orbit. The table is for the night when Earth passes the orbit that you entered.
+
+- A shower's night runs from the last local noon at or before Earth passes, to the next. Local noon
+  is 12:00 UTC, less four minutes for each degree east.
+- The night is tried at each whole ten minutes of UTC. Such a moment is good if the Sun is at -12
+  degrees or lower, and the radiant, as it's printed, is at `--horizon` or higher.
+- Each unbroken run of good moments gets a row, and a new one begins where the Moon rises or sets.
+  From and To are its first and last moments, so To may be on the day after From.
+- Height is the radiant's greatest in the run, to the nearest degree, and Best is the first moment
+  whose height rounds to that. Moon is `down`, or how much of it is lit at Best.
+- A shower with no good moment has the first of these that fits: `no radiant`, `too low` (never high
+  enough), `never dark`, or `daytime` (high enough only when it isn't dark).
+
+So that members' answers agree, the Sun, the Moon and sidereal time come from the short formulas in
+src/sky.stet, whatever ellipse was entered for Earth. That sky is seen from Earth's center, without
+refraction or precession.
 
 ## Entering orbits
 
@@ -66,8 +100,8 @@ refine each promising dip.
 - The quick search (src/quick.stet) compares the pairs in bytes, always rounding toward nearness,
   and refines by Newton's method. Its answer is used only if each dip is a smooth bowl, the distance
   doesn't level off where another could hide (src/floors.stet), its errors are too small to change a
-  printed digit, a date or the order of the entries whichever orbit is the planet (src/choice.stet),
-  and an audit confirms that no pair of samples is nearer (src/audit.stet).
+  printed digit, date or minute, or the order of the entries, whichever orbit is the planet
+  (src/choice.stet), and an audit confirms that no pair of samples is nearer (src/audit.stet).
 - The careful search (src/approaches.stet) compares them in full precision, and then looks between
   the samples for dips that are too narrow to show (src/valley.stet). It takes all the other pairs:
   about 1 in 1,000 of a real catalog's, and those that tie, coincide or both have e above 0.5.
@@ -85,6 +119,8 @@ refine each promising dip.
   the machine, or twice that with AVX2, and 12 MB. Two thirds of that is comparing the samples, at
   0.01 ns a pair, and a tenth is the checks that the proofs rest on. The careful search takes 0.2 to
   0.4 ns a pair.
+- `--site` adds about 13% to that time, for 31,000 showers, and 2 MB. It adds about 45% if all
+  40,000 orbits are much like Earth's, since more minutes then need the careful search.
 - At 65536 samples, two ordinary orbits take 0.1 s, or a second or two if they need the careful
   search, and the two longest ellipses 50 s. The careful search takes twice as long for an orbit
   that passes near a center of the other's curvature, if an approach there could be listed.
@@ -144,9 +180,25 @@ is never used. The careful search then takes the pair.
    are measured. Tests compare whole reports with a plain version's (src/plain.tests) on generated
    orbits, and with a saved checksum on 40,000. test/agreement.stet compares the searches at 64 to
    4096 samples. It fails if an error uses more than 0.6 of its margin, or if the quick search
-   declines more than 1 in 200 ordinary pairs at the default.
+   declines more than 1 in 200 ordinary pairs at the default. The minutes are tested in the same
+   reports with a site, and on passages that are moved to the very edge of a minute.
 8. **That the five unseen characters change nothing is only tested,** by sprinkling them through
    drawn files.
+9. **When to watch.**
+   - Given how the sky and the radiant look at each moment, it's proved that there's at least one
+     run or else the right reason, that every good moment is in exactly one run and no other is in
+     any, that runs are in order and break just where they should, and that Height and Best are
+     right.
+   - It's proved that the 24 hours from a night's first moment hold just the whole ten minutes
+     between the two local noons around the passage. Turning a longitude into noon is only tested.
+   - Only tested: the sky and the radiant's height at each moment, `no radiant`, the nights that are
+     kept for later showers, and printing a row for each run or reason of each shower. Whole reports
+     are compared with a plain version's (src/plain_watch.tests) from drawn sites. There are tests
+     too of eclipses, and of the poles, where a height can tie all night.
+10. **That `--site` changes nothing in the first two tables is only tested.** It can change which
+    search answers, so this rests on rule 7. A passage's date is taken from its minute, and is
+    proved to contain it. Taking the two to the printed tables is only tested, and so is that Earth
+    is there in that minute, against the model of rule 4.
 
 That the search always ends is only tested too.
 
