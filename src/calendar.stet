@@ -35,10 +35,6 @@ pub fn passing_minute(earth: Orbit, anomaly: F64, year: Year) -> Minute {
     + (minutes.to_int(0, minutes_per_day - 1) else panic("it's less than a day"))
 }
 
-pub fn passing_date(earth: Orbit, anomaly: F64, year: Year) -> Date {
-  date_of(passing_minute(earth, anomaly, year))
-}
-
 pub fn start_of(date: Date) -> Minute { date.day_number() * minutes_per_day }
 
 pub fn date_of(minute: Minute) -> Date {

@@ -1,6 +1,10 @@
 import math { pi }
 import ./fixtures { earth }
 
+fn passing_date(home: Orbit, anomaly: F64, year: Year) -> Date {
+  date_of(passing_minute(home, anomaly, year))
+}
+
 fn date_at(longitude: F64, year: Year) -> Text {
   true_anomaly = (longitude - earth.argument).to_radians()
   e = earth.eccentricity
