@@ -21,6 +21,8 @@ None.
 9. With `--site`, every shower gets a row in the table of when to watch. Every good moment of its
    night is in exactly one of its rows, and no other moment is in any.
 10. `--site` changes nothing in the first two tables, and each passage falls on its shower's date.
+11. `--zone` changes no distance, radiant or speed, and adds or drops no approach or shower. Every
+    date, Day and time in the report is on its clock.
 
 ## Other rules
 - The ridge rule: two approaches are separate if the distance rises between them by more than a
@@ -45,15 +47,19 @@ None.
 - Approaches are listed by body and then by planet, in the order entered, and then nearest first.
   Showers are listed by date, and those of one date in that same order, whatever their times.
 - An approach that's exactly at perihelion or aphelion may be called either inbound or outbound.
-- A date is Earth's first passage from January 1 of the year on. Earth misses six hours' worth of
-  its orbit in a common year, and an approach there gets January 1 of the next year.
+- A date is Earth's first passage from the start of January 1 of the year on, by my clock. Earth
+  misses six hours' worth of its orbit in a common year, and an approach there gets January 1 of the
+  next year. So near New Year, two zones can give passages that are a whole orbit apart, each with
+  its own night and Moon.
 - Dust that moves at under 1 m/s relative to Earth has no radiant, and shows `-` for RA and Dec.
 - A radiant isn't corrected for Earth's gravity or spin, and a shower is listed even if it would be
   in the daytime sky.
 - A site's two numbers and `--horizon` are written like any other number here, so `+51.5` and `1e1`
   will do. A site has no spaces, and no letters for north or east.
-- With `--site` and no `--year`, it's this year that has to be from 1900 to 2100. The night of a
-  passage in one of those years may reach outside them.
+- With `--site` and no `--year`, it's the year on my clock that has to be from 1900 to 2100. The
+  night of a passage in one of those years may reach outside them.
+- A zone's sign and digits are ASCII, so a typeset minus (U+2212) is refused. A zone needn't suit
+  the site's longitude.
 - A radiant that's exactly at `--horizon` is high enough, and a height that's exactly between two
   degrees is rounded up. Both can last all night at a pole. So that rounding can't decide them, a
   radiant counts as higher by 10^-14 in the sine of its height.
