@@ -1,6 +1,7 @@
 // When Earth is at a given place on its orbit.
 import time { Date }
 import ./orbit { Orbit }
+import ./zone { Zone, utc }
 
 // The calendar ends with 9999, and a passage can fall on the next New Year's Day.
 pub type Year = Int where 1 <= it <= 9998
@@ -18,29 +19,69 @@ const sidereal_year = 365.256363
 // A passage is at most this many days after New Year's Day.
 pub const latest_day = 365
 
-// Returns the first minute, from the start of the year on, in which Earth is at this anomaly. An
-// orbit takes six hours more than a common year, so that can be January 1 of the next.
-pub fn passing_minute(earth: Orbit, anomaly: F64, year: Year) -> Minute {
+// Returns the first minute, from the start of the zone's year on, in which Earth is at this
+// anomaly. An orbit takes six hours more than a common year, so that can be January 1 of the next.
+pub fn passing_minute(earth: Orbit, anomaly: F64, year: Year, zone: Zone) -> Minute {
+  // The tables of showers go through just these days, and would drop a passage on any other.
+  claim 0 <= result - start_of(new_years_day(year), zone) < (latest_day + 1) * 24 * 60
+
   mean_anomaly = anomaly - earth.eccentricity * anomaly.sin()
   mean_longitude = earth.node + earth.argument + mean_anomaly.to_degrees()
   days_into_2000 = (mean_longitude - longitude_in_2000) / 360.0 * sidereal_year
 
   years_start = F64(time.days_between(new_years_day(2000), new_years_day(year)))
   days_into_year = (days_into_2000 - years_start).floor_mod(sidereal_year)
-  whole_days =
-    days_into_year.floor().to_int(0, latest_day) else panic("the anomaly is a finite number")
-  minutes = ((days_into_year - F64(whole_days)) * F64(minutes_per_day)).floor()
-  start_of(new_years_day(year))
-    + whole_days * minutes_per_day
+  start_of(new_years_day(year), utc) + first_passage(days_into_year, zone)
+}
+
+// Given the days from UTC's New Year to its first passage, returns the minutes from then to the
+// zone's first, which can be an orbit earlier or later. The zone only chooses among the three, so
+// that rounding can't put one passage in different minutes for two members.
+fn first_passage(days: F64, zone: Zone) -> Int {
+  require 0.0 <= days <= sidereal_year
+
+  claim 0 <= result + zone.minutes_ahead < 366 * 24 * 60
+
+  zones_new_year = -zone.minutes_ahead
+  earlier = whole_minutes(days - sidereal_year)
+  if earlier >= zones_new_year { return earlier }
+  same = whole_minutes(days)
+  if same >= zones_new_year { same } else { whole_minutes(days + sidereal_year) }
+}
+
+fn whole_minutes(days: F64) -> Int {
+  claim if days.abs() <= 1000.0 { -1.001 <= F64(result) - 1440.0 * days <= 0.001 }
+
+  whole_days = days.floor().to_int() else panic("the anomaly is a finite number")
+  minutes = ((days - F64(whole_days)) * F64(minutes_per_day)).floor()
+  whole_days * minutes_per_day
     + (minutes.to_int(0, minutes_per_day - 1) else panic("it's less than a day"))
 }
 
-pub fn start_of(date: Date) -> Minute { date.day_number() * minutes_per_day }
+// No member is told of a passage that's in my year and earlier than mine. So two members get the
+// very same minute, unless one's passage comes before the other's New Year.
+pub proof fn no_zone_has_an_earlier_passage(
+  earth: Orbit,
+  anomaly: F64,
+  year: Year,
+  mine: Zone,
+  other: Zone,
+) {
+  claim if passing_minute(earth, anomaly, year, mine) returns my_minute {
+    if passing_minute(earth, anomaly, year, other) returns their_minute {
+      their_minute < start_of(new_years_day(year), mine) or my_minute <= their_minute
+    }
+  }
+}
 
-pub fn date_of(minute: Minute) -> Date {
-  claim start_of(result) <= minute < start_of(result) + 24 * 60
+pub fn start_of(date: Date, zone: Zone) -> Minute {
+  date.day_number() * minutes_per_day - zone.minutes_ahead
+}
 
-  Date.from_day_number(minute.floor_div(minutes_per_day))
+pub fn date_of(minute: Minute, zone: Zone) -> Date {
+  claim start_of(result, zone) <= minute < start_of(result, zone) + 24 * 60
+
+  Date.from_day_number((minute + zone.minutes_ahead).floor_div(minutes_per_day))
 }
 
 pub fn new_years_day(year: Year) -> Date { Date { year, month: 1, day: 1 } }

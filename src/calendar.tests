@@ -1,15 +1,15 @@
 import math { pi }
 import ./fixtures { earth }
 
-fn passing_date(home: Orbit, anomaly: F64, year: Year) -> Date {
-  date_of(passing_minute(home, anomaly, year))
+fn passing_date(home: Orbit, anomaly: F64, year: Year, zone: Zone) -> Date {
+  date_of(passing_minute(home, anomaly, year, zone), zone)
 }
 
 fn date_at(longitude: F64, year: Year) -> Text {
   true_anomaly = (longitude - earth.argument).to_radians()
   e = earth.eccentricity
   anomaly = 2.0 * (((1.0 - e) / (1.0 + e)).sqrt() * (true_anomaly / 2.0).tan()).atan()
-  "{passing_date(earth, anomaly, year)}"
+  "{passing_date(earth, anomaly, year, utc)}"
 }
 
 // The equinoxes and solstices of 2000 were at 07:35, 01:48, 17:27 and 13:37 UTC. Earth goes about
@@ -30,8 +30,12 @@ test "a place that Earth misses in a common year gets the next New Year's Day" {
   expect date_at(100.7, 2001) == "2001-01-01"
 }
 
-test "going round the orbit visits every day of the year in order, and only those" (year: Year) {
-  dates = List.filled_by(4000, i => passing_date(earth, F64(i) * pi / 2000.0, year))
+test "going round the orbit visits every day of the year in order, and only those" (
+  year: Year,
+  drawn: Zone,
+) {
+  zone = each(utc, drawn)
+  dates = List.filled_by(4000, i => passing_date(earth, F64(i) * pi / 2000.0, year, zone))
   days = dates.map(date => time.days_between(new_years_day(year), date))
   expect Set.of(days) == Set.of(List.filled_by(366, day => day))
   expect List.filled_by(4000, i => i).count(i => days[(i + 1) % 4000] < days[i]) == 1
@@ -51,13 +55,39 @@ test "a passage is rounded down to its minute, so that it stays on its date" {
     (-0.01, 525_969, "2000-12-31"),
   )
 
-  minute = passing_minute(circle, anomaly_after(minutes), 2000)
-  expect minute - start_of(new_years_day(2000)) == expected
-  expect "{date_of(minute)}" == date
+  minute = passing_minute(circle, anomaly_after(minutes), 2000, utc)
+  expect minute - start_of(new_years_day(2000), utc) == expected
+  expect "{date_of(minute, utc)}" == date
 }
 
 test "the last instant before midnight is still in the day's last minute" {
   expect (1.0.nextafter(0.0) * F64(minutes_per_day)).floor() == 1439.0
 }
 
-expect "{date_of(-1)}" == "1969-12-31"
+expect "{date_of(-1, utc)}" == "1969-12-31"
+
+// An orbit takes 525,969.16 minutes. All the minutes here are counted from UTC's New Year.
+test "a zone's year and its days begin at its own midnight" {
+  (minutes_ahead, minutes, expected, date) = each(
+    (840, -839.99, -840, "2000-01-01"),
+    (840, -840.01, 525_129, "2000-12-31"),
+    (840, 599.99, 599, "2000-01-01"),
+    (840, 600.01, 600, "2000-01-02"),
+    (-720, 720.01, 720, "2000-01-01"),
+    (-720, 719.99, 526_689, "2000-12-31"),
+    (1, -0.01, -1, "2000-01-01"),
+    (-1, 0.99, 525_970, "2000-12-31"),
+  )
+
+  zone = Zone { minutes_ahead }
+  minute = passing_minute(circle, anomaly_after(minutes), 2000, zone)
+  expect minute - start_of(new_years_day(2000), utc) == expected
+  expect "{date_of(minute, zone)}" == date
+}
+
+test "the first and last instants of UTC's orbit are in the right minutes on either side" {
+  last = sidereal_year.nextafter(0.0)
+  zones = [Zone { minutes_ahead: -1 }, utc, Zone { minutes_ahead: 1 }]
+  expect zones.map(zone => first_passage(0.0, zone)) == [525_969, 0, 0]
+  expect zones.map(zone => first_passage(last, zone)) == [525_969, 525_969, -1]
+}

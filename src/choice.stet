@@ -11,6 +11,7 @@ import ./outline { Outline }
 import ./quick { Estimate, Sketch }
 import ./refine { Pair }
 import ./samples { Density, Samples }
+import ./zone { utc }
 
 // The year is none if neither orbit is named Earth, since there are then no dates or meteors. A
 // shower's minute has to be sure only if it's going to be printed.
@@ -147,9 +148,9 @@ fn is_settled(visitor: Outline, planet: Outline, estimate: Estimate, question: Q
 
   year = question.year else return true
   if second_error > 1.0 { return false }
-  earliest = passing_minute(planet.orbit, pair.second - second_error, year)
-  latest = passing_minute(planet.orbit, pair.second + second_error, year)
-  if date_of(earliest) != date_of(latest) { return false }
+  earliest = passing_minute(planet.orbit, pair.second - second_error, year, utc)
+  latest = passing_minute(planet.orbit, pair.second + second_error, year, utc)
+  if date_of(earliest, utc) != date_of(latest, utc) { return false }
 
   if pair.distance() - distance_error > question.limit { return true }
   if question.needs_minutes and earliest != latest { return false }

@@ -156,7 +156,7 @@ fn turned(orbit: Orbit, degrees: F64) -> Orbit { Orbit { ..orbit, node: degrees 
 
 fn careful_minute(visitor: Orbit, home: Orbit, year: Year) -> Int {
   pair = approaches.between(Samples(visitor, 64), Samples(home, 64), 0.1)[0]
-  passing_minute(home, pair.second, year)
+  passing_minute(home, pair.second, year, utc)
 }
 
 // Returns the turn, to the last bit, that takes the passage into the next minute or the next day.
@@ -198,7 +198,7 @@ test "both searches give one minute and one date, however near the passage is to
     var visitors_track = track(one, 64)
     found =
       find(edit visitors_track, track(other, 64), Question { limit: 0.1, year, needs_minutes })
-    expect passing_minute(other, found[0].second, year).floor_div(minutes)
+    expect passing_minute(other, found[0].second, year, utc).floor_div(minutes)
       == careful_minute(one, other, year).floor_div(minutes)
   }
 }

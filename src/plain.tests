@@ -10,6 +10,7 @@ import ./night { Observer }
 import ./plain_watch { Place }
 import ./samples { Samples }
 import ./survey { Passage, Settings }
+import ./zone { utc }
 
 type Approach {
   body: Text,
@@ -29,7 +30,7 @@ fn survey(bodies: [Body], settings: Settings) -> List<Approach> {
       for pair in approaches.between(one, other, settings.limit + 1e-12) {
         meteors = Meteors(one.ellipse.velocity(pair.first), other.ellipse.velocity(pair.second))
         passage = Passage {
-          minute: calendar.passing_minute(planet.orbit, pair.second, settings.year),
+          minute: calendar.passing_minute(planet.orbit, pair.second, settings.year, utc),
           meteors: if pair.distance() <= settings.limit + 1e-12 { meteors } else { none },
         }
 

@@ -9,6 +9,7 @@ import ./survey { Approach, Survey }
 import ./timetable { Timetable, date_and_time }
 import ./calendar { Year }
 import ./buffers
+import ./zone { utc }
 
 // Any length in AU that's less than this is narrower than its column's heading.
 const fits_heading = 9999.0
@@ -140,7 +141,7 @@ pub fn Layout.piece(self, survey: Survey, approaches: [Approach]) -> Piece {
         entry_speed: i32(digits(meteors.entry_speed, meteor_places)),
         radiant: meteors.radiant.map(radiant_digits),
         day: u16(time.days_between(new_years_day, date)),
-        minute: u16(passage.minute - calendar.start_of(date)),
+        minute: u16(passage.minute - calendar.start_of(date, utc)),
       })
     }
   }
@@ -218,7 +219,7 @@ pub fn Showers.write<E>(take self, survey: Survey, write: fn([u8]) fails E) {
   var timetable = Timetable(observer)
   @write_rows(survey.settings.year, write, (edit out, date, showers) => {
     for shower in showers {
-      passage = calendar.start_of(date) + shower.minute
+      passage = calendar.start_of(date, utc) + shower.minute
       var lead = concat([date_and_time(passage), "  "])
       add_name(edit lead, catalog.name(shower.body), body_width + 2)
       timetable.add_rows(edit out, lead, passage, shower.printed_radiant())

@@ -5,13 +5,14 @@ import vectors { vec3 }
 import ./calendar { Minute, minutes_per_day }
 import ./orbit { Vector }
 import ./site { Site }
+import ./zone
 
 // The years that the formulas may be used for.
 pub const first_year = 1900
 pub const last_year = 2100
 
 // The formulas count days from 2000-01-01 12:00 UTC.
-const epoch = calendar.start_of(calendar.new_years_day(2000)) + 12 * 60
+const epoch = calendar.start_of(calendar.new_years_day(2000), zone.utc) + 12 * 60
 
 const ecliptic_tilt = 23.439
 

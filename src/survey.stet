@@ -9,6 +9,7 @@ import ./night { Observer }
 import ./outline { Walk, orbits_at_once }
 import ./refine { Curves, Pair }
 import ./samples { Density }
+import ./zone { utc }
 
 pub data Settings { limit: Limit, density: Density, year: Year, observer: Observer? = none }
 
@@ -39,7 +40,7 @@ pub data Approach {
 // Earth's visit to an approach. It has meteors only if the approach is inside the limit.
 pub data Passage { minute: Minute, meteors: Meteors? }
 
-pub fn Passage.date(self) -> Date { calendar.date_of(@minute) }
+pub fn Passage.date(self) -> Date { calendar.date_of(@minute, utc) }
 
 // The work is cut into groups of bodies, which can be done in any order.
 pub type Survey {
@@ -153,7 +154,7 @@ fn Meeting.describe(self, pair: Pair) -> Approach {
 }
 
 fn Meeting.pass(self, pair: Pair) -> Passage {
-  minute = calendar.passing_minute(@planet.body.orbit, pair.second, @settings.year)
+  minute = calendar.passing_minute(@planet.body.orbit, pair.second, @settings.year, utc)
   if pair.distance() > @settings.reach() { return Passage { minute, meteors: none } }
   Passage {
     minute,

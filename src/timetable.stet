@@ -3,6 +3,7 @@ import ./calendar { Minute, minutes_per_day }
 import ./meteors { Radiant }
 import ./night { Night, Observer }
 import ./outlook { Run }
+import ./zone { utc }
 
 // A night's sky is worked out once, for all of its showers, and kept by its first moment.
 pub type Timetable { observer: Observer, nights: Map<Minute, Night> = Map() }
@@ -44,7 +45,7 @@ fn percent(part: F64) -> Int {
   (100.0 * part).round().to_int(0, 100) else panic("it's from 0 to 1")
 }
 
-pub fn date_and_time(minute: Minute) -> Text { "{calendar.date_of(minute)} {clock(minute)}" }
+pub fn date_and_time(minute: Minute) -> Text { "{calendar.date_of(minute, utc)} {clock(minute)}" }
 
 fn clock(minute: Minute) -> Text {
   into_day = minute.floor_mod(minutes_per_day)
