@@ -11,11 +11,11 @@ import ./outline { Outline }
 import ./quick { Estimate, Sketch }
 import ./refine { Pair }
 import ./samples { Density, Samples }
-import ./zone { utc }
+import ./zone { Zone, utc }
 
 // The year is none if neither orbit is named Earth, since there are then no dates or meteors. A
 // shower's minute has to be sure only if it's going to be printed.
-pub data Question { limit: Limit, year: Year?, needs_minutes: Bool = false }
+pub data Question { limit: Limit, year: Year?, zone: Zone = utc, needs_minutes: Bool = false }
 
 // An orbit that's ready for either search. Its samples are made when they're first needed.
 pub type Track { pub readonly sketch: Sketch, pub readonly density: Density, samples: Samples? }
@@ -148,9 +148,9 @@ fn is_settled(visitor: Outline, planet: Outline, estimate: Estimate, question: Q
 
   year = question.year else return true
   if second_error > 1.0 { return false }
-  earliest = passing_minute(planet.orbit, pair.second - second_error, year, utc)
-  latest = passing_minute(planet.orbit, pair.second + second_error, year, utc)
-  if date_of(earliest, utc) != date_of(latest, utc) { return false }
+  earliest = passing_minute(planet.orbit, pair.second - second_error, year, question.zone)
+  latest = passing_minute(planet.orbit, pair.second + second_error, year, question.zone)
+  if date_of(earliest, question.zone) != date_of(latest, question.zone) { return false }
 
   if pair.distance() - distance_error > question.limit { return true }
   if question.needs_minutes and earliest != latest { return false }

@@ -39,6 +39,15 @@ test "a doubt about the minute matters only for a shower, and only if minutes ar
   expect is_settled(outline_of(halley), outline_of(earth), estimate, question) == expected
 }
 
+test "a doubt about the date is judged at the zone's midnight" {
+  // Earth passes at 20:52 UTC, and takes eight minutes to go as far as this error.
+  pair = approaches.between(Samples(halley, 64), Samples(earth, 64), 0.1)[0]
+  estimate = Estimate { pair, first_error: 0.0, second_error: 1e-4, distance_error: 0.0 }
+  (minutes_ahead, expected) = each((0, true), (170, true), (185, false), (190, false), (200, true))
+  question = Question { limit: 0.0, year: 2027, zone: Zone { minutes_ahead } }
+  expect is_settled(outline_of(halley), outline_of(earth), estimate, question) == expected
+}
+
 test "a doubt about one orbit's leg leaves both orders to the careful search" {
   circle = Sketch(outline_of(Orbit { perihelion: 1.0, argument: 10.3 }))
   at_perihelion =
@@ -154,18 +163,23 @@ test "a dip gets an entry just if its ridge is high enough, however narrow it is
 // Turning both orbits about the ecliptic's pole moves the passage, and changes nothing else.
 fn turned(orbit: Orbit, degrees: F64) -> Orbit { Orbit { ..orbit, node: degrees + orbit.node } }
 
-fn careful_minute(visitor: Orbit, home: Orbit, year: Year) -> Int {
+// The minute is counted from the start of 1970 on the zone's own clock.
+fn clock_minute(home: Orbit, pair: Pair, year: Year, zone: Zone) -> Int {
+  passing_minute(home, pair.second, year, zone) + zone.minutes_ahead
+}
+
+fn careful_minute(visitor: Orbit, home: Orbit, year: Year, zone: Zone) -> Int {
   pair = approaches.between(Samples(visitor, 64), Samples(home, 64), 0.1)[0]
-  passing_minute(home, pair.second, year, utc)
+  clock_minute(home, pair, year, zone)
 }
 
 // Returns the turn, to the last bit, that takes the passage into the next minute or the next day.
-fn turn_to_the_edge(visitor: Orbit, home: Orbit, year: Year, minutes: Int) -> F64 {
-  before = careful_minute(visitor, home, year).floor_div(minutes)
+fn turn_to_the_edge(visitor: Orbit, home: Orbit, year: Year, zone: Zone, minutes: Int) -> F64 {
+  before = careful_minute(visitor, home, year, zone).floor_div(minutes)
   var low = 0.0, high = 1.0
   for _ in 0..52 {
     middle = (low + high) / 2.0
-    minute = careful_minute(turned(visitor, middle), turned(home, middle), year)
+    minute = careful_minute(turned(visitor, middle), turned(home, middle), year, zone)
     if minute.floor_div(minutes) == before { low = middle } else { high = middle }
   }
 
@@ -176,9 +190,11 @@ fn turn_to_the_edge(visitor: Orbit, home: Orbit, year: Year, minutes: Int) -> F6
 // to 0.01 AU.
 test "both searches give one minute and one date, however near the passage is to the next" (
   seed: u32,
+  drawn: Zone,
 ) {
   var rng = random.new(seed)
   (needs_minutes, minutes) = each((true, 1), (false, 1440))
+  zone = each(utc, drawn)
   year = 1900 + rng.below(201)
   home = Orbit { perihelion: 1.0, argument: 360.0 * rng.float() }
   true_anomaly = 20.0 + 100.0 * rng.float()
@@ -191,14 +207,19 @@ test "both searches give one minute and one date, however near the passage is to
     argument: -true_anomaly,
   }
 
-  edge = turn_to_the_edge(visitor, home, year, minutes)
+  edge = turn_to_the_edge(visitor, home, year, zone, minutes)
   for step in -20..=20 {
     turn = edge + F64(step.sign()) * 1e-14 * 2.5.powi(step.abs())
     (one, other) = (turned(visitor, turn), turned(home, turn))
     var visitors_track = track(one, 64)
-    found =
-      find(edit visitors_track, track(other, 64), Question { limit: 0.1, year, needs_minutes })
-    expect passing_minute(other, found[0].second, year, utc).floor_div(minutes)
-      == careful_minute(one, other, year).floor_div(minutes)
+    found = find(edit visitors_track, track(other, 64), Question {
+      limit: 0.1,
+      year,
+      zone,
+      needs_minutes,
+    })
+
+    expect clock_minute(other, found[0], year, zone).floor_div(minutes)
+      == careful_minute(one, other, year, zone).floor_div(minutes)
   }
 }
