@@ -14,6 +14,7 @@ import ./samples { Density }
 import ./site { Horizon, Site }
 import ./sky
 import ./survey { Settings, Survey }
+import ./zone { Zone, utc }
 
 const default_horizon = 10.0
 
@@ -27,6 +28,7 @@ data Options {
   limit: Limit = 0.1,       // list every approach within this many AU
   samples: Density = 1024,  // points on a circular orbit; a long one gets more
   year: Year?,              // the year to give dates for, in place of this one
+  zone: Zone = utc,         // how far your clock is ahead of UTC, such as +10 or -3:30
   site: Site?,              // say when to watch each shower from here, in degrees north and east
   horizon: Horizon?,        // the least useful height for a radiant, in place of 10 degrees
 } where site is not none or horizon is none, "--horizon needs --site"
@@ -35,6 +37,7 @@ Options is cli.Cli {
   files as "FILE",
   limit as "--limit AU",
   year as "--year YEAR",
+  zone as "--zone OFFSET",
   site as "--site LAT,LON",
   horizon as "--horizon DEG"
 }
@@ -62,8 +65,8 @@ fn read_orbits(edit builder: Builder, file: cli.File?) {
   }
 }
 
-fn this_year() -> Year {
-  Year.of(time.date(Clock.now()).year)
+fn this_year(zone: Zone) -> Year {
+  Year.of(time.date(Clock.now() + 1m * zone.minutes_ahead).year)
     else fail Failure.read_failed("the clock is wrong, so give --year")
 }
 
@@ -72,7 +75,7 @@ fn print(bytes: [u8]) { io.with_stdout(add => add(bytes)) }
 // Prints each group's rows while later groups are being surveyed, so that none has to be kept.
 fn print_report(survey: Survey) {
   (layout, first_groups) = report.lay_out(survey)
-  print(layout.heading())
+  print(layout.heading(survey.settings.zone))
   var showers = Showers()
   for approaches in first_groups { print_piece(edit showers, layout.piece(survey, approaches)) }
 
@@ -93,13 +96,13 @@ fn print_piece(edit showers: Showers, piece: Piece) {
 }
 
 fn Options.settings(self) -> Settings {
-  year = @year else this_year()
+  year = @year else this_year(@zone)
   if @site is not none and not (sky.first_year <= year <= sky.last_year) {
     fail Failure.bad_option("--site needs a year from {sky.first_year} to {sky.last_year}")
   }
 
   observer = @site.map(place => Observer { site: place, horizon: @horizon else default_horizon })
-  Settings { limit: @limit, density: @samples, year, observer }
+  Settings { limit: @limit, density: @samples, year, zone: @zone, observer }
 }
 
 fn run(options: Options) {

@@ -67,7 +67,7 @@ fn approach_table(found: [Approach]) -> Text {
       if approach.is_inbound { "inbound" } else { "outbound" },
     ]
 
-    if approach.passage is some(passage) { row += date_cells(passage.date()) }
+    if approach.passage is some(passage) { row += date_cells(passage.date(utc)) }
     rows.push(row)
   }
 
@@ -85,7 +85,7 @@ fn shower_tables(found: [Approach], limit: F64, observer: Observer?) -> Text {
   var showers = List<Shower>()
   for approach in found {
     if approach.passage is some(passage) and passage.meteors is some(meteors) {
-      showers.push(Shower { date: passage.date(), minute: passage.minute, approach, meteors })
+      showers.push(Shower { date: passage.date(utc), minute: passage.minute, approach, meteors })
     }
   }
 

@@ -9,7 +9,7 @@ import ./survey { Approach, Survey }
 import ./timetable { Timetable, date_and_time }
 import ./calendar { Year }
 import ./buffers
-import ./zone { utc }
+import ./zone { Zone, utc }
 
 // Any length in AU that's less than this is narrower than its column's heading.
 const fits_heading = 9999.0
@@ -68,13 +68,19 @@ fn leg(approach: Approach) -> Str {
   if approach.is_inbound { "inbound" } else { "outbound" }
 }
 
-pub fn Layout.heading(self) -> Text {
-  "Closest approaches\n{"Body".pad_end(@body)}  {"Planet".pad_end(@planet)}  "
+// The first two tables name their clock only if it isn't UTC.
+fn title(words: Str, zone: Zone) -> Text {
+  if zone == utc { "{words}\n" } else { "{words} ({zone.name()})\n" }
+}
+
+pub fn Layout.heading(self, zone: Zone) -> Text {
+  title("Closest approaches", zone)
+    + "{"Body".pad_end(@body)}  {"Planet".pad_end(@planet)}  "
     + "{"Distance AU".pad_start(@distance)}  {"From Sun AU".pad_start(@from_sun)}  "
     + "{"Leg".pad_end(@leg)}  Earth passes  Day\n"
 }
 
-fn Layout.rows(self, catalog: Catalog, approaches: [Approach]) -> List<u8> {
+fn Layout.rows(self, catalog: Catalog, approaches: [Approach], zone: Zone) -> List<u8> {
   var out = buffers.with_room<u8>(64 * approaches.size)
   for approach in approaches {
     add_name(edit out, catalog.name(approach.body), @body + 2)
@@ -85,7 +91,7 @@ fn Layout.rows(self, catalog: Catalog, approaches: [Approach]) -> List<u8> {
     out.extend(leg(approach))
     if approach.passage is some(passage) {
       out.grow_by(@leg + 2 - leg(approach).size, ' ')
-      out.extend(date_cells(passage.date(), "Earth passes".size))
+      out.extend(date_cells(passage.date(zone), "Earth passes".size))
     }
 
     out.push('\n')
@@ -121,7 +127,7 @@ pub type Shower {
   speed: i32,
   entry_speed: i32,
   radiant: (i16, i16)?,
-  day: u16,     // counted from New Year's Day
+  day: u16,     // counted from New Year's Day, on the member's clock
   minute: u16,  // when Earth passes, counted from that day's start
 }
 
@@ -129,11 +135,12 @@ pub type Shower {
 pub data Piece { rows: List<u8>, showers: List<Shower> }
 
 pub fn Layout.piece(self, survey: Survey, approaches: [Approach]) -> Piece {
+  zone = survey.settings.zone
   new_years_day = calendar.new_years_day(survey.settings.year)
   var showers = List<Shower>()
   for approach in approaches {
     if approach.passage is some(passage) and passage.meteors is some(meteors) {
-      date = passage.date()
+      date = passage.date(zone)
       showers.push(Shower {
         body: approach.body,
         distance: approach.distance,
@@ -141,12 +148,12 @@ pub fn Layout.piece(self, survey: Survey, approaches: [Approach]) -> Piece {
         entry_speed: i32(digits(meteors.entry_speed, meteor_places)),
         radiant: meteors.radiant.map(radiant_digits),
         day: u16(time.days_between(new_years_day, date)),
-        minute: u16(passage.minute - calendar.start_of(date, utc)),
+        minute: u16(passage.minute - calendar.start_of(date, zone)),
       })
     }
   }
 
-  Piece { rows: @rows(survey.catalog, approaches), showers }
+  Piece { rows: @rows(survey.catalog, approaches, zone), showers }
 }
 
 // They're kept in pages, since a list that grows leaves its old copies behind in memory.
@@ -179,6 +186,7 @@ expect radiant_digits(Radiant { right_ascension: 359.97, declination: -0.01 }) =
 pub fn Showers.write<E>(take self, survey: Survey, write: fn([u8]) fails E) {
   catalog = survey.catalog
   limit = survey.settings.limit
+  zone = survey.settings.zone
   if not survey.has_earth() {
     return write("\nNo planet is named Earth, so there are no dates or showers.\n")
   }
@@ -196,7 +204,7 @@ pub fn Showers.write<E>(take self, survey: Survey, write: fn([u8]) fails E) {
     }
   }
 
-  write("\nPossible showers, within {limit} AU of Earth's orbit\n")
+  write("\n" + title("Possible showers, within {limit} AU of Earth's orbit", zone))
   write("Date        Day  {"Body".pad_end(body_width)}  {"Distance AU".pad_start(distance_width)}")
   write("  RA deg  Dec deg  Speed km/s  Entry km/s\n")
 
@@ -211,16 +219,16 @@ pub fn Showers.write<E>(take self, survey: Survey, write: fn([u8]) fails E) {
   })
 
   observer = survey.settings.observer else return
-  write("\nWhen to watch from {observer.site} (UTC)\n")
+  write("\nWhen to watch from {observer.site} ({zone.name()})\n")
   write(
     "Earth passes      {"Body".pad_end(body_width)}  From              To     Best   Height deg  Moon\n"
   )
 
-  var timetable = Timetable(observer)
+  var timetable = Timetable(observer, zone)
   @write_rows(survey.settings.year, write, (edit out, date, showers) => {
     for shower in showers {
-      passage = calendar.start_of(date, utc) + shower.minute
-      var lead = concat([date_and_time(passage), "  "])
+      passage = calendar.start_of(date, zone) + shower.minute
+      var lead = concat([date_and_time(passage, zone), "  "])
       add_name(edit lead, catalog.name(shower.body), body_width + 2)
       timetable.add_rows(edit out, lead, passage, shower.printed_radiant())
     }

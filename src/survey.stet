@@ -9,9 +9,15 @@ import ./night { Observer }
 import ./outline { Walk, orbits_at_once }
 import ./refine { Curves, Pair }
 import ./samples { Density }
-import ./zone { utc }
+import ./zone { Zone, utc }
 
-pub data Settings { limit: Limit, density: Density, year: Year, observer: Observer? = none }
+pub data Settings {
+  limit: Limit,
+  density: Density,
+  year: Year,
+  zone: Zone = utc,
+  observer: Observer? = none,
+}
 
 // Rounding can put an approach that's exactly at the limit just outside it: in floats, 1.1 - 1 is
 // more than 0.1. So this many AU are allowed for that, which is 15 cm.
@@ -24,6 +30,7 @@ pub fn Settings.question(self, has_earth: Bool) -> Question {
   Question {
     limit: @reach(),
     year: if has_earth { @year } else { none },
+    zone: @zone,
     needs_minutes: @observer is not none,
   }
 }
@@ -40,7 +47,7 @@ pub data Approach {
 // Earth's visit to an approach. It has meteors only if the approach is inside the limit.
 pub data Passage { minute: Minute, meteors: Meteors? }
 
-pub fn Passage.date(self) -> Date { calendar.date_of(@minute, utc) }
+pub fn Passage.date(self, zone: Zone) -> Date { calendar.date_of(@minute, zone) }
 
 // The work is cut into groups of bodies, which can be done in any order.
 pub type Survey {
@@ -154,7 +161,7 @@ fn Meeting.describe(self, pair: Pair) -> Approach {
 }
 
 fn Meeting.pass(self, pair: Pair) -> Passage {
-  minute = calendar.passing_minute(@planet.body.orbit, pair.second, @settings.year, utc)
+  minute = calendar.passing_minute(@planet.body.orbit, pair.second, @settings.year, @settings.zone)
   if pair.distance() > @settings.reach() { return Passage { minute, meteors: none } }
   Passage {
     minute,

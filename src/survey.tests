@@ -51,7 +51,7 @@ test "well-known parents give their showers" {
   passage = approach.passage else panic("the planet is Earth")
   meteors = passage.meteors else panic("it's inside the limit")
   radiant = meteors.radiant else panic("the dust is moving")
-  expect (passage.date().day_of_year() - shower.day).abs() <= 1
+  expect (passage.date(utc).day_of_year() - shower.day).abs() <= 1
   expect radiant.right_ascension.is_near(shower.right_ascension, 3.0)
   expect radiant.declination.is_near(shower.declination, 1.0)
   expect meteors.speed.is_near(shower.speed, 1.0)
@@ -209,7 +209,7 @@ fn expect_the_models_report(home: Orbit, visitor: Orbit, limit: Limit, year: Yea
       )
 
     passage = approach.passage else panic("the planet is Earth")
-    expect_earths_day(home, minimum.second, year, passage.date())
+    expect_earths_day(home, minimum.second, year, passage.date(utc))
     expect_earths_minute(home, minimum.second, year, passage.minute)
     expect (passage.meteors is not none) == (minimum.distance <= limit)
     if passage.meteors is some(meteors) {
