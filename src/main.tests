@@ -443,26 +443,36 @@ fn signed(x: F64) -> Text {
   if x.bits() == 1 << 63 { "-0" } else { "{x}" }
 }
 
-fn expect_plain_report(
-  bodies: [Body],
-  limit: F64,
-  density: Int = 64,
-  year: Int = 2027,
-  observer: Observer? = none,
-) {
+fn entered(bodies: [Body]) -> Text {
   lines = bodies.map(body => {
     Orbit { perihelion, eccentricity, inclination, node, argument } = body.orbit
     "{body.kind.name} {body.name} q={perihelion} e={signed(eccentricity)} i={signed(inclination)}"
       + " node={signed(node)} peri={signed(argument)}"
   })
 
+  lines.join("\n")
+}
+
+fn expect_plain_report(
+  bodies: [Body],
+  limit: F64,
+  density: Int = 64,
+  year: Int = 2027,
+  observer: Observer? = none,
+  zone: Zone = utc,
+) {
   // A name is read with one plain space between its words.
   names = bodies.map(body => unicode.words(body.name).join(" "))
   as_read = List.filled_by(bodies.size, index => Body { ..bodies[index], name: names[index] })
-  options = "--limit {limit} --samples {density} --year {year}"
-    + if observer is some(member) { " --site {member.site} --horizon {member.horizon}" } else { "" }
-  expect run_command(options, input: lines.join("\n"))
-    == CommandResult { stdout: plain.report(as_read, Settings { limit, density, year, observer }) }
+  var options = "--limit {limit} --samples {density} --year {year}"
+  if observer is some(member) {
+    options += " --site {member.site} --horizon {member.horizon}"
+  }
+
+  if zone != utc { options += " --zone {zone}" }
+  settings = Settings { limit, density, year, zone, observer }
+  expect run_command(options, input: entered(bodies))
+    == CommandResult { stdout: plain.report(as_read, settings) }
 }
 
 const home = Body { kind: :planet, name: "Earth", orbit: fixtures.earth }
@@ -512,6 +522,35 @@ test "so it is from any site, which only adds to the report" (seed: u32) with sc
     expect_plain_report(bodies, limit, 64, year, observer)
     expect_plain_report(bodies, limit, 64, year)
   })
+}
+
+test "so it is in any zone, with or without a site" (seed: u32, zone: Zone, year: Year)
+    with scenarios {
+  var rng = random.new(seed)
+  bodies = [home] + ["A", "B", "C"].map(name => comet(name, any_orbit(edit rng)))
+  (limit, sites_year, observer) = (rng.float(), 1900 + rng.below(201), any_observer(edit rng))
+  with_tool(() => {
+    expect_plain_report(bodies, limit, 64, sites_year, observer, zone)
+    expect_plain_report(bodies, limit, 64, year, none, zone)
+  })
+}
+
+// Earth meets these at five-hour gaps, from 17 hours after UTC's New Year back to 18 before it.
+fn crossings_around(year: Int) -> List<Body> {
+  days = F64(time.days_between(calendar.new_years_day(2000), calendar.new_years_day(year)))
+  names = ["A", "B", "C", "D", "E", "F", "G", "H"]
+  [Body { ..home, orbit: Orbit { perihelion: 1.0 } }] + List.filled_by(names.size, index => {
+    hours = F64(17 - 5 * index)
+    node = (99.9725 + 360.0 * (days + hours / 24.0) / 365.256363).floor_mod(360.0)
+    comet(names[index], Orbit { perihelion: 1.0, eccentricity: 0.7, inclination: 60.0, node })
+  })
+}
+
+test "so it is around New Year, even in the first and last years that are allowed" with scenarios {
+  year = each(1, 1900, 2028, 2100, 9998)
+  zone = Zone { minutes_ahead: each(-720, 345, 840) }
+  observer = if 1900 <= year <= 2100 { observer_at("-33.9,151.2", 10.0) } else { none }
+  with_tool(() => expect_plain_report(crossings_around(year), 0.1, 64, year, observer, zone))
 }
 
 test "so it is for showers that share their dates and nights, in any order" with scenarios {
@@ -1051,5 +1090,29 @@ test "that's the year that has to suit a site" with scenarios {
     set_clock(now)
     expect run_command("earth halley --samples 64 --site 0,0 --zone {offset}").exit_code
       == exit_code
+  })
+}
+
+// Returns the rows of the first two tables, sorted, without their dates and Days.
+fn undated_rows(printed: Str) -> List<Text> {
+  rows = printed.lines().filter(line => line.contains("Comet"))
+  rows
+    .map(row => row.words().filter(word => word.replace("-", "").to_int() is none).join(" "))
+    .sorted()
+}
+
+test "a zone changes no distance, radiant or speed, and adds or drops no row" (
+  seed: u32,
+  zone: Zone,
+  year: Year,
+) with scenarios {
+  var rng = random.new(seed)
+  input = entered(crossings_around(year) + [comet("X", any_orbit(edit rng))])
+    .replace("comet ", "comet Comet ")
+  options = "--samples 64 --year {year} --limit {rng.float()}"
+  with_tool(() => {
+    in_utc = undated_rows(run_command(options, input: input).stdout)
+    expect in_utc.size >= 17
+    expect undated_rows(run_command("{options} --zone {zone}", input: input).stdout) == in_utc
   })
 }

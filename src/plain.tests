@@ -7,10 +7,10 @@ import ./calendar
 import ./catalog { Body }
 import ./meteors { Meteors, Radiant }
 import ./night { Observer }
-import ./plain_watch { Place }
+import ./plain_watch { Place, title_end }
 import ./samples { Samples }
 import ./survey { Passage, Settings }
-import ./zone { utc }
+import ./zone { Zone }
 
 type Approach {
   body: Text,
@@ -30,7 +30,7 @@ fn survey(bodies: [Body], settings: Settings) -> List<Approach> {
       for pair in approaches.between(one, other, settings.limit + 1e-12) {
         meteors = Meteors(one.ellipse.velocity(pair.first), other.ellipse.velocity(pair.second))
         passage = Passage {
-          minute: calendar.passing_minute(planet.orbit, pair.second, settings.year, utc),
+          minute: calendar.passing_minute(planet.orbit, pair.second, settings.year, settings.zone),
           meteors: if pair.distance() <= settings.limit + 1e-12 { meteors } else { none },
         }
 
@@ -51,10 +51,16 @@ fn survey(bodies: [Body], settings: Settings) -> List<Approach> {
 
 pub fn report(bodies: [Body], settings: Settings) -> Text {
   found = survey(bodies, settings)
-  approach_table(found) + "\n" + shower_tables(found, settings.limit, settings.observer)
+  approach_table(found, settings.zone)
+    + "\n"
+    + shower_tables(found, settings.limit, settings.zone, settings.observer)
 }
 
-fn approach_table(found: [Approach]) -> Text {
+fn date_on_clock(passage: Passage, zone: Zone) -> Date {
+  time.date(Moment.from_seconds(60 * (passage.minute + zone.minutes_ahead)))
+}
+
+fn approach_table(found: [Approach], zone: Zone) -> Text {
   var rows: List<List<Text>> = [
     ["Body", "Planet", "Distance AU", "From Sun AU", "Leg", "Earth passes", "Day"],
   ]
@@ -67,17 +73,17 @@ fn approach_table(found: [Approach]) -> Text {
       if approach.is_inbound { "inbound" } else { "outbound" },
     ]
 
-    if approach.passage is some(passage) { row += date_cells(passage.date(utc)) }
+    if approach.passage is some(passage) { row += date_cells(date_on_clock(passage, zone)) }
     rows.push(row)
   }
 
-  "Closest approaches\n"
+  "Closest approaches{title_end(zone.minutes_ahead)}\n"
     + unicode.format_table(rows, [:left, :left, :right, :right, :left, :left, :right])
 }
 
 type Shower { date: Date, minute: Int, approach: read Approach, meteors: Meteors }
 
-fn shower_tables(found: [Approach], limit: F64, observer: Observer?) -> Text {
+fn shower_tables(found: [Approach], limit: F64, zone: Zone, observer: Observer?) -> Text {
   if found.all(approach => approach.passage is none) {
     return "No planet is named Earth, so there are no dates or showers.\n"
   }
@@ -85,7 +91,8 @@ fn shower_tables(found: [Approach], limit: F64, observer: Observer?) -> Text {
   var showers = List<Shower>()
   for approach in found {
     if approach.passage is some(passage) and passage.meteors is some(meteors) {
-      showers.push(Shower { date: passage.date(utc), minute: passage.minute, approach, meteors })
+      date = date_on_clock(passage, zone)
+      showers.push(Shower { date, minute: passage.minute, approach, meteors })
     }
   }
 
@@ -111,14 +118,21 @@ fn shower_tables(found: [Approach], limit: F64, observer: Observer?) -> Text {
     )
   }
 
-  "Possible showers, within {limit} AU of Earth's orbit\n"
+  "Possible showers, within {limit} AU of Earth's orbit{title_end(zone.minutes_ahead)}\n"
     + unicode.format_table(rows, [:left, :right, :left, :right, :right, :right, :right, :right])
-    + if observer is some(member) { "\n" + watch_table(member, showers) } else { "" }
+    + if observer is some(member) { "\n" + watch_table(member, zone, showers) } else { "" }
 }
 
-fn watch_table(observer: Observer, showers: [Shower]) -> Text {
+fn watch_table(observer: Observer, zone: Zone, showers: [Shower]) -> Text {
   Observer { site, horizon } = observer
-  place = Place { typed: "{site}", latitude: site.latitude, longitude: site.longitude, horizon }
+  place = Place {
+    typed: "{site}",
+    latitude: site.latitude,
+    longitude: site.longitude,
+    horizon,
+    minutes_ahead: zone.minutes_ahead,
+  }
+
   plain_watch.watch_table(place, showers.map(shower => {
     (right_ascension, declination) = radiant_cells(shower.meteors.radiant)
     plain_watch.Shower {

@@ -7,7 +7,7 @@ import unicode
 // A shower as the report gives it, with its radiant's two cells.
 pub data Shower { body: Text, passage: Int, right_ascension: Text, declination: Text }
 
-pub data Place { typed: Text, latitude: F64, longitude: F64, horizon: F64 }
+pub data Place { typed: Text, latitude: F64, longitude: F64, horizon: F64, minutes_ahead: Int }
 
 fn sin(degrees: F64) -> F64 { degrees.to_radians().sin() }
 
@@ -69,19 +69,19 @@ fn cells(place: Place, shower: Shower) -> List<List<Text>> {
 
   var rows = List<List<Text>>()
   for run in night.chunks_by(sight => (sight.is_high and sight.is_dark, sight.is_moon_up)) {
-    if run[0].is_high and run[0].is_dark { rows.push(run_cells(run)) }
+    if run[0].is_high and run[0].is_dark { rows.push(run_cells(run, place.minutes_ahead)) }
   }
 
   rows
 }
 
-fn run_cells(run: [Sight]) -> List<Text> {
+fn run_cells(run: [Sight], minutes_ahead: Int) -> List<Text> {
   greatest = (run.max_by(sight => sight.height) else panic("it has a moment")).height.round()
   best = run.first_where(sight => sight.height.round() == greatest) else panic("the highest does")
   [
-    stamp(run[0].minute),
-    stamp(run[run.size - 1].minute)[11..],
-    stamp(best.minute)[11..],
+    stamp(run[0].minute + minutes_ahead),
+    stamp(run[run.size - 1].minute + minutes_ahead)[11..],
+    stamp(best.minute + minutes_ahead)[11..],
     "{greatest}",
     if best.is_moon_up { "{(100.0 * best.lit).round()}%" } else { "down" },
   ]
@@ -89,6 +89,11 @@ fn run_cells(run: [Sight]) -> List<Text> {
 
 fn stamp(minute: Int) -> Text {
   time.format(Moment.from_seconds(60 * minute))[..16].replace("T", " ")
+}
+
+pub fn title_end(minutes_ahead: Int) -> Text {
+  if minutes_ahead == 0 { return "" }
+  " (UTC{if minutes_ahead > 0 { "+" } else { "-" }}{stamp(minutes_ahead.abs())[11..]})"
 }
 
 pub fn watch_table(place: Place, showers: [Shower]) -> Text {
@@ -99,9 +104,11 @@ pub fn watch_table(place: Place, showers: [Shower]) -> Text {
   ]
 
   for shower in showers {
-    for rest in cells(place, shower) { rows.push([stamp(shower.passage), shower.body] + rest) }
+    passage = stamp(shower.passage + place.minutes_ahead)
+    for rest in cells(place, shower) { rows.push([passage, shower.body] + rest) }
   }
 
   lines = unicode.format_table(rows, [:left, :left, :left, :left, :left, :right, :right])
-  "When to watch from {place.typed} (UTC)\n" + (lines.cut('\n').1 else panic("it has a heading"))
+  clock = if place.minutes_ahead == 0 { " (UTC)" } else { title_end(place.minutes_ahead) }
+  "When to watch from {place.typed}{clock}\n" + (lines.cut('\n').1 else panic("it has a heading"))
 }

@@ -14,9 +14,10 @@ fn surveyed(
   limit: Limit,
   density: Density = 128,
   year: Year = 2027,
+  zone: Zone = utc,
 ) -> List<Approach> {
   catalog = Catalog.of(bodies)
-  survey = Survey(catalog, Settings { limit, density, year }) else panic("there's a pair")
+  survey = Survey(catalog, Settings { limit, density, year, zone }) else panic("there's a pair")
   List.filled_by(survey.group_count(), group => survey.approaches(group)).flatten()
 }
 
@@ -160,10 +161,11 @@ test "a second approach is listed right at the limit, to the last bit" {
 // Earth is there on that day, and hasn't been there earlier in the year. This allows 9 s for the
 // place of the minimum, and 0.4 s for each year from 2000, since the model's year is that much
 // longer.
-fn expect_earths_day(home: Orbit, anomaly: F64, year: Year, date: Date) {
+fn expect_earths_day(home: Orbit, anomaly: F64, year: Year, zone: Zone, date: Date) {
   slack = 1e-4 + 5e-6 * F64((year - 2000).abs())
-  (day, new_year) =
-    (model.julian_date(date.year, date.month, date.day), model.julian_date(year, 1, 1))
+  days_ahead = F64(zone.minutes_ahead) / 1440.0
+  day = model.julian_date(date.year, date.month, date.day) - days_ahead
+  new_year = model.julian_date(year, 1, 1) - days_ahead
   expect day >= new_year
   expect model.passes(home, anomaly, day - slack, day + 1.0 + slack)
   expect not model.passes(home, anomaly, new_year + slack, day - slack)
@@ -188,8 +190,14 @@ fn expect_shower(meteors: Meteors, expected: model.Shower) {
   expect radiant.declination.is_near(expected.declination, 0.005)
 }
 
-fn expect_the_models_report(home: Orbit, visitor: Orbit, limit: Limit, year: Year) {
-  found = surveyed([Body { ..planet_earth, orbit: home }, comet(visitor)], limit, 1024, year)
+fn expect_the_models_report(
+  home: Orbit,
+  visitor: Orbit,
+  limit: Limit,
+  year: Year,
+  zone: Zone = utc,
+) {
+  found = surveyed([Body { ..planet_earth, orbit: home }, comet(visitor)], limit, 1024, year, zone)
   hints = approaches.between(Samples(visitor, 256), Samples(home, 256), limit)
   minima =
     model.listed(model.minima(visitor, home, hints.map(pair => (pair.first, pair.second))), limit)
@@ -209,7 +217,7 @@ fn expect_the_models_report(home: Orbit, visitor: Orbit, limit: Limit, year: Yea
       )
 
     passage = approach.passage else panic("the planet is Earth")
-    expect_earths_day(home, minimum.second, year, passage.date(utc))
+    expect_earths_day(home, minimum.second, year, zone, passage.date(zone))
     expect_earths_minute(home, minimum.second, year, passage.minute)
     expect (passage.meteors is not none) == (minimum.distance <= limit)
     if passage.meteors is some(meteors) {
@@ -224,6 +232,22 @@ test "the dates and the showers are the model's, for any Earth and any year" (
 ) {
   var rng = random.new(seed)
   expect_the_models_report(any_ellipse(edit rng), any_ellipse(edit rng), rng.float(), year)
+}
+
+test "so they are in any zone" (seed: u32, year: Year, zone: Zone) {
+  var rng = random.new(seed)
+  expect_the_models_report(any_ellipse(edit rng), any_ellipse(edit rng), rng.float(), year, zone)
+}
+
+// These are three hours apart, so some are between the zone's New Year and UTC's.
+test "so is the date of every place round an orbit" (year: Year, zone: Zone) {
+  circle = Orbit { perihelion: 1.0 }
+  for step in 0..3000 {
+    anomaly = (0.12 * F64(step)).to_radians()
+    minute = calendar.passing_minute(circle, anomaly, year, zone)
+    expect_earths_day(circle, anomaly, year, zone, calendar.date_of(minute, zone))
+    expect_earths_minute(circle, anomaly, year, minute)
+  }
 }
 
 test "so they are for the real Earth, however its plane is written" (seed: u32) {
@@ -244,4 +268,8 @@ test "the quick search is asked to be sure of minutes just if there's a site" {
   observer = Observer { site: Site.read("0,0") else panic("it's a site"), horizon: 10.0 }
   expect not settings.question(true).needs_minutes
   expect Settings { ..settings, observer }.question(true).needs_minutes
+}
+
+test "it's asked about the dates of the zone that's printed" (zone: Zone) {
+  expect Settings { limit: 0.1, density: 64, year: 2027, zone }.question(true).zone == zone
 }
