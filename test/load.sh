@@ -15,3 +15,8 @@ timeout 100 "$PROGRAM" "$here/../orbits/planets.txt" catalog --year 2027 > out
 timeout 100 "$PROGRAM" "$here/../orbits/planets.txt" catalog --year 2027 --site 51.5,-0.1 > watch
 head -n "$(wc -l < out)" watch | cmp - out
 [ "$(cksum < watch)" = "269600682 27019014" ] || { echo "the times have changed: $(tail watch)"; exit 1; }
+
+# These are all three tables on another clock. This checksum is from such a build too.
+timeout 100 "$PROGRAM" "$here/../orbits/planets.txt" catalog --year 2027 --site 47.6,-52.7 \
+  --zone -3:30 > zoned
+[ "$(cksum < zoned)" = "191459637 27111705" ] || { echo "the zone's report has changed"; exit 1; }
