@@ -28,13 +28,14 @@ It reads the files that you name, or standard input for `-` or if you name none.
     2027-12-15  349  3200 Phaethon          0.019470   114.6     32.7        33.8        35.6
 
 Each body gets its closest approach to each planet, however far, and any others inside the limit.
-Dates are in UTC. RA and Dec are where the meteors come from, for J2000. Speed is relative to Earth,
-and Entry adds Earth's gravity.
+Dates are in UTC, unless you give `--zone`. RA and Dec are where the meteors come from, for J2000.
+Speed is relative to Earth, and Entry adds Earth's gravity.
 
 | Option | Default | Meaning |
 |-|-|-|
 | `--limit AU` | 0.1 | How near an approach has to be to count as a possible shower, or as a second entry |
 | `--year YEAR` | this year | The year to give dates for, from 1 to 9998 |
+| `--zone OFFSET` | UTC | How far your clock is ahead of UTC, from -12:00 to +14:00 |
 | `--samples N` | 1024 | The points on a circular orbit, from 64 to 65536. A long ellipse gets up to 9 times as many |
 | `--site LAT,LON` | none | Where you watch from, in decimal degrees north and east, within ±90 and ±180. The year has to be from 1900 to 2100 |
 | `--horizon DEG` | 10 | The least useful height for a radiant, from 0 to 90. It needs `--site` |
@@ -73,6 +74,29 @@ orbit. The table is for the night when Earth passes the orbit that you entered.
 So that members' answers agree, the Sun, the Moon and sidereal time come from the short formulas in
 src/sky.stet, whatever ellipse was entered for Earth. That sky is seen from Earth's center, without
 refraction or precession.
+
+## Your own clock
+
+`--zone` puts every date, Day and time on your clock, with or without `--site`. The offset is `+` or
+`-`, one or two digits of hours, and optionally a colon and two digits of minutes: `+10`, `-3:30`,
+`+05:45`. Each table's title then names the clock. An offset of zero is the same as none.
+
+    $ grep Earth orbits/planets.txt | tmp/meet - orbits/parents.txt --year 2027 --site -33.9,151.2 --zone +10
+    Closest approaches (UTC+10:00)
+    ...
+    When to watch from -33.9,151.2 (UTC+10:00)
+    Earth passes      Body                From              To     Best   Height deg  Moon
+    2027-04-23 00:20  C/1861 G1 Thatcher  2027-04-23 01:00  05:20  03:50          23   96%
+    ...
+
+**It knows nothing of daylight saving.** One offset holds all year, so give the one that your clock
+will have on the night that you care about.
+
+- The year is yours too. A date is Earth's first passage from the start of your January 1 on, and
+  without `--year` it's the year that your clock shows now. So near New Year, members in different
+  zones can be given passages that are a year apart.
+- A night still runs between the site's local noons, and its moments are still whole ten minutes of
+  UTC, so at `+5:45` they end in 5.
 
 ## Entering orbits
 
@@ -169,7 +193,7 @@ is never used. The careful search then takes the pair.
 4. **Dates.** It's proved that an approach has a date just when its planet is Earth, though knowing
    Earth by its name is only tested. That the date is on the calendar is checked on every call. That
    Earth is there on that day is only tested: against the equinoxes and solstices of 2000, and
-   against a model for drawn Earths of any tilt, in any year.
+   against a model for drawn Earths of any tilt, in any year and any zone.
 5. **Showers.** It's proved that an approach to Earth has meteors just when it's inside the limit,
    which reaches 10^-12 AU farther than it says. Their radiant and speed are only tested, against
    the model and four known showers.
@@ -199,6 +223,16 @@ is never used. The careful search then takes the pair.
     search answers, so this rests on rule 7. A passage's date is taken from its minute, and is
     proved to contain it. Taking the two to the printed tables is only tested, and so is that Earth
     is there in that minute, against the model of rule 4.
+11. **Your own clock.**
+    - For a given place on Earth's orbit, it's proved that the passage is within the 366 days from
+      the start of your January 1, and that two zones get the very same minute, unless one's passage
+      comes before the other's New Year.
+    - That `--zone` changes no distance, radiant or speed, and adds or drops no approach or shower,
+      is only tested. It can change which search answers, so this rests on rule 7, whose tests
+      include passages at the very edge of a zone's midnight.
+    - Only tested too: reading the offset, when your days begin, which year it is now, the titles,
+      and the printed dates and times. Whole reports are compared with the plain version's in drawn
+      zones, and dates with the model of rule 4.
 
 That the search always ends is only tested too.
 
