@@ -154,87 +154,90 @@ refine each promising dip.
 
 ## What's proved, and what's tested
 
-The numbers are those of the rules in NOTES.md. Each proof is about runs that finish, and counts the
-rounding of floats. The proofs of rules 1 to 3 end, at the latest, at the approaches that
-`choice.find` returns for two orbits. Taking those to the printed tables is only tested.
+The numbers are those of the rules in NOTES.md. Each rule is in bold, and what follows says how much
+of it is proved. *Checked on every call* means that the program checks as it runs, and never uses a
+value that fails. If that's an answer of the quick search, the careful search takes the pair.
 
-Where the quick search is *checked on every call*, it's proved that an answer which fails the check
-is never used. The careful search then takes the pair.
+The proofs count the rounding of floats. They all leave two gaps:
+
+- **No proof reaches the printed report.** Each is about one step, such as comparing two orbits or
+  cutting a night into runs. Passing one step's answers to the next, sorting the showers, and
+  printing every row with the right numbers are only tested.
+- **They're about runs that finish.** That the search always ends, and doesn't crash, is only
+  tested.
+
+The rules:
 
 1. **The closest approach is no farther than any pair of the samples that its search compared.**
-   - This is proved of the careful search, from its vector scan on. So is that its refinement never
-     ends farther apart than it began.
-   - For the quick search, both are checked on every call. The audit is proved to pass an answer
-     only if no pair of samples is nearer.
-   - Only tested: that the samples cover their ellipses, that the quick search's samples and its
-     frame of reference give the careful search's distances but for rounding, and that the reported
-     distance is that of two real points.
-2. **Swapping two orbits gives as many approaches, at exactly the same distances.** This is proved,
-   including that the same search answers. Only tested: that the program prepares an orbit in the
-   same way, and asks the same question, for a planet as for a comet. The rule covers swapping two
-   lines' kinds or their elements. Renaming Earth can change which search answers, and then rule 7
-   applies.
+   - This is proved of the careful search, and so is that refining a pair of points never leaves
+     them farther apart. For the quick search, both are checked on every call, and it's proved that
+     its audit passes an answer only if no pair of samples is nearer.
+   - Only tested: that the samples cover their ellipses, that the two searches measure the same
+     distances but for rounding, and that the reported distance is that of two real points.
+2. **Swapping two orbits gives as many approaches, at exactly the same distances.** This is proved
+   of the search. That a planet and a comet are handed to it in the same way is only tested. The
+   rule covers swapping two lines' kinds or their elements. Renaming Earth can change which search
+   answers, and then rule 7 applies.
 3. **Two approaches inside the limit get two entries, and one never gets two.**
-   - No entry after the closest is outside the limit or, by the ridge test, the same as an earlier
-     one. This is proved of the careful search, and checked on every call of the quick one. The
-     claim asks the same ridge test as the code, so it would share a mistake in it.
-   - It's proved that the quick search refines each dip that it finds, and that both keep each
-     refined minimum inside the limit, unless the ridge test says that it's no approach of its own.
-     Those proofs end inside each search, and the careful one's begins after it has dropped the
-     narrow dips that it already had.
-   - That the byte comparison leaves out no row with a sample under the search's ceiling is checked
-     on every call, by the audit.
-   - Only tested: finding the dips, however narrow, the bounds that drop them, that refinement
-     reaches the bottom, and the ridge test itself. So it's only tested that the closest approach is
-     the nearest of them all. A model (src/model.tests) is set beside two eccentric orbits, with a
-     limit just above and just below each minimum. It also builds orbits around dips of any width,
-     and stretches that only level off, and measures each ridge itself. There are tests too of
-     approaches exactly at the limit, and of orbits that touch, coincide or lie in one plane.
-4. **Dates.** It's proved that an approach has a date just when its planet is Earth, though knowing
-   Earth by its name is only tested. That the date is on the calendar is checked on every call. That
-   Earth is there on that day is only tested: against the equinoxes and solstices of 2000, and
-   against a model for drawn Earths of any tilt, in any year and any zone.
-5. **Showers.** It's proved that an approach to Earth has meteors just when it's inside the limit,
-   which reaches 10^-12 AU farther than it says. Their radiant and speed are only tested, against
-   the model and four known showers.
-6. **Reading.** It's proved that a line is refused or adds a body, unless it's blank or a comment.
-   Each element's range is checked on every call. Only tested: cutting a file into lines, their
-   numbers, that a good line is accepted, and the values that are read.
-7. **That the quick search prints what the careful one would is only tested,** and its error margins
-   are measured. Tests compare whole reports with a plain version's (src/plain.tests) on generated
-   orbits, and with a saved checksum on 40,000. test/agreement.stet compares the searches at 64 to
-   4096 samples. It fails if an error uses more than 0.6 of its margin, or if the quick search
-   declines more than 1 in 200 ordinary pairs at the default. The minutes are tested in the same
-   reports with a site, and on passages that are moved to the very edge of a minute.
-8. **That the five unseen characters change nothing is only tested,** by sprinkling them through
-   drawn files.
-9. **When to watch.**
-   - Given how the sky and the radiant look at each moment, it's proved that there's at least one
-     run or else the right reason, that every good moment is in exactly one run and no other is in
-     any, that runs are in order and break just where they should, and that Height and Best are
-     right.
-   - It's proved that the 24 hours from a night's first moment hold just the whole ten minutes
-     between the two local noons around the passage. Turning a longitude into noon is only tested.
-   - Only tested: the sky and the radiant's height at each moment, `no radiant`, the nights that are
-     kept for later showers, and printing a row for each run or reason of each shower. Whole reports
-     are compared with a plain version's (src/plain_watch.tests) from drawn sites. There are tests
-     too of eclipses, and of the poles, where a height can tie all night.
-10. **That `--site` changes nothing in the first two tables is only tested.** It can change which
-    search answers, so this rests on rule 7. A passage's date is taken from its minute, and is
-    proved to contain it. Taking the two to the printed tables is only tested, and so is that Earth
-    is there in that minute, against the model of rule 4.
-11. **Your own clock.**
-    - For a given place on Earth's orbit, it's proved that the passage is within the 366 days from
-      the start of your January 1, and that two zones get the very same minute, unless one's passage
+   - That every approach is found is only tested, and so is that the closest is the nearest of them
+     all. That takes in choosing where to look, finding narrow dips, and reaching each one's bottom.
+   - The ridge test, which decides whether two dips are one approach, is only tested too. The next
+     two points rely on it, and would share a mistake in it.
+   - It's proved that each search's last step keeps every dip inside the limit, unless the ridge
+     test joins it to one that's kept. The quick search is proved to take every dip that it finds to
+     that step. The careful one isn't, since it first drops those that it seems to have already.
+   - No entry after the closest is outside the limit, or the same approach as an earlier one. This
+     is proved of the careful search, and checked on every call of the quick one.
+   - That the quick search's rough comparison in bytes skips no sample that's within its cutoff is
+     checked on every call. That the cutoff is wide enough is only tested.
+   - The tests compare with a model (src/model.tests), using eccentric orbits, dips of any width,
+     stretches that only level off, and limits just above and below each dip. Others have approaches
+     exactly at the limit, and orbits that touch, coincide or lie in one plane.
+4. **Every approach to Earth has a valid date, on which Earth is there.** It's proved that an
+   approach has a date just when its planet is Earth, though knowing Earth by its name is only
+   tested. That the date is on the calendar is checked on every call. That Earth is there on that
+   day is only tested: against the equinoxes and solstices of 2000, and against a model for Earths
+   of any tilt, in any year and any zone.
+5. **A shower is an approach to Earth inside your limit.** It's proved that an approach to Earth is
+   marked as a shower just when it's inside the limit, which reaches 10^-12 AU farther than it says.
+   The radiant and speed are only tested, against the model and four known showers.
+6. **An orbit's line is read or refused, and never skipped.** It's proved that a line is refused or
+   adds a body, unless it's blank or a comment. Each element's range is checked on every call. Only
+   tested: cutting a file into lines, their numbers, that a good line is accepted, and the values
+   that are read.
+7. **The quick search gives the report that the careful one would.** This is only tested, and the
+   quick search's margins of error are measured. Tests compare whole reports with a plain version's
+   (src/plain.tests) on generated orbits, and with a saved checksum on 40,000. They include sites,
+   zones, and passages at the very edge of a minute or a day. test/agreement.stet compares the
+   searches at 64 to 4096 samples. It fails if an error uses more than 0.6 of its margin, or if the
+   quick search declines more than 1 in 200 ordinary pairs at the default.
+8. **The five unseen characters change nothing.** This is only tested, by sprinkling them through
+   generated files.
+9. **Every good moment of a shower's night is in exactly one of its rows, and no other is in any.**
+   - What's proved is the cutting of a night into runs. Given which moments are dark, which have the
+     Moon up, and the radiant's height at those where it's high enough, the runs hold just the good
+     moments, once each and in order. They break just where they should, and have the right Height
+     and Best. If there's no run, the right one of `too low`, `never dark` and `daytime` is given.
+   - It's proved too that a night begins at the first whole ten minutes from the last local noon on.
+     Turning a longitude into noon, and stepping through the 144 moments, are only tested.
+   - Also only tested: darkness, the Moon, the radiant's height and whether it reaches `--horizon`,
+     `no radiant`, and reusing one night's sky for several showers. Whole reports are compared with
+     a plain version's (src/plain_watch.tests) from random sites. There are tests too of eclipses,
+     and of the poles, where a height can tie all night.
+10. **`--site` changes nothing in the first two tables, and each passage is on its shower's date.**
+    The first half is only tested. It rests on rule 7, since `--site` can change which search
+    answers. It's proved that a passage's minute falls on the date that's worked out from it. That
+    Earth is there in that minute is only tested, against the model of rule 4.
+11. **`--zone` changes only dates and times, and puts them all on your clock.**
+    - For one place on Earth's orbit, it's proved that the passage is within the 366 days from the
+      start of your January 1, and that two zones get the very same minute, unless one's passage
       comes before the other's New Year.
-    - That `--zone` changes no distance, radiant or speed, and adds or drops no approach or shower,
-      is only tested. It can change which search answers, so this rests on rule 7, whose tests
-      include passages at the very edge of a zone's midnight.
-    - Only tested too: reading the offset, when your days begin, which year it is now, the titles,
-      and the printed dates and times. Whole reports are compared with the plain version's in drawn
+    - That two zones get the same approaches and showers, at the same places, distances, radiants
+      and speeds, is only tested. It rests on rule 7, since `--zone` can change which search
+      answers. So it's only tested that two members' reports agree to the minute.
+    - Also only tested: reading the offset, when your days begin, which year it is now, and that the
+      passage is your year's first. Whole reports are compared with the plain version's in random
       zones, and dates with the model of rule 4.
-
-That the search always ends is only tested too.
 
 Run the scripts with `stet test --thorough --scripts`. Without `--thorough` they get a development
 build, which is too slow for the large ones. After a change to either search, also run
