@@ -1116,3 +1116,66 @@ test "a zone changes no distance, radiant or speed, and adds or drops no row" (
     expect undated_rows(run_command("{options} --zone {zone}", input: input).stdout) == in_utc
   })
 }
+
+const new_years_comet = "comet N q=0.975 e=0.7 i=60 node=280 peri=175\n"
+
+test "a shower that Earth passes twice in a leap year is listed twice, with each night"
+    with scenarios {
+  input = earth + new_years_comet + thatcher
+  with_tool(() => {
+    expect run_command("--year 2028 --site 50,0", input: input) == CommandResult {
+      stdout: """
+        Closest approaches
+        Body                Planet  Distance AU  From Sun AU  Leg       Earth passes  Day
+        N                   Earth      0.006777        0.977  outbound  2028-01-01      1
+        C/1861 G1 Thatcher  Earth      0.002005        1.003  inbound   2028-04-21    112
+
+        Possible showers, within 0.1 AU of Earth's orbit
+        Date        Day  Body                Distance AU  RA deg  Dec deg  Speed km/s  Entry km/s
+        2028-01-01    1  N                      0.006777   238.2     57.0        35.7        37.4
+        2028-04-21  112  C/1861 G1 Thatcher     0.002005   272.0     33.5        47.1        48.4
+        2028-12-31  366  N                      0.006777   238.2     57.0        35.7        37.4
+
+        When to watch from 50,0 (UTC)
+        Earth passes      Body                From              To     Best   Height deg  Moon
+        2028-01-01 07:32  N                   2027-12-31 17:30  20:00  17:30          26   13%
+        2028-01-01 07:32  N                   2027-12-31 20:10  06:30  06:30          65  down
+        2028-04-21 20:29  C/1861 G1 Thatcher  2028-04-21 20:30  03:30  03:20          72  down
+        2028-12-31 13:41  N                   2028-12-31 17:30  06:30  06:30          66  100%
+
+        """,
+    }
+  })
+}
+
+test "a second passage has to be a shower's and in the zone's year, and takes its usual place"
+    with scenarios {
+  input = earth
+    + "comet Early q=0.97 e=0.8 i=70 node=279.1 peri=176\n"
+    + new_years_comet
+    + "comet Late q=0.98 e=0.6 i=50 node=279.2 peri=182\n"
+    + "comet Once q=0.975 e=0.7 i=60 node=280.1 peri=175\n"
+    + "comet Far q=0.8 e=0.7 i=80 node=279.8 peri=180\n"
+  with_tool(() => {
+    expect run_command("--year 2028 --zone +10", input: input) == CommandResult {
+      stdout: """
+        Closest approaches (UTC+10:00)
+        Body   Planet  Distance AU  From Sun AU  Leg       Earth passes  Day
+        Early  Earth      0.012270        0.971  outbound  2028-12-31    366
+        N      Earth      0.006777        0.977  outbound  2028-01-01      1
+        Late   Earth      0.003102        0.980  inbound   2028-12-31    366
+        Once   Earth      0.006776        0.977  outbound  2028-01-01      1
+        Far    Earth      0.183316        0.800  outbound  2028-01-01      1
+
+        Possible showers, within 0.1 AU of Earth's orbit (UTC+10:00)
+        Date        Day  Body   Distance AU  RA deg  Dec deg  Speed km/s  Entry km/s
+        2028-01-01    1  N         0.006777   238.2     57.0        35.7        37.4
+        2028-01-01    1  Once      0.006776   238.2     57.0        35.7        37.4
+        2028-12-31  366  Early     0.012270   229.4     53.6        41.5        43.0
+        2028-12-31  366  N         0.006777   238.2     57.0        35.7        37.4
+        2028-12-31  366  Late      0.003102   244.1     63.3        29.7        31.7
+
+        """,
+    }
+  })
+}
