@@ -4,6 +4,7 @@ import unicode
 import server/scenarios { CommandResult, run_command, start_command }
 import ./catalog { Body }
 import ./fixtures { any_orbit }
+import ./model
 import ./orbit { Orbit }
 import ./plain
 
@@ -1176,6 +1177,47 @@ test "a second passage has to be a shower's and in the zone's year, and takes it
         2028-12-31  366  Late      0.003102   244.1     63.3        29.7        31.7
 
         """,
+    }
+  })
+}
+
+// The model's Earth goes through the year a day at a time. Its slack is that of survey.tests.
+fn expect_each_passage_once(printed: Str, name: Str, longitude: F64, year: Year, zone: Zone) {
+  (circle, anomaly) = (Orbit { perihelion: 1.0 }, longitude.to_radians())
+  slack = 1e-4 + 5e-6 * F64((year - 2000).abs())
+  rows = printed.lines().filter(line => line.words().get(2) == name)
+  for date in calendar.new_years_day(year).through(time.Date { year, month: 12, day: 31 }) {
+    day = model.julian_date(year, date.month, date.day) - F64(zone.minutes_ahead) / 1440.0
+    surely = model.passes(circle, anomaly, day + slack, day + 1.0 - slack)
+    perhaps = model.passes(circle, anomaly, day - slack, day + 1.0 + slack)
+    listed = rows.count(row => row.starts_with("{date}"))
+    expect (if surely { 1 } else { 0 }) <= listed <= (if perhaps { 1 } else { 0 })
+  }
+
+  expect rows[1..].all(row => row.starts_with(year.zero_pad(4)))
+}
+
+test "each time that Earth passes a shower in my year is listed, once" (
+  seed: u32,
+  drawn: Year,
+  zone: Zone,
+) with scenarios {
+  var rng = random.new(seed)
+
+  // Nearly every fourth year is a leap year. One comet is anywhere, and the rest are near New Year.
+  year = each(drawn, max(drawn - drawn % 4, 4))
+  anywhere = comet("X", Orbit {
+    perihelion: 1.0,
+    eccentricity: 0.7,
+    inclination: 60.0,
+    node: 360.0 * rng.float(),
+  })
+
+  bodies = crossings_around(year) + [anywhere]
+  with_tool(() => {
+    printed = run_command("--samples 64 --year {year} --zone {zone}", input: entered(bodies)).stdout
+    for body in bodies[1..] {
+      expect_each_passage_once(printed, body.name, body.orbit.node, year, zone)
     }
   })
 }
