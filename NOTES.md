@@ -21,8 +21,9 @@ None.
 9. With `--site`, every shower gets a row in the table of when to watch. Every good moment of its
    night is in exactly one of its rows, and no other moment is in any.
 10. `--site` changes nothing in the first two tables, and each passage falls on its shower's date.
-11. `--zone` changes no distance, radiant or speed, and adds or drops no approach or shower. Every
-    date, Day and time in the report is on its clock.
+11. `--zone` changes no distance, radiant or speed, and adds or drops no approach, and no shower but
+    a second passage. Every date, Day and time in the report is on its clock.
+12. Each time that Earth passes a shower in my year is listed in that year's showers, once.
 
 ## Other rules
 - The ridge rule: two approaches are separate if the distance rises between them by more than a
@@ -47,10 +48,10 @@ None.
 - Approaches are listed by body and then by planet, in the order entered, and then nearest first.
   Showers are listed by date, and those of one date in that same order, whatever their times.
 - An approach that's exactly at perihelion or aphelion may be called either inbound or outbound.
-- A date is Earth's first passage from the start of January 1 of the year on, by my clock. Earth
-  misses six hours' worth of its orbit in a common year, and an approach there gets January 1 of the
-  next year. So near New Year, two zones can give passages that are a whole orbit apart, each with
-  its own night and Moon.
+- An approach's date is Earth's first passage from the start of January 1 of the year on, by my
+  clock. Earth misses six hours' worth of its orbit in a common year, and an approach there gets
+  January 1 of the next year. So near New Year, two zones can give passages that are a whole orbit
+  apart, each with its own night and Moon.
 - Dust that moves at under 1 m/s relative to Earth has no radiant, and shows `-` for RA and Dec.
 - A radiant isn't corrected for Earth's gravity or spin, and a shower is listed even if it would be
   in the daytime sky.

@@ -31,6 +31,10 @@ Each body gets its closest approach to each planet, however far, and any others 
 Dates are in UTC, unless you give `--zone`. RA and Dec are where the meteors come from, for J2000.
 Speed is relative to Earth, and Entry adds Earth's gravity.
 
+A leap year is longer than Earth's orbit takes, so a shower of January 1 can come again on December
+31. It's then listed among the showers twice, and gets both nights with `--site`. The table of
+approaches has only the first date.
+
 | Option | Default | Meaning |
 |-|-|-|
 | `--limit AU` | 0.1 | How near an approach has to be to count as a possible shower, or as a second entry |
@@ -92,9 +96,9 @@ refraction or precession.
 **It knows nothing of daylight saving.** One offset holds all year, so give the one that your clock
 will have on the night that you care about.
 
-- The year is yours too. A date is Earth's first passage from the start of your January 1 on, and
-  without `--year` it's the year that your clock shows now. So near New Year, members in different
-  zones can be given passages that are a year apart.
+- The year is yours too. An approach's date is Earth's first passage from the start of your January
+  1 on, and without `--year` it's the year that your clock shows now. So near New Year, members in
+  different zones can be given passages that are a year apart, and only one may get a second.
 - A night still runs between the site's local noons, and its moments are still whole ten minutes of
   UTC, so at `+5:45` they end in 5.
 
@@ -228,7 +232,7 @@ The rules:
     The first half is only tested. It rests on rule 7, since `--site` can change which search
     answers. It's proved that a passage's minute falls on the date that's worked out from it. That
     Earth is there in that minute is only tested, against the model of rule 4.
-11. **`--zone` changes only dates and times, and puts them all on your clock.**
+11. **`--zone` changes only dates, times and second passages, and puts them all on your clock.**
     - For one place on Earth's orbit, it's proved that the passage is within the 366 days from the
       start of your January 1, and that two zones get the very same minute, unless one's passage
       comes before the other's New Year.
@@ -238,6 +242,12 @@ The rules:
     - Also only tested: reading the offset, when your days begin, which year it is now, and that the
       passage is your year's first. Whole reports are compared with the plain version's in random
       zones, and dates with the model of rule 4.
+12. **Each time that Earth passes a shower in your year is listed, once.**
+    - Given when Earth is first at a place in UTC's year, and the year's length, it's proved that a
+      second passage is an orbit after your first and still in your year. Of that passage in UTC's
+      year and those an orbit before and after it, each that's in your year is your first or second.
+    - Only tested: working out those two numbers, and that each passage gets its rows. The table of
+      showers is compared with the model of rule 4 on every day of random years, in random zones.
 
 Run the scripts with `stet test --thorough --scripts`. Without `--thorough` they get a development
 build, which is too slow for the large ones. After a change to either search, also run

@@ -91,3 +91,36 @@ test "the first and last instants of UTC's orbit are in the right minutes on eit
   expect zones.map(zone => first_passage(0.0, zone)) == [525_969, 0, 0]
   expect zones.map(zone => first_passage(last, zone)) == [525_969, 525_969, -1]
 }
+
+// A leap year has 527,040 minutes, which is 1,070.84 more than an orbit takes.
+test "a second passage is an orbit after the first, and before the zone's next New Year" {
+  (minutes_ahead, minutes, expected) = each(
+    (0, 0.01, some(525_969)),
+    (0, 0.83, some(525_969)),
+    (0, 0.85, some(525_970)),
+    (0, 1070.83, some(527_039)),
+    (0, 1070.85, none),
+    (0, -0.01, none),
+    (840, -839.99, some(525_129)),
+    (840, -840.01, none),
+    (840, 230.83, some(526_199)),
+    (840, 230.85, none),
+    (-720, 719.99, none),
+    (-720, 720.01, some(526_689)),
+    (-720, 1790.83, some(527_759)),
+    (-720, 1790.85, none),
+  )
+
+  second = second_passing_minute(circle, anomaly_after(minutes), 2000, Zone { minutes_ahead })
+  expect second.map(minute => minute - start_of(new_years_day(2000), utc)) == expected
+}
+
+test "only a leap year has second passages, and they're on its last day" (zone: Zone) {
+  (year, is_leap) =
+    each((1, false), (1900, false), (2000, true), (2027, false), (2028, true), (9998, false))
+  seconds = List
+    .filled_by(4000, i => F64(i) * pi / 2000.0)
+    .filter_map(anomaly => second_passing_minute(earth, anomaly, year, zone))
+  expect seconds.is_empty() != is_leap
+  expect every minute in seconds { date_of(minute, zone) == Date { year, month: 12, day: 31 } }
+}

@@ -48,6 +48,52 @@ test "a doubt about the date is judged at the zone's midnight" {
   expect is_settled(outline_of(halley), outline_of(earth), estimate, question) == expected
 }
 
+// In UTC, Earth passes at 07:32 on 2028-01-01, and at 13:41 on 2028-12-31.
+test "a doubt about a shower's second passage matters, though the first is sure" {
+  visitor = Orbit {
+    perihelion: 0.975,
+    eccentricity: 0.7,
+    inclination: 60.0,
+    node: 280.0,
+    argument: 175.0,
+  }
+
+  pair = approaches.between(Samples(visitor, 64), Samples(earth, 64), 0.1)[0]
+  (minutes_ahead, needs_minutes) = each((0, true), (618, false))
+  zone = Zone { minutes_ahead }
+  (one, other) = (outline_of(visitor), outline_of(earth))
+
+  // These go on for two minutes, and each one's error is a second.
+  var doubts = 0
+  for step in 0..120 {
+    second = pair.second + 2e-7 * F64(step)
+    ends = [second - 2e-7, second + 2e-7]
+    firsts = ends.map(anomaly => passing_minute(earth, anomaly, 2028, zone))
+    seconds = ends.map(anomaly => second_passing_minute(earth, anomaly, 2028, zone))
+    if firsts[0] != firsts[1] { continue }
+
+    estimate = Estimate {
+      pair: Pair { ..pair, second },
+      first_error: 0.0,
+      second_error: 2e-7,
+      distance_error: 0.0,
+    }
+
+    question = Question { limit: 0.1, year: 2028, zone, needs_minutes }
+    is_sure = if needs_minutes {
+      seconds[0] == seconds[1]
+    } else {
+      (seconds[0] is none) == (seconds[1] is none)
+    }
+
+    expect is_settled(one, other, estimate, question) == is_sure
+    expect is_settled(one, other, estimate, Question { ..question, limit: 0.0 })
+    if not is_sure { doubts += 1 }
+  }
+
+  expect doubts > 0
+}
+
 test "a doubt about one orbit's leg leaves both orders to the careful search" {
   circle = Sketch(outline_of(Orbit { perihelion: 1.0, argument: 10.3 }))
   at_perihelion =

@@ -1094,15 +1094,22 @@ test "that's the year that has to suit a site" with scenarios {
   })
 }
 
-// Returns the rows of the first two tables, sorted, without their dates and Days.
+fn is_second_passage(row: Str, printed: Str) -> Bool {
+  (_, some(cells)) = row.cut_text("-12-31  366") else return false
+  not row.starts_with("Comet") and printed.contains("-01-01    1{cells}")
+}
+
+// Returns the rows of the first two tables but second passages, sorted, without their dates and
+// Days.
 fn undated_rows(printed: Str) -> List<Text> {
-  rows = printed.lines().filter(line => line.contains("Comet"))
+  rows =
+    printed.lines().filter(line => line.contains("Comet") and not is_second_passage(line, printed))
   rows
     .map(row => row.words().filter(word => word.replace("-", "").to_int() is none).join(" "))
     .sorted()
 }
 
-test "a zone changes no distance, radiant or speed, and adds or drops no row" (
+test "a zone changes no distance, radiant or speed, and adds or drops only second passages" (
   seed: u32,
   zone: Zone,
   year: Year,

@@ -32,6 +32,9 @@ fn survey(bodies: [Body], settings: Settings) -> List<Approach> {
         passage = Passage {
           minute: calendar.passing_minute(planet.orbit, pair.second, settings.year, settings.zone),
           meteors: if pair.distance() <= settings.limit + 1e-12 { meteors } else { none },
+          second_minute: calendar.second_passing_minute(
+            planet.orbit, pair.second, settings.year, settings.zone,
+          ),
         }
 
         found.push(Approach {
@@ -56,8 +59,8 @@ pub fn report(bodies: [Body], settings: Settings) -> Text {
     + shower_tables(found, settings.limit, settings.zone, settings.observer)
 }
 
-fn date_on_clock(passage: Passage, zone: Zone) -> Date {
-  time.date(Moment.from_seconds(60 * (passage.minute + zone.minutes_ahead)))
+fn date_on_clock(minute: Int, zone: Zone) -> Date {
+  time.date(Moment.from_seconds(60 * (minute + zone.minutes_ahead)))
 }
 
 fn approach_table(found: [Approach], zone: Zone) -> Text {
@@ -73,7 +76,7 @@ fn approach_table(found: [Approach], zone: Zone) -> Text {
       if approach.is_inbound { "inbound" } else { "outbound" },
     ]
 
-    if approach.passage is some(passage) { row += date_cells(date_on_clock(passage, zone)) }
+    if approach.passage is some(passage) { row += date_cells(date_on_clock(passage.minute, zone)) }
     rows.push(row)
   }
 
@@ -91,8 +94,11 @@ fn shower_tables(found: [Approach], limit: F64, zone: Zone, observer: Observer?)
   var showers = List<Shower>()
   for approach in found {
     if approach.passage is some(passage) and passage.meteors is some(meteors) {
-      date = date_on_clock(passage, zone)
+      date = date_on_clock(passage.minute, zone)
       showers.push(Shower { date, minute: passage.minute, approach, meteors })
+      if passage.second_minute is some(minute) {
+        showers.push(Shower { date: date_on_clock(minute, zone), minute, approach, meteors })
+      }
     }
   }
 

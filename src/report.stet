@@ -140,16 +140,19 @@ pub fn Layout.piece(self, survey: Survey, approaches: [Approach]) -> Piece {
   var showers = List<Shower>()
   for approach in approaches {
     if approach.passage is some(passage) and passage.meteors is some(meteors) {
-      date = passage.date(zone)
-      showers.push(Shower {
-        body: approach.body,
-        distance: approach.distance,
-        speed: i32(digits(meteors.speed, meteor_places)),
-        entry_speed: i32(digits(meteors.entry_speed, meteor_places)),
-        radiant: meteors.radiant.map(radiant_digits),
-        day: u16(time.days_between(new_years_day, date)),
-        minute: u16(passage.minute - calendar.start_of(date, zone)),
-      })
+      for visit in [some(passage.minute), passage.second_minute] {
+        minute = visit else continue
+        date = calendar.date_of(minute, zone)
+        showers.push(Shower {
+          body: approach.body,
+          distance: approach.distance,
+          speed: i32(digits(meteors.speed, meteor_places)),
+          entry_speed: i32(digits(meteors.entry_speed, meteor_places)),
+          radiant: meteors.radiant.map(radiant_digits),
+          day: u16(time.days_between(new_years_day, date)),
+          minute: u16(minute - calendar.start_of(date, zone)),
+        })
+      }
     }
   }
 

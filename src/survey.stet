@@ -44,8 +44,9 @@ pub data Approach {
   passage: Passage?,  // only if the planet is Earth
 }
 
-// Earth's visit to an approach. It has meteors only if the approach is inside the limit.
-pub data Passage { minute: Minute, meteors: Meteors? }
+// Earth's visit to an approach. It has meteors only if the approach is inside the limit, and only
+// then is there a minute for any second visit in the year.
+pub data Passage { minute: Minute, meteors: Meteors?, second_minute: Minute? = none }
 
 pub fn Passage.date(self, zone: Zone) -> Date { calendar.date_of(@minute, zone) }
 
@@ -161,10 +162,12 @@ fn Meeting.describe(self, pair: Pair) -> Approach {
 }
 
 fn Meeting.pass(self, pair: Pair) -> Passage {
-  minute = calendar.passing_minute(@planet.body.orbit, pair.second, @settings.year, @settings.zone)
+  (earth, year, zone) = (@planet.body.orbit, @settings.year, @settings.zone)
+  minute = calendar.passing_minute(earth, pair.second, year, zone)
   if pair.distance() > @settings.reach() { return Passage { minute, meteors: none } }
   Passage {
     minute,
     meteors: Meteors(@curves.first.velocity(pair.first), @curves.second.velocity(pair.second)),
+    second_minute: calendar.second_passing_minute(earth, pair.second, year, zone),
   }
 }

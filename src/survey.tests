@@ -247,6 +247,9 @@ test "so is the date of every place round an orbit" (year: Year, zone: Zone) {
     minute = calendar.passing_minute(circle, anomaly, year, zone)
     expect_earths_day(circle, anomaly, year, zone, calendar.date_of(minute, zone))
     expect_earths_minute(circle, anomaly, year, minute)
+    if calendar.second_passing_minute(circle, anomaly, year, zone) is some(second) {
+      expect_earths_minute(circle, anomaly, year, second)
+    }
   }
 }
 
