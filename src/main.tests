@@ -1228,3 +1228,36 @@ test "each time that Earth passes a shower in my year is listed, once" (
     }
   })
 }
+
+test "near twins get their nearest approach first, and then the other" with scenarios {
+  input = "planet A q=1000       e=0.99 i=0 node=0 peri=0\n"
+    + "comet  B q=1000.00001 e=0.99 i=0 node=0 peri=0.00000008\n"
+  with_tool(() => {
+    rows = run_command("", input: input).stdout.lines().filter(line => line.starts_with("B "))
+    expect rows.map(row => row.words().list()[2]) == ["0.000003", "0.000010"]
+    expect rows.map(row => row.words().list()[3].to_float()?.round()) == [97_967.0, 1021.0]
+  })
+}
+
+test "so they do at any size" with scenarios {
+  small = "planet A q=0.001 e=0.99 i=0 node=0 peri=0\n"
+    + "comet B q=0.00100000001 e=0.99 i=0 node=0 peri=0.00000008\n"
+  crossing = "planet A q=1717 e=0.99 i=0 node=0 peri=0\n"
+    + "comet B q=1716.99999864348456 e=0.99 i=0 node=0 peri=-0.00000000723582\n"
+  with_tool(() => {
+    expect run_command("", input: crossing).stdout
+      .lines()[2]
+      .starts_with("B     A          0.000000")
+    expect run_command("--year 2027", input: small) == CommandResult {
+      stdout: """
+        Closest approaches
+        Body  Planet  Distance AU  From Sun AU  Leg       Earth passes  Day
+        B     A          0.000000        0.098  outbound
+        B     A          0.000000        0.001  outbound
+
+        No planet is named Earth, so there are no dates or showers.
+
+        """,
+    }
+  })
+}
