@@ -206,6 +206,70 @@ test "a dip gets an entry just if its ridge is high enough, however narrow it is
   }
 }
 
+// More than rounding can move a distance, as a part of the distance from the Sun.
+const rounding = 1e-13
+
+fn any_flat_planet(edit rng: random.Rng) -> Orbit {
+  Orbit {
+    perihelion: 10.0.pow(8.0 * rng.float() - 3.0),
+    eccentricity: [1e-6, 0.9 * rng.float(), 0.99][rng.below(3)],
+    argument: 360.0 * rng.float() - 180.0,
+  }
+}
+
+// Returns the distance of each approach, and how far from the Sun it is.
+fn all_approaches(one: Orbit, other: Orbit) -> List<(F64, F64)> {
+  var visitor = track(one, 1024)
+  find(edit visitor, track(other, 1024), Question { limit: 1e300, year: none })
+    .map(pair => (pair.distance(), visitor.sketch.outline.ellipse.position(pair.first).length()))
+}
+
+test "two orbits that cross are no distance apart, however shallow their other dip is" (seed: u32) {
+  var rng = random.new(seed)
+  for _ in 0..4 {
+    (home, anomaly) = (any_flat_planet(edit rng), 6.28 * rng.float())
+    (distance, from_sun) = all_approaches(model.any_crossing(edit rng, home, anomaly), home)[0]
+    expect distance <= rounding * max(from_sun, model.radius(home, anomaly))
+  }
+}
+
+// Half of these differ by about a billionth, where the ridge rule decides.
+fn any_twin(edit rng: random.Rng, orbit: Orbit) -> Orbit {
+  change = 10.0.pow(-8.0 - [1.0, 5.0][rng.below(2)] * rng.float())
+  Orbit {
+    ..orbit,
+    perihelion: orbit.perihelion * (1.0 + change * (rng.float() - 0.5)),
+    eccentricity: orbit.eccentricity + (1.0 - orbit.eccentricity) * change * (rng.float() - 0.5),
+    inclination: 30.0 * change * rng.float().powi(3),
+    argument: orbit.argument + 60.0 * change * (rng.float() - 0.5),
+  }
+}
+
+test "twins get their nearest dip, and each other whose rise is a ridge where that dip is" (
+  seed: u32,
+) {
+  var rng = random.new(seed)
+  home = any_flat_planet(edit rng)
+  twin = any_twin(edit rng, home)
+  found = all_approaches(twin, home)
+  dips = model.twin_dips(twin, home)
+  expect found[0].0.is_near(dips[0].distance, rounding * max(found[0].1, dips[0].from_sun))
+
+  // Rounding decides which of two dips that tie is the higher, and the model's rises are rough.
+  is_a_tie = dips.size > 1
+    and dips[1].distance.is_near(
+      dips[0].distance,
+      rounding * max(dips[0].from_sun, dips[1].from_sun),
+    )
+  if is_a_tie or dips.any(dip => (dip.rise / dip.from_sun).is_near(1e-9, 2e-11)) { return }
+
+  separate = [dips[0]] + dips[1..].filter(dip => dip.rise > 1e-9 * dip.from_sun)
+  expect found.size == separate.size
+  expect every index in 1..found.size {
+    found[index].0.is_near(separate[index].distance, rounding * separate[index].from_sun)
+  }
+}
+
 // Turning both orbits about the ecliptic's pole moves the passage, and changes nothing else.
 fn turned(orbit: Orbit, degrees: F64) -> Orbit { Orbit { ..orbit, node: degrees + orbit.node } }
 

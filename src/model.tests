@@ -165,6 +165,82 @@ fn climb(one: Orbit, other: Orbit, at: Minimum, side: F64) -> F64 {
   1e-8
 }
 
+// A dip in the distance of two orbits that are all but the same. The rise is how far the distance
+// has to climb on the way to anywhere lower, and all three are in AU.
+pub data TwinDip { distance: F64, from_sun: F64, rise: F64 }
+
+// How far a point of one twin is from the other, which is straight for so short a way.
+fn twin_distance(one: Orbit, other: Orbit, anomaly: F64) -> F64 {
+  beside = anomaly + (one.node - other.node + one.argument - other.argument).to_radians()
+  along = heading(other, beside)
+  (position(one, anomaly) - position(other, beside)).cross(along).length() / along.length()
+}
+
+// Returns their dips, nearest first, and none that rounding could have made.
+pub fn twin_dips(one: Orbit, other: Orbit) -> List<TwinDip> {
+  steps = 4000
+  step = 2.0 * pi / F64(steps)
+  var walk = List.filled_by(steps, at => twin_distance(one, other, F64(at) * step))
+  var bottoms = List<(Size, F64)>()
+  for at in 0..steps {
+    if rise_from(walk, at) <= 1e-14 * radius(one, F64(at) * step) { continue }
+
+    var low = F64(at - 1) * step, high = F64(at + 1) * step
+    for _ in 0..80 {
+      (a, b) = (low + (high - low) / 3.0, high - (high - low) / 3.0)
+      if twin_distance(one, other, a) < twin_distance(one, other, b) { high = b } else { low = a }
+    }
+
+    walk[at] = min(walk[at], twin_distance(one, other, low))
+    bottoms.push((at, radius(one, low)))
+  }
+
+  bottoms
+    .map(((at, from_sun)) => TwinDip { distance: walk[at], from_sun, rise: rise_from(walk, at) })
+    .sorted_by(dip => dip.distance)
+}
+
+// It's infinite if nowhere is lower.
+fn rise_from(walk: [F64], from: Size) -> F64 {
+  var least = F64.infinity()
+  for side in [-1, 1] {
+    var highest = walk[from]
+    for steps in 1..walk.size {
+      height = walk[(from + side * steps).floor_mod(walk.size)]
+      highest = max(highest, height)
+      if height < walk[from] {
+        least = min(least, highest - walk[from])
+        break
+      }
+    }
+  }
+
+  least
+}
+
+// Returns an orbit that goes through this true anomaly of a planet's in the ecliptic. It's anything
+// from a twin to a grazer, and has a second dip that's anything from beside the first to opposite.
+//
+// In one plane, p / r is 1 + e cos(anomaly) for the planet. Adding a wave that's 0 here and at one
+// other place gives an orbit that crosses at those two, and a tilt about the first lifts it at the
+// second.
+pub fn any_crossing(edit rng: random.Rng, planet: Orbit, anomaly: F64) -> Orbit {
+  depth = (1.0 - planet.eccentricity) * 10.0.pow(-8.0 - 5.0 * rng.float())
+  half_gap = 1.5 * 10.0.pow(-5.0 * rng.float().powi(2))
+  wave =
+    min(depth / half_gap.powi(2), (1.0 - planet.eccentricity) / 4.0).copysign(rng.float() - 0.5)
+  middle = anomaly + half_gap
+  level = 1.0 - wave * half_gap.cos()
+  (x, y) = (planet.eccentricity + wave * middle.cos(), wave * middle.sin())
+  Orbit {
+    perihelion: semi_latus_rectum(planet) / (level + x.hypot(y)),
+    eccentricity: x.hypot(y) / level,
+    inclination: (wave * half_gap * 10.0.pow(-2.0 * rng.float())).to_degrees(),
+    node: (planet.node + planet.argument + anomaly.to_degrees()).floor_mod(360.0),
+    argument: (y.atan2(x) - anomaly).to_degrees().floor_mod(360.0),
+  }
+}
+
 // What the report should list: the closest, and the others inside the limit.
 pub fn listed(found: [Minimum], limit: F64) -> List<Minimum> {
   [found[0]] + found[1..].filter(minimum => minimum.distance <= limit)
