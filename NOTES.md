@@ -7,8 +7,8 @@ None.
 1. The closest approach that's reported is never farther than the best sampled pair of points.
 2. Swapping two orbits doesn't change their distance by more than the stated tolerance.
 3. At the default samples or more, two separate approaches inside my limit get two entries, however
-   narrow either is, and the closest approach is the nearest of them all. One approach never gets
-   two.
+   narrow either is, and the closest approach is the nearest of them all, but for rounding, however
+   alike the orbits are. One approach never gets two.
 4. Every approach to Earth has a day that's on the calendar, and it's the day that Earth is there.
 5. A shower is listed only for an approach to Earth inside my limit, and its meteors come from the
    direction and at the speed that the two orbits give.
@@ -27,9 +27,11 @@ None.
 
 ## Other rules
 - The ridge rule: two approaches are separate if the distance rises between them by more than a
-  billionth of the outer point's distance from the Sun. So a place where the distance only levels
-  off gets no entry, and two orbits that stay equally far apart all the way round get one, at an
-  arbitrary place.
+  billionth of the outer point's distance from the Sun. The rise and that distance are both measured
+  at the higher of the two dips, and where two dips are one approach, the nearer is listed. So a
+  place where the distance only levels off gets no entry, and two orbits that stay equally far apart
+  all the way round get one, at an arbitrary place.
+- If two dips tie, as two crossings do, rounding decides which is the higher.
 - Every sample is compared with every sample, and no stretch of an orbit is skipped.
 - Members don't enter an epoch. Earth's place on a day comes from its real mean longitude and its
   real year, and the rest from the ellipse that was entered.

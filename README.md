@@ -138,6 +138,8 @@ refine each promising dip.
 
 - Swapping two orbits changes their printed distance by nothing: the tolerance is 0.
 - In tests, distances are within 0.000000001 AU of a model's, before they're rounded for printing.
+- For orbits that are all but identical, or that only just cross, tests find the closest approach to
+  within 10^-13 of its distance from the Sun. In so level a valley, From Sun may be rough.
 - With fewer samples than the default, a dip may be missed. Of 20,000 orbits that were built to have
   the hardest kind, a narrow one near a center of the planet's curvature, that happened to 1 at 64
   samples. It happened to none of 40,000 with narrow dips of all kinds, at 64 samples or at 256.
@@ -196,7 +198,7 @@ The rules:
      checked on every call. That the cutoff is wide enough is only tested.
    - The tests compare with a model (src/model.tests), using eccentric orbits, dips of any width,
      stretches that only level off, and limits just above and below each dip. Others have approaches
-     exactly at the limit, and orbits that touch, coincide or lie in one plane.
+     exactly at the limit, near twins, and orbits that touch, coincide or lie in one plane.
 4. **Every approach to Earth has a valid date, on which Earth is there.** It's proved that an
    approach has a date just when its planet is Earth, though knowing Earth by its name is only
    tested. That the date is on the calendar is checked on every call. That Earth is there on that

@@ -110,7 +110,8 @@ fn Grid.approaches(self, limit: Limit) -> List<Pair> {
   var minima: List<Pair> = [closest]
   reach = max(limit, closest.distance())
   leads = @leads(reach)
-  for dip in @dips(leads) {
+  floors = @low_floors(leads)
+  for dip in one_per_stretch(curves, floors, 1.0) {
     // Two minima can hide in one dip, as when an orbit just cuts across another. Starting on each
     // side of it too finds both.
     for offset in [0.0, -2.0, 2.0] {
@@ -120,11 +121,12 @@ fn Grid.approaches(self, limit: Limit) -> List<Pair> {
   }
 
   // Most of these were found above. A second try at one mustn't change which of two that tie is
-  // listed first.
-  for bottom in @bottoms(leads) + @crosswise_bottoms(reach) {
-    rim = bottom.distance() + ridge_at(curves, bottom)
+  // listed first, so it counts only if it's nearer by more than rounding.
+  gentle = gentle_dips(curves, floors, minima).map(dip => curves.refine(dip, step))
+  for bottom in @bottoms(leads) + @crosswise_bottoms(reach) + gentle {
+    highest = curves.highest_square(bottom)
     if not minima.any(
-      known => known.distance() <= rim and is_same_approach(curves, bottom, known)
+      known => known.distance_squared <= highest and is_same_approach(curves, bottom, known)
     ) {
       minima.push(bottom)
     }
@@ -149,22 +151,44 @@ fn Grid.best_sampled(self) -> Pair {
 //
 // Comparing a cell with its neighbors in the grid wouldn't do. In a narrow valley, that mostly
 // shows which samples happen to line up.
-fn Grid.dips(self, leads: [Lead]) -> List<Pair> {
+fn Grid.low_floors(self, leads: [Lead]) -> List<Pair> {
   curves = @curves()
-  var dips = List<Pair>()
+  var floors = List<Pair>()
   for lead in leads {
     floor = curves.floor_at(lead.sampled.first, lead.sampled.second)
     is_on_a_slope = [lead.row - 1, lead.row + 1].any(beside => {
       curves.is_clearly_below(curves.floor_at(@rows.anomaly(beside), floor.second), floor)
     })
 
-    // Every row of a level stretch is a dip, and refining them all would take very long.
-    if not is_on_a_slope and not dips.any(dip => is_in_sight(curves, floor, dip)) {
-      dips.push(floor)
-    }
+    if not is_on_a_slope { floors.push(floor) }
+  }
+
+  floors
+}
+
+// Every row of a level stretch is a dip, and refining them all would take very long. So this leaves
+// out each floor from which an earlier one is in sight, over a rise of up to this many ridges.
+fn one_per_stretch(curves: Curves, floors: [Pair], ridges: F64) -> List<Pair> {
+  var dips = List<Pair>()
+  for floor in floors {
+    rim = floor.distance() + ridges * ridge_at(curves, floor)
+    if not dips.any(dip => is_in_sight(curves, floor, dip, rim)) { dips.push(floor) }
   }
 
   dips
+}
+
+// A stretch can be too level for a ridge, or for refining to go down it, and still have dips. So
+// this goes through its floors again, lowest first, so that none is left out for a higher one. It
+// allows less of a rise, since `is_in_sight` can miss a ridge's top.
+fn gentle_dips(curves: Curves, floors: [Pair], minima: [Pair]) -> List<Pair> {
+  uneven = floors.filter(
+    floor => minima.any(
+      known => curves.is_clearly_below(floor, known) or curves.is_clearly_below(known, floor)
+    )
+  )
+
+  one_per_stretch(curves, uneven.sorted_by(floor => curves.highest_square(floor)), 0.25)
 }
 
 // Returns the minima that are within a row of a lead, even if the rows show no dip.
@@ -280,16 +304,15 @@ fn is_along_the_floor(curves: Curves, from: Pair, to: Pair) -> Bool {
   [1.0, -1.0].any(direction => {
     end = valley.walk(curves, from, to, direction, ridge)
     rise = end.distance() - from.distance()
-    rise < -ridge or (rise <= ridge and is_in_sight(curves, end, to))
+    rise < -ridge or (rise <= ridge and is_in_sight(curves, end, to, from.distance() + ridge))
   })
 }
 
-// Whether one can set out straight from one pair for the other without climbing a ridge. This is
+// Whether one can set out straight from one pair for the other without rising above `rim`. This is
 // rough: it can miss a ridge's top, or climb the side of a valley that bends.
-fn is_in_sight(curves: Curves, from: Pair, to: Pair) -> Bool {
+fn is_in_sight(curves: Curves, from: Pair, to: Pair, rim: F64) -> Bool {
   first = wrapped(to.first - from.first)
   second = wrapped(to.second - from.second)
-  rim = from.distance() + ridge_at(curves, from)
 
   // Half an orbit apart, the short ways round the two curves may be in opposite directions.
   is_level(curves, from, first, second, rim)

@@ -1235,7 +1235,9 @@ test "near twins get their nearest approach first, and then the other" with scen
   with_tool(() => {
     rows = run_command("", input: input).stdout.lines().filter(line => line.starts_with("B "))
     expect rows.map(row => row.words().list()[2]) == ["0.000003", "0.000010"]
-    expect rows.map(row => row.words().list()[3].to_float()?.round()) == [97_967.0, 1021.0]
+    expect every index, from_sun in [97_967.0, 1021.0] {
+      rows[index].words().list()[3].to_float()?.is_near(from_sun, from_sun / 1000.0) == true
+    }
   })
 }
 

@@ -57,6 +57,11 @@ pub fn Curves.is_clearly_below(self, floor: Pair, other: Pair) -> Bool {
   floor.distance_squared < other.distance_squared - 4.0 * noise
 }
 
+// The most that a floor's squared distance could be, given the errors in finding it.
+pub fn Curves.highest_square(self, floor: Pair) -> F64 {
+  floor.distance_squared + 4.0 * rounding_noise(floor, @first.position(floor.first).length())
+}
+
 // Moves the second point to where it's locally nearest the first, by Newton's method. A step that
 // doesn't bring it nearer is halved.
 fn Curves.slide(self, start: Pair) -> Pair {

@@ -39,10 +39,20 @@ fn Spot.new(curves: Curves, first: F64, second: F64) -> Spot {
 
   // This is how fast the second point follows the first. On a circle's axis, it needn't move.
   following = if cross_curvature > 0.0 { alignment / cross_curvature } else { 0.0 }
+
+  // This is the first point's speed squared, less `following * alignment`. Where the orbits run
+  // side by side those two all but cancel, and subtracting them would leave only rounding.
+  parting = if cross_curvature > 0.0 {
+    skew = one.tangent.cross(other.tangent).length_squared()
+    (skew + one.tangent.length_squared() * apart.dot(other.bend)) / cross_curvature
+  } else {
+    one.tangent.length_squared()
+  }
+
   Spot {
     pair,
     slope: 2.0 * (following * apart.dot(other.tangent) - apart.dot(one.tangent)),
-    curvature: 2.0 * (one.tangent.length_squared() - apart.dot(one.bend) - following * alignment),
+    curvature: 2.0 * (parting - apart.dot(one.bend)),
     speed: one.tangent.length(),
     bend: one.bend.length(),
     ridge: least_ridge * max(one.position.length(), other.position.length()),
@@ -147,9 +157,11 @@ fn place_to_look(one: Spot, other: Spot) -> F64? {
     }
   }
 
-  // Otherwise it may stray to 0 and back, but a dip that's far shallower than a ridge is no matter.
+  // Otherwise it may stray to 0 and back. A dip that's far shallower than a ridge matters only if
+  // it could be below both spots, and so be the nearest place of its approach.
   slight = one.ridge * (2.0 * one.pair.distance() + one.ridge) / 64.0
-  may_dip = straying >= flatter.slope.abs() and min(straying * width.abs(), deepest) > slight
+  depth = min(straying * width.abs(), deepest)
+  may_dip = straying >= flatter.slope.abs() and depth > min(slight, max(climb.abs(), one.noise))
   if may_dip or (turns and (change * width).abs() > one.noise) {
     one.pair.first + width / 2.0
   } else {

@@ -32,3 +32,11 @@ comet Tiny q=1e-6 e=0.9999997488 i=58 node=31 peri=93
 END
 timeout 100 "$PROGRAM" level --samples 65536 --limit 1e300 > out
 expect_count 1 '^Tiny +Huge +999992\.'
+
+# With this many samples both of these dips are level from row to row, and the ridge is only just one.
+cat > gentle <<END
+planet Ring q=3721.1604078095284 e=0 i=0 node=0 peri=39.370127744855424
+comet Twin q=3721.1577584560027 e=1.273792234498524e-9 i=3.5789820003719126e-6 node=111.4217278394533 peri=216.11467443083623
+END
+"$PROGRAM" gentle --samples 16384 > out
+expect_count 2 '^Twin +Ring +0\.0026'
