@@ -1263,3 +1263,47 @@ test "so they do at any size" with scenarios {
     }
   })
 }
+
+fn warning(source: Str, line: Int) -> Text {
+  "meet: {source}, line {line}: warning: this line has no line end, so it may be cut short\n"
+}
+
+test "a file that ends straight after a number gets a warning, and the usual report"
+    with scenarios {
+  with_tool(() => {
+    scenarios.write_file("parents.txt", thatcher + phaethon.replace("322.18\n", "3"))
+    expect run_command("parents.txt earth --year 2027") == CommandResult {
+      stdout: """
+        Closest approaches
+        Body                Planet  Distance AU  From Sun AU  Leg       Earth passes  Day
+        C/1861 G1 Thatcher  Earth      0.002005        1.003  inbound   2027-04-22    112
+        3200 Phaethon       Earth      0.196833        1.003  outbound  2027-11-18    322
+
+        Possible showers, within 0.1 AU of Earth's orbit
+        Date        Day  Body                Distance AU  RA deg  Dec deg  Speed km/s  Entry km/s
+        2027-04-22  112  C/1861 G1 Thatcher     0.002005   272.0     33.5        47.1        48.4
+
+        """,
+      stderr: warning("parents.txt", 2),
+    }
+  })
+}
+
+test "so does standard input, even with an unseen character after the number" with scenarios {
+  with_tool(() => {
+    expect run_command("--year 2027", input: earth + phaethon.replace("\n", "\u{200b}"))
+      == CommandResult {
+        stdout: """
+          Closest approaches
+          Body           Planet  Distance AU  From Sun AU  Leg      Earth passes  Day
+          3200 Phaethon  Earth      0.019470        0.980  inbound  2027-12-15    349
+
+          Possible showers, within 0.1 AU of Earth's orbit
+          Date        Day  Body           Distance AU  RA deg  Dec deg  Speed km/s  Entry km/s
+          2027-12-15  349  3200 Phaethon     0.019470   114.6     32.7        33.8        35.6
+
+          """,
+        stderr: warning("standard input", 2),
+      }
+  })
+}
