@@ -1307,3 +1307,49 @@ test "so does standard input, even with an unseen character after the number" wi
       }
   })
 }
+
+// Every way to cut a file either leaves whole orbits, or is refused, or gets the warning.
+test "no cut changes an orbit in silence" with scenarios {
+  whole = "comet X q=0.5 e=0.75 i=10 node=20 peri=-1.25e2{each(LineEnd.all).text}"
+  with_tool(() => {
+    uncut = run_command("earth - --samples 64", input: whole)
+    for size in 1..whole.size {
+      scenarios.write_file("cut", whole.bytes[..size])
+      result = run_command("earth cut --samples 64")
+      expect result.exit_code == 1 or result.stderr == warning("cut", 1) or result == uncut
+    }
+  })
+}
+
+test "there's a warning just if nothing that can be seen follows the last number" (
+  lines: Document,
+  seed: u32,
+) with scenarios {
+  var rng = random.new(seed)
+  endings: List<Text> = [" ", "\t", "\u{a0}", "\u{3000}", "#", "# peri=3", "\n ", "\r# 3"]
+    + LineEnd.all.map(end => "{end.text}")
+  ending = if each(true, false) { "" } else { endings[rng.below(endings.size)] }
+  input = written(lines) + halley.trim()
+  with_tool(() => {
+    expect run_command("earth - --samples 64", input: sprinkled(edit rng, input + ending))
+      == CommandResult {
+        stdout: run_command("earth - --samples 64", input: input + "\n").stdout,
+        stderr: if ending == "" { warning("standard input", lines.size + 1) } else { "" },
+      }
+  })
+}
+
+test "each source gets its own warning, unless there's no report" with scenarios {
+  with_tool(() => {
+    scenarios.write_file("cut", earth.trim())
+    scenarios.write_file("empty", each("", "\u{feff}"))
+    expect run_command("cut empty - mars --samples 64", input: "\n" + halley.trim()).stderr
+      == warning("cut", 1) + warning("standard input", 2)
+
+    expect run_command("cut -", input: "comet X q=1")
+      == refused(1, "standard input, line 1: e= is missing")
+    expect run_command("cut")
+      == refused(1, "enter at least one planet, and at least one comet or asteroid")
+    expect run_command("cut x") == refused(2, "\"x\": no such file or folder")
+  })
+}
