@@ -45,6 +45,8 @@ None.
   that are ignored, stays part of the name.
 - Elements may come in any order. Their names are in lower case, so `Q=` is refused.
 - The first mistake in the orbits ends the run, and nothing is printed but its message.
+- Warnings that a line may be cut short come just before the report, in the order that the files were
+  named. A run that ends without a report, as for a file that can't be read, prints none.
 - An approach that's exactly at the limit is inside it. So that rounding can't put one outside, the
   limit reaches 10^-12 AU (15 cm) farther than it says.
 - Approaches are listed by body and then by planet, in the order entered, and then nearest first.

@@ -112,6 +112,11 @@ Dates and showers need a planet named Earth. Lines may end with LF, CR LF, CR, U
 U+0085, U+2028 or U+2029. Five unseen characters are ignored wherever they stand: U+200B, U+200E,
 U+200F, U+2060 and U+FEFF.
 
+End the last line too. If a file or standard input ends straight after an orbit's last number, with
+no space, comment or line end, a warning on standard error says that the line may be cut short. The
+report and the exit code don't change. **No other loss can be noticed:** a file that has lost whole
+lines, or a cut line that has since been given a line end, looks complete.
+
 | Element | Meaning | Range |
 |-|-|-|
 | `a` or `q` | The semi-major axis or the perihelion distance, in AU | q from 0.000001 to 1000000 |
@@ -209,8 +214,8 @@ The rules:
    The radiant and speed are only tested, against the model and four known showers.
 6. **An orbit's line is read or refused, and never skipped.** It's proved that a line is refused or
    adds a body, unless it's blank or a comment. Each element's range is checked on every call. Only
-   tested: cutting a file into lines, their numbers, that a good line is accepted, and the values
-   that are read.
+   tested: cutting a file into lines, their numbers, that a good line is accepted, the values
+   that are read, and the warning that a line may be cut short.
 7. **The quick search gives the report that the careful one would.** This is only tested, and the
    quick search's margins of error are measured. Tests compare whole reports with a plain version's
    (src/plain.tests) on generated orbits, and with a saved checksum on 40,000. They include sites,

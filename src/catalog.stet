@@ -124,6 +124,11 @@ pub fn Builder.add_line(edit self, line: [u8]) {
   @catalog.push(Body { kind, name: @name, orbit })
 }
 
+// Whether a line that was accepted has an orbit, and no space or comment after its last number.
+pub fn ends_in_a_number(line: [u8]) -> Bool {
+  not line.has('#') and line.utf8()?.char_list().last() is some(last) and not last.is_space()
+}
+
 // Returns false if an earlier body has the latest line's name.
 fn Builder.reserve_name(edit self) -> Bool {
   hash = if is_printable_ascii(@name) {

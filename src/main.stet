@@ -6,7 +6,7 @@ import system
 import time
 import ./approaches { Limit }
 import ./calendar { Year }
-import ./catalog { Builder, Problem }
+import ./catalog { Builder, Problem, ends_in_a_number }
 import ./lines
 import ./night { Observer }
 import ./report { Piece, Showers }
@@ -45,21 +45,32 @@ Options is cli.Cli {
 // The ways that a run can fail. Each one holds the message for the user.
 type Failure = bad_orbits(Text) | bad_option(Text) | read_failed(Text) | write_failed(Text)
 
-fn read_orbits(edit builder: Builder, file: cli.File?) {
+fn place(file: cli.File?, line_number: Int) -> Text {
+  "{if file is some(named) { named.text() } else { "standard input" }}, line {line_number}"
+}
+
+// Adds the place of the last line to `cut_short`, if the input ends straight after its number.
+fn read_orbits(edit builder: Builder, file: cli.File?, edit cut_short: List<Text>) {
   var line_number = 0
   {
     var reader = io.reader_or_stdin(file?.path())
-    while reader.read_until('\n') is some(text) {
-      for line in lines.as_seen(text).split('\n') {
+    loop {
+      start = reader.position()
+      text = reader.read_until('\n') else break
+      has_lf = reader.position() - start > text.size
+      seen = lines.as_seen(text, has_lf)
+      for line in seen.split('\n') {
         line_number += 1
         builder.add_line(line)
       }
+
+      if not has_lf and ends_in_a_number(seen.cut_last('\n').1 else seen) {
+        cut_short.push(place(file, line_number))
+      }
     }
   } catch e {
-    source = if file is some(named) { named.text() } else { "standard input" }
     match e {
-      Problem(problem) =>
-        fail Failure.bad_orbits("{source}, line {line_number}: {problem.message()}")
+      Problem(problem) => fail Failure.bad_orbits("{place(file, line_number)}: {problem.message()}")
       io.Error(reason) => fail Failure.read_failed("{reason}")
     }
   }
@@ -107,13 +118,21 @@ fn Options.settings(self) -> Settings {
 
 fn run(options: Options) {
   settings = options.settings()
-  var builder = Builder()
-  if options.files.is_empty() { read_orbits(edit builder, none) }
-  for file in options.files { read_orbits(edit builder, file.file()) }
+  var builder = Builder(), cut_short = List<Text>()
+  if options.files.is_empty() { read_orbits(edit builder, none, edit cut_short) }
+  for file in options.files { read_orbits(edit builder, file.file(), edit cut_short) }
 
   catalog = builder.finish()
   survey = Survey(catalog, settings)
     else fail Failure.bad_orbits("enter at least one planet, and at least one comet or asteroid")
+
+  // These wait until now, since a mistake prints nothing but its own message.
+  for line in cut_short {
+    Log.line(
+      "meet: {system.unquoted_line(line)}: warning: this line has no line end, so it may be cut short"
+    )
+  }
+
   print_report(survey) catch e {
     fail Failure.write_failed("the output is incomplete: {e.text()}")
   }

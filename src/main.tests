@@ -451,7 +451,7 @@ fn entered(bodies: [Body]) -> Text {
       + " node={signed(node)} peri={signed(argument)}"
   })
 
-  lines.join("\n")
+  lines.join("\n") + "\n"
 }
 
 fn expect_plain_report(

@@ -27,6 +27,13 @@ echo 'comet 2I/Borisov q=2.007 e=3.357 i=44.05 node=308.15 peri=209.12' > open
 expect_exit 1 "$PROGRAM" "$orbits/planets.txt" open
 expect_line err 'open, line 1: .* ellipse'
 
+# A pipe and a redirected file are read in different ways.
+printf 'comet Cut q=0.5 e=0.9 i=10 node=20 peri=3' > cut
+expect_exit 0 "$PROGRAM" "$orbits/planets.txt" - < cut
+expect_line err 'standard input, line 1: .* cut short'
+cat "$orbits/planets.txt" cut | expect_exit 0 "$PROGRAM"
+expect_line err 'standard input, line 10: .* cut short'
+
 expect_exit 2 "$PROGRAM" missing
 expect_line err 'no such file or folder'
 
