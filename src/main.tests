@@ -1353,3 +1353,39 @@ test "each source gets its own warning, unless there's no report" with scenarios
     expect run_command("cut x") == refused(2, "\"x\": no such file or folder")
   })
 }
+
+const packed = earth
+  + phaethon.replace("3200 Phaethon", "K07Tf8A")
+  + "asteroid K07TF8A a=1.9 e=0.52 i=12.5 node=65.2 peri=28.4\n"
+
+test "two packed names that differ only in case are two asteroids" with scenarios {
+  with_tool(() => {
+    expect run_command("--year 2027", input: packed) == CommandResult {
+      stdout: """
+        Closest approaches
+        Body     Planet  Distance AU  From Sun AU  Leg      Earth passes  Day
+        K07Tf8A  Earth      0.019470        0.980  inbound  2027-12-15    349
+        K07TF8A  Earth      0.027913        0.966  inbound  2027-11-23    327
+
+        Possible showers, within 0.1 AU of Earth's orbit
+        Date        Day  Body     Distance AU  RA deg  Dec deg  Speed km/s  Entry km/s
+        2027-11-23  327  K07TF8A     0.027913    37.8    -31.0        11.7        16.1
+        2027-12-15  349  K07Tf8A     0.019470   114.6     32.7        33.8        35.6
+
+        """,
+    }
+  })
+}
+
+test "either is still refused a second time, and so is Earth in any case" with scenarios {
+  with_tool(() => {
+    expect run_command(
+      "--year 2027",
+      input: packed + "comet K07TF8A q=0.9 e=0.9 i=40 node=10 peri=20\n",
+    ) == refused(1, "standard input, line 4: there's already an orbit named 'K07TF8A'")
+    expect run_command(
+      "--year 2027",
+      input: earth + thatcher + "planet EARTH a=1 e=0 i=0 node=0 peri=0\n",
+    ) == refused(1, "standard input, line 3: there's already an orbit named 'EARTH'")
+  })
+}
