@@ -105,6 +105,48 @@ test "that goes for names outside ASCII, and for names that share a hash" {
   expect read_lines(comets(names) + "\n" + comets([repeated])) fails :repeated_name(_)
 }
 
+// Each row is one piece of a name, in the ways that it can be typed. Its neighbors are other cases.
+const spellings: List<List<Text>> = [
+  ["k"],
+  ["K", "\u{212a}"],
+  ["\u{e1}", "a\u{301}"],
+  ["\u{c1}", "A\u{301}"],
+  ["fi", "\u{fb01}"],
+  ["Fi"],
+  ["ss", "\u{df}"],
+  ["SS", "\u{1e9e}"],
+  ["\u{3bc}", "\u{b5}"],
+  ["\u{39c}"],
+  ["\u{1c4}"],
+  ["\u{1c5}"],
+  ["\u{1c6}"],
+  ["\u{13a0}"],
+  ["\u{ab70}"],
+]
+
+test "a name is refused just if an earlier one is the same, in case too, however it's typed" (
+  seed: u32,
+) {
+  var rng = random.new(seed)
+  var builder = Builder(), used = Set<(Int, Int)>()
+  for _ in 0..100 {
+    pieces = (rng.below(spellings.size), rng.below(spellings.size))
+    (one, other) = (spellings[pieces.0], spellings[pieces.1])
+    line = comets([one[rng.below(one.size)] + other[rng.below(other.size)]])
+    if used.add(pieces) {
+      expect builder.add_line(line) succeeds
+    } else {
+      expect builder.add_line(line) fails :repeated_name(_)
+    }
+  }
+}
+
+test "Earth can be used only once, whatever its case and its kind" {
+  (one, other) = (each("Earth", "earth", "eARTh"), each("Earth", "EARTH"))
+  first = comets([one]).replace("comet", each("planet", "comet"))
+  expect read_lines(first + "\n" + comets([other])) fails :repeated_name(_)
+}
+
 test "a catalog of several pages gives each body back" {
   names = List.filled_by(2 * page_size + 1, index => "N{index}")
   bodies =
