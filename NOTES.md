@@ -37,8 +37,10 @@ None.
   real year, and the rest from the ellipse that was entered.
 - Comets and asteroids are treated alike, and are compared only with planets. There has to be at
   least one planet, and one comet or asteroid.
-- A name may have spaces, but not `=` or `#`, and can be used only once, whatever its case. Earth's
-  name may be in any case.
+- A name may have spaces, but not `=` or `#`, and can be used only once. Names that differ in case are
+  different names, except that Earth's may be in any case, and is then still used up.
+- Two ways to type the same letters in the same case are one name: an accent as one character or two,
+  a ligature or its letters, `ß` or `ss`, and the micro sign or Greek mu.
 - CR LF is one line end, and any other two in a row are two.
 - Any of Unicode's spaces that doesn't end a line, such as the no-break ones in mail, is a space. A
   run of them in a name is read as one plain space. A character with no width, other than the five

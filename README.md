@@ -108,9 +108,10 @@ will have on the night that you care about.
     comet  1P/Halley  q=0.585978 e=0.967143 i=162.2627 node=58.4201 peri=111.3325  # a comment
 
 A line has `planet`, `comet` or `asteroid`, a name, and five elements for the ecliptic of J2000.
-Dates and showers need a planet named Earth. Lines may end with LF, CR LF, CR, U+000B, U+000C,
-U+0085, U+2028 or U+2029. Five unseen characters are ignored wherever they stand: U+200B, U+200E,
-U+200F, U+2060 and U+FEFF.
+A name can be used only once, and case counts, so `K07Tf8A` and `K07TF8A` are two names. Dates and
+showers need a planet named Earth, which is one name in any case. Lines may end with LF, CR LF, CR,
+U+000B, U+000C, U+0085, U+2028 or U+2029. Five unseen characters are ignored wherever they stand:
+U+200B, U+200E, U+200F, U+2060 and U+FEFF.
 
 End the last line too. If a file or standard input ends straight after an orbit's last number, with
 no space, comment or line end, a warning on standard error says that the line may be cut short. The

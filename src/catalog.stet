@@ -67,7 +67,9 @@ pub fn Problem.message(self) -> Text {
   }
 }
 
-pub fn Body.is_named_earth(self) -> Bool { @name.equals_no_case_ascii("Earth") }
+fn is_earths_name(name: Str) -> Bool { name.equals_no_case_ascii("Earth") }
+
+pub fn Body.is_named_earth(self) -> Bool { is_earths_name(@name) }
 
 pub fn Body.is_earth(self) -> Bool { @kind is :planet and @is_named_earth() }
 
@@ -131,6 +133,7 @@ pub fn ends_in_a_number(line: [u8]) -> Bool {
 
 // Returns false if an earlier body has the latest line's name.
 fn Builder.reserve_name(edit self) -> Bool {
+  // The hash ignores case, as Earth's name does. The keys tell other names' cases apart.
   hash = if is_printable_ascii(@name) {
     hash_no_case(@name)
   } else {
@@ -140,8 +143,27 @@ fn Builder.reserve_name(edit self) -> Bool {
   first = @first_with_hash.get_or_insert(hash, @catalog.count)
   if first == @catalog.count { return true }
 
-  key = unicode.name_key(@name)
-  key != unicode.name_key(@catalog.name(first)) and @other_keys.add(key)
+  key = key_of(@name)
+  key != key_of(@catalog.name(first)) and @other_keys.add(key)
+}
+
+// Two names are the same if their keys are. This is like unicode.name_key, in that it doesn't
+// matter how an accent or a ligature is typed, but each letter keeps its case.
+fn key_of(name: Str) -> Text {
+  if is_earths_name(name) { return "Earth" }
+
+  var key = ""
+  for character in unicode.nfd(name).chars {
+    if unicode.is_upper(character) {
+      key.add(unicode.upper(unicode.fold_full("{character}")))
+    } else if unicode.is_lower(character) {
+      key.add(unicode.lower(unicode.fold_full("{character}")))
+    } else {
+      key.push_char(character)
+    }
+  }
+
+  key
 }
 
 // This is FNV-1a.

@@ -101,7 +101,7 @@ test "that goes for names outside ASCII, and for names that share a hash" {
   catalog = read_lines(comets(names))
   expect every index, name in names { catalog.name(index) == name }
 
-  repeated = each("Costarring", "LIQUID", "\u{212a}elvin", "kelvin\u{a0}", "MRKOSA\u{301}")
+  repeated = each("costarring", "liquid", "\u{212a}elvin", "Kelvin\u{a0}", "Mrkosa\u{301}")
   expect read_lines(comets(names) + "\n" + comets([repeated])) fails :repeated_name(_)
 }
 
