@@ -113,6 +113,10 @@ showers need a planet named Earth, which is one name in any case. Lines may end 
 U+000B, U+000C, U+0085, U+2028 or U+2029. Five unseen characters are ignored wherever they stand:
 U+200B, U+200E, U+200F, U+2060 and U+FEFF.
 
+**Enter Earth's real ellipse,** such as the sample above, which is also in orbits/planets.txt. Dates
+come from the ellipse that you enter, so a round Earth moves them by days, though `--site` still
+gives the minute. With `a=1 e=0`, the Lyrids of 2027 get April 24 in place of April 22.
+
 End the last line too. If a file or standard input ends straight after an orbit's last number, with
 no space, comment or line end, a warning on standard error says that the line may be cut short. The
 report and the exit code don't change. **No other loss can be noticed:** a file that has lost whole
