@@ -77,8 +77,8 @@ fn second_passage(days: F64, zone: Zone, year_length: Int) -> Int? {
 
   // No passage in the year is lost. No zone's year reaches farther than an orbit either way.
   claim is_accounted_for(days - sidereal_year, days, zone, year_length, result)
-  claim is_accounted_for(days, days, zone, year_length, result)
-  claim is_accounted_for(days + sidereal_year, days, zone, year_length, result)
+    and is_accounted_for(days, days, zone, year_length, result)
+    and is_accounted_for(days + sidereal_year, days, zone, year_length, result)
 
   first = first_passage(days, zone)
   same = whole_minutes(days)
