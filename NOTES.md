@@ -37,18 +37,18 @@ None.
   real year, and the rest from the ellipse that was entered.
 - Comets and asteroids are treated alike, and are compared only with planets. There has to be at
   least one planet, and one comet or asteroid.
-- A name may have spaces, but not `=` or `#`, and can be used only once. Names that differ in case are
-  different names, except that Earth's may be in any case, and is then still used up.
-- Two ways to type the same letters in the same case are one name: an accent as one character or two,
-  a ligature or its letters, `ß` or `ss`, and the micro sign or Greek mu.
+- A name may have spaces, but not `=` or `#`, and can be used only once. Names that differ in case
+  are different names, except that Earth is one name in any case, even for a comet or an asteroid.
+- Two ways to type the same letters in the same case are one name: an accent as one character or
+  two, a ligature or its letters, `ß` or `ss`, and the micro sign or Greek mu.
 - CR LF is one line end, and any other two in a row are two.
 - Any of Unicode's spaces that doesn't end a line, such as the no-break ones in mail, is a space. A
   run of them in a name is read as one plain space. A character with no width, other than the five
   that are ignored, stays part of the name.
 - Elements may come in any order. Their names are in lower case, so `Q=` is refused.
 - The first mistake in the orbits ends the run, and nothing is printed but its message.
-- Warnings that a line may be cut short come just before the report, in the order that the files were
-  named. A run that ends without a report, as for a file that can't be read, prints none.
+- Warnings that a line may be cut short come just before the report, in the order that the files
+  were named. A run that ends without a report, as for a file that can't be read, prints none.
 - An approach that's exactly at the limit is inside it. So that rounding can't put one outside, the
   limit reaches 10^-12 AU (15 cm) farther than it says.
 - Approaches are listed by body and then by planet, in the order entered, and then nearest first.

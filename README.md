@@ -257,7 +257,7 @@ The rules:
 12. **Each time that Earth passes a shower in your year is listed, once.**
     - Given when Earth is first at a place in UTC's year, and the year's length, it's proved that a
       second passage is an orbit after your first and still in your year. Of that passage in UTC's
-      year and those an orbit before and after it, each that's in your year is your first or second.
+      year and those an orbit before and after it, each in your year is your first or your second.
     - Only tested: working out those two numbers, and that each passage gets its rows. The table of
       showers is compared with the model of rule 4 on every day of random years, in random zones.
 
