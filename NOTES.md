@@ -26,48 +26,54 @@ None.
 12. Each time that Earth passes a shower in my year is listed in that year's showers, once.
 
 ## Other rules
-- The ridge rule: two approaches are separate if the distance rises between them by more than a
-  billionth of the outer point's distance from the Sun. The rise and that distance are both measured
-  at the higher of the two dips, and where two dips are one approach, the nearer is listed. So a
-  place where the distance only levels off gets no entry, and two orbits that stay equally far apart
-  all the way round get one, at an arbitrary place.
-- If two dips tie, as two crossings do, rounding decides which is the higher.
-- Every sample is compared with every sample, and no stretch of an orbit is skipped.
-- Members don't enter an epoch. Earth's place on a day comes from its real mean longitude and its
-  real year, and the rest from the ellipse that was entered.
-- Comets and asteroids are treated alike, and are compared only with planets. There has to be at
-  least one planet, and one comet or asteroid.
-- A name may have spaces, but not `=` or `#`, and can be used only once. Names that differ in case
-  are different names, except that Earth is one name in any case, even for a comet or an asteroid.
-- Two ways to type the same letters in the same case are one name: an accent as one character or
-  two, a ligature or its letters, `ß` or `ss`, and the micro sign or Greek mu.
-- CR LF is one line end, and any other two in a row are two.
-- Any of Unicode's spaces that doesn't end a line, such as the no-break ones in mail, is a space. A
-  run of them in a name is read as one plain space. A character with no width, other than the five
-  that are ignored, stays part of the name.
-- Elements may come in any order. Their names are in lower case, so `Q=` is refused.
-- The first mistake in the orbits ends the run, and nothing is printed but its message.
-- Warnings that a line may be cut short come just before the report, in the order that the files
-  were named. A run that ends without a report, as for a file that can't be read, prints none.
+
+### Approaches
+- Two approaches are separate if the distance rises between them by more than a billionth of the
+  outer point's distance from the Sun. This is the ridge rule. The rise and that distance are both
+  measured at the higher of the two dips, and if they tie, as two crossings do, rounding decides
+  which that is. Where two dips are one approach, the nearer is listed. So a place where the
+  distance only levels off gets no entry, and two orbits that stay equally far apart all the way
+  round get one, at an arbitrary place.
 - An approach that's exactly at the limit is inside it. So that rounding can't put one outside, the
   limit reaches 10^-12 AU (15 cm) farther than it says.
 - Approaches are listed by body and then by planet, in the order entered, and then nearest first.
   Showers are listed by date, and those of one date in that same order, whatever their times.
 - An approach that's exactly at perihelion or aphelion may be called either inbound or outbound.
-- An approach's date is Earth's first passage from the start of January 1 of the year on, by my
-  clock. Earth misses six hours' worth of its orbit in a common year, and an approach there gets
-  January 1 of the next year. So near New Year, two zones can give passages that are a whole orbit
-  apart, each with its own night and Moon.
+
+### Dates and showers
+- Earth's place on a day comes from its real mean longitude and its real year, and the rest from the
+  ellipse that was entered. Members don't enter an epoch.
+- Earth misses six hours' worth of its orbit in a common year, and an approach there gets January 1
+  of the next year.
 - Dust that moves at under 1 m/s relative to Earth has no radiant, and shows `-` for RA and Dec.
 - A radiant isn't corrected for Earth's gravity or spin, and a shower is listed even if it would be
   in the daytime sky.
+
+### When to watch
+- A radiant that's exactly at `--horizon` is high enough, and a height that's exactly between two
+  degrees is rounded up. Both can last all night at a pole. So that rounding can't decide them, a
+  radiant counts as higher by 10^-14 in the sine of its height.
+- `too low`, `never dark` and `daytime` are judged at the night's 144 moments, and not between them.
+
+### Reading the orbits
+- Comets and asteroids are treated alike, and are compared only with planets. There has to be at
+  least one planet, and one comet or asteroid.
+- A name may have spaces, but not `=` or `#`. Two ways to type the same letters in the same case are
+  one name: an accent as one character or two, a ligature or its letters, `ß` or `ss`, and the micro
+  sign or Greek mu. Earth is one name in any case even for a comet or an asteroid.
+- Any of Unicode's spaces that doesn't end a line, such as the no-break ones in mail, is a space. A
+  run of them in a name is read as one plain space. A character with no width, other than the five
+  that are ignored, stays part of the name.
+- CR LF is one line end, and any other two in a row are two.
+- Elements may come in any order. Their names are in lower case, so `Q=` is refused.
+- The first mistake in the orbits, or file that can't be read, ends the run, and nothing is printed
+  but its message. So warnings that a line may be cut short come only just before a report, in the
+  order that the files were named.
+
+### Options
 - A site's two numbers and `--horizon` are written like any other number here, so `+51.5` and `1e1`
   will do. A site has no spaces, and no letters for north or east.
 - With `--site` and no `--year`, it's the year on my clock that has to be from 1900 to 2100. The
   night of a passage in one of those years may reach outside them.
 - A zone's sign and digits are ASCII, so a typeset minus (U+2212) is refused. A zone needn't suit
   the site's longitude.
-- A radiant that's exactly at `--horizon` is high enough, and a height that's exactly between two
-  degrees is rounded up. Both can last all night at a pole. So that rounding can't decide them, a
-  radiant counts as higher by 10^-14 in the sine of its height.
-- `too low`, `never dark` and `daytime` are judged at the night's 144 moments, and not between them.
