@@ -1,9 +1,5 @@
 import random
-import ./fixtures { any_orbit, earth, halley }
-
-const unit_circle = Orbit { perihelion: 1.0 }
-
-fn sampled(orbit: Orbit, density: Int = 256) -> Samples { Samples(orbit, density) }
+import ./fixtures { any_orbit, earth, halley, sampled, unit_circle }
 
 fn distances(first: Orbit, second: Orbit, limit: F64) -> List<F64> {
   search(sampled(first), sampled(second), limit).map(pair => pair.distance())

@@ -1,14 +1,7 @@
 import random
-import ./fixtures { any_orbit, earth, halley }
+import ./fixtures { any_orbit, earth, halley, outline_of, rounder }
 import ./orbit { Orbit }
-import ./outline { Walk }
 import ./samples { Samples }
-
-fn outline_of(orbit: Orbit, density: Int = 64) -> Outline { Walk([orbit], density).outline(0) }
-
-fn rounder(orbit: Orbit) -> Orbit {
-  Orbit { ..orbit, eccentricity: min(orbit.eccentricity, sieve.max_eccentricity) }
-}
 
 // Each row's squared distance from its nearest column, from the careful search's points in space.
 fn nearest_squares(rows: Orbit, columns: Orbit) -> List<F64> {

@@ -1,10 +1,7 @@
 import random
-import ./fixtures { any_ellipse, any_neighbor, earth, halley }
+import ./fixtures { any_ellipse, any_neighbor, earth, halley, outline_of }
 import ./model
 import ./orbit { Orbit }
-import ./outline { Walk }
-
-fn outline_of(orbit: Orbit, density: Int = 64) -> Outline { Walk([orbit], density).outline(0) }
 
 test "an estimate isn't settled if its errors could change anything that's printed" {
   pair = approaches.between(Samples(halley, 64), Samples(earth, 64), 0.1)[0]

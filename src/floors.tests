@@ -1,20 +1,17 @@
 import random
-import ./fixtures { any_orbit, earth, halley }
+import ./fixtures { any_orbit, earth, halley, outline_of, unit_circle }
 import ./orbit { Ellipse, Orbit }
-import ./outline { Walk }
 import ./refine { Curves }
 
-const unit_circle = Orbit { perihelion: 1.0 }
-
 fn dips_of(rows: Orbit, columns: Orbit, ceiling: F64) -> List<Dip>? {
-  outline = Walk([rows], 256).outline(0)
+  outline = outline_of(rows, 256)
   every_row = List.filled(outline.xs.size / block_size, u32.max_value())
   dips(outline, every_row, Frame(outline.ellipse, Ellipse(columns)), ceiling)
 }
 
 test "a floor is the one that the careful search slides down to" (seed: u32) {
   var rng = random.new(seed)
-  rows = Walk([any_orbit(edit rng)], 64).outline(0)
+  rows = outline_of(any_orbit(edit rng))
   columns = Ellipse(Orbit { ..any_orbit(edit rng), eccentricity: 0.5 * rng.float().powi(2) })
   frame = Frame(rows.ellipse, columns)
   start = rng.below(rows.count - lanes)

@@ -3,7 +3,7 @@ import random
 import unicode
 import server/scenarios { CommandResult, run_command, start_command }
 import ./catalog { Body }
-import ./fixtures { any_orbit }
+import ./fixtures { any_orbit, comet, planet_earth, site_at, unit_circle }
 import ./model
 import ./orbit { Orbit }
 import ./plain
@@ -476,15 +476,11 @@ fn expect_plain_report(
     == CommandResult { stdout: plain.report(as_read, settings) }
 }
 
-const home = Body { kind: :planet, name: "Earth", orbit: fixtures.earth }
-
-fn comet(name: Str, orbit: Orbit) -> Body { Body { kind: :comet, name, orbit } }
-
 test "the report is the plain version's" (seed: u32) with scenarios {
   var rng = random.new(seed)
   bodies = [
     comet("A", any_orbit(edit rng)),
-    home,
+    planet_earth,
     comet("A longer name", any_orbit(edit rng)),
     Body { kind: :planet, name: "Planet Nine", orbit: any_orbit(edit rng) },
     comet("C", any_orbit(edit rng)),
@@ -494,7 +490,7 @@ test "the report is the plain version's" (seed: u32) with scenarios {
 }
 
 fn observer_at(place: Str, horizon: Horizon) -> Observer {
-  Observer { site: Site.read(place) else panic("it's a site"), horizon }
+  Observer { site: site_at(place), horizon }
 }
 
 // The poles, the date line, and longitudes whose noon is one of the moments are all common.
@@ -516,7 +512,7 @@ fn any_observer(edit rng: random.Rng) -> Observer {
 
 test "so it is from any site, which only adds to the report" (seed: u32) with scenarios {
   var rng = random.new(seed)
-  bodies = [home, Body { kind: :planet, name: "Nine", orbit: any_orbit(edit rng) }]
+  bodies = [planet_earth, Body { kind: :planet, name: "Nine", orbit: any_orbit(edit rng) }]
     + ["A", "A longer name", "\u{5f57}\u{661f}"].map(name => comet(name, any_orbit(edit rng)))
   (limit, year, observer) = (rng.float(), 1900 + rng.below(201), any_observer(edit rng))
   with_tool(() => {
@@ -528,7 +524,7 @@ test "so it is from any site, which only adds to the report" (seed: u32) with sc
 test "so it is in any zone, with or without a site" (seed: u32, zone: Zone, year: Year)
     with scenarios {
   var rng = random.new(seed)
-  bodies = [home] + ["A", "B", "C"].map(name => comet(name, any_orbit(edit rng)))
+  bodies = [planet_earth] + ["A", "B", "C"].map(name => comet(name, any_orbit(edit rng)))
   (limit, sites_year, observer) = (rng.float(), 1900 + rng.below(201), any_observer(edit rng))
   with_tool(() => {
     expect_plain_report(bodies, limit, 64, sites_year, observer, zone)
@@ -540,7 +536,7 @@ test "so it is in any zone, with or without a site" (seed: u32, zone: Zone, year
 fn crossings_around(year: Int) -> List<Body> {
   days = F64(time.days_between(calendar.new_years_day(2000), calendar.new_years_day(year)))
   names = ["A", "B", "C", "D", "E", "F", "G", "H"]
-  [Body { ..home, orbit: Orbit { perihelion: 1.0 } }] + List.filled_by(names.size, index => {
+  [Body { ..planet_earth, orbit: unit_circle }] + List.filled_by(names.size, index => {
     hours = F64(17 - 5 * index)
     node = (99.9725 + 360.0 * (days + hours / 24.0) / 365.256363).floor_mod(360.0)
     comet(names[index], Orbit { perihelion: 1.0, eccentricity: 0.7, inclination: 60.0, node })
@@ -557,7 +553,7 @@ test "so it is around New Year, even in the first and last years that are allowe
 test "so it is for showers that share their dates and nights, in any order" with scenarios {
   // These pass over two days, and the later ones are entered first.
   names = List.filled_by(12, index => "N{index}")
-  bodies = [home] + List.filled_by(names.size, index => {
+  bodies = [planet_earth] + List.filled_by(names.size, index => {
     comet(names[index], Orbit { ..fixtures.halley, node: fixtures.halley.node - 0.2 * F64(index) })
   })
 
@@ -568,7 +564,9 @@ test "so it is for showers that share their dates and nights, in any order" with
 test "so it is for any orbits that can be entered" (first: Orbit, second: Orbit, limit: Limit)
     with scenarios {
   finite = min(limit, F64.max_value())  // The command refuses an infinite limit.
-  with_tool(() => expect_plain_report([Body { ..home, orbit: first }, comet("X", second)], finite))
+  with_tool(
+    () => expect_plain_report([Body { ..planet_earth, orbit: first }, comet("X", second)], finite)
+  )
 }
 
 test "so it is for names that are wide, invisible or unsafe to print" with scenarios {
@@ -580,10 +578,10 @@ test "so it is for names that are wide, invisible or unsafe to print" with scena
     "far\u{3000}",
     "\u{1f469}\u{200d}\u{1f680}\u{1f1eb}",
   )
-  planet = Body { ..home, name: "X{name}{name}" }
+  planet = Body { ..planet_earth, name: "X{name}{name}" }
   with_tool(
     () => expect_plain_report(
-      [home, planet, comet(name, fixtures.halley), comet("Five5", fixtures.halley)],
+      [planet_earth, planet, comet(name, fixtures.halley), comet("Five5", fixtures.halley)],
       0.1,
     )
   )
@@ -592,12 +590,12 @@ test "so it is for names that are wide, invisible or unsafe to print" with scena
 test "so it is when only a late row widens a column" with scenarios {
   inbound = Orbit { ..fixtures.halley, argument: 80.0 }
   settings = Settings { limit: 0.0, density: 64, year: 2027 }
-  expect plain.report([home, comet("X", inbound)], settings).contains("  inbound  2027")
+  expect plain.report([planet_earth, comet("X", inbound)], settings).contains("  inbound  2027")
 
   first = each(inbound, fixtures.halley)
   last = each(inbound, fixtures.halley, Orbit { ..inbound, perihelion: 1e5 })
   names = List.filled_by(10, index => "N{index}")
-  bodies = [home] + names.map(name => comet(name, first)) + [comet("Last", last)]
+  bodies = [planet_earth] + names.map(name => comet(name, first)) + [comet("Last", last)]
   with_tool(() => expect_plain_report(bodies, 0.0))
 }
 
@@ -605,7 +603,7 @@ test "so it is for an eccentricity of minus zero" with scenarios {
   circle = Orbit { perihelion: 1.0, eccentricity: -0.0 }
   with_tool(
     () => expect_plain_report(
-      [Body { ..home, orbit: Orbit { perihelion: 0.1 } }, comet("X", circle)],
+      [Body { ..planet_earth, orbit: Orbit { perihelion: 0.1 } }, comet("X", circle)],
       0.0,
     )
   )
@@ -1188,15 +1186,15 @@ test "a second passage has to be a shower's and in the zone's year, and takes it
   })
 }
 
-// The model's Earth goes through the year a day at a time. Its slack is that of survey.tests.
+// The model's Earth goes through the year a day at a time.
 fn expect_each_passage_once(printed: Str, name: Str, longitude: F64, year: Year, zone: Zone) {
-  (circle, anomaly) = (Orbit { perihelion: 1.0 }, longitude.to_radians())
-  slack = 1e-4 + 5e-6 * F64((year - 2000).abs())
+  anomaly = longitude.to_radians()
+  slack = model.slack_in_days(year)
   rows = printed.lines().filter(line => line.words().get(2) == name)
   for date in calendar.new_years_day(year).through(time.Date { year, month: 12, day: 31 }) {
     day = model.julian_date(year, date.month, date.day) - F64(zone.minutes_ahead) / 1440.0
-    surely = model.passes(circle, anomaly, day + slack, day + 1.0 - slack)
-    perhaps = model.passes(circle, anomaly, day - slack, day + 1.0 + slack)
+    surely = model.passes(unit_circle, anomaly, day + slack, day + 1.0 - slack)
+    perhaps = model.passes(unit_circle, anomaly, day - slack, day + 1.0 + slack)
     listed = rows.count(row => row.starts_with("{date}"))
     expect (if surely { 1 } else { 0 }) <= listed <= (if perhaps { 1 } else { 0 })
   }

@@ -375,6 +375,10 @@ pub fn passes(earth: Orbit, anomaly: F64, from: F64, to: F64) -> Bool {
   turns[0] < turns[1]
 }
 
+// How far the program's time for a passage may be from the model's. This allows 9 s for the place
+// of the minimum, and 0.4 s for each year from 2000, since the model's year is that much longer.
+pub fn slack_in_days(year: Int) -> F64 { 1e-4 + 5e-6 * F64((year - 2000).abs()) }
+
 expect julian_date(2000, 1, 1) == 2_451_544.5
 expect julian_date(1600, 12, 31) == 2_305_812.5
 

@@ -1,7 +1,6 @@
 import time
+import ./fixtures { site_at }
 import ./outlook { Run }
-
-fn site_at(place: Str) -> Site { Site.read(place) else panic("it's a site") }
 
 fn minute_at(utc: Str) -> Minute {
   (time.parse("{utc}:00Z") else panic("it's a time")).seconds() / 60

@@ -1,5 +1,5 @@
 import random
-import ./fixtures { any_orbit }
+import ./fixtures { any_orbit, outline_of, unit_circle }
 import ./samples { Samples }
 
 fn is_like(outline: Outline, samples: Samples) -> Bool {
@@ -25,11 +25,11 @@ test "an outline has the plain samples, whichever orbits are walked beside it" (
 }
 
 test "so has that of any orbit that can be entered" (orbit: Orbit) {
-  expect is_like(Walk([orbit], 64).outline(0), Samples(orbit, 64))
+  expect is_like(outline_of(orbit), Samples(orbit, 64))
 }
 
 test "a sample is near an anomaly on either leg" {
-  circle = Walk([Orbit { perihelion: 1.0 }], 64).outline(0)
+  circle = outline_of(unit_circle)
   sample = each(-pi, -pi / 32.0, 0.0, pi / 2.0, pi)
   expect circle.has_sample_near(sample * 0.9999, 0.001)
   expect not circle.has_sample_near(sample * 0.9999 - 0.01.copysign(sample), 0.001)
@@ -48,5 +48,5 @@ test "an outline is the same to the last bit in any lane" (seed: u32) {
   orbits = List.filled_by(1 + rng.below(orbits_at_once), _ => any_orbit(edit rng))
   density = 64 + rng.below(100)
   walked = Walk(orbits, density)
-  expect every lane, orbit in orbits { walked.outline(lane) == Walk([orbit], density).outline(0) }
+  expect every lane, orbit in orbits { walked.outline(lane) == outline_of(orbit, density) }
 }

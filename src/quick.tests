@@ -1,12 +1,9 @@
 import random
-import ./fixtures { any_orbit, earth, halley }
+import ./fixtures { any_orbit, earth, halley, outline_of, unit_circle }
 import ./orbit { Ellipse, Orbit }
-import ./outline { Walk }
 import ./samples { Samples }
 
-const unit_circle = Orbit { perihelion: 1.0 }
-
-fn sketch(orbit: Orbit, density: Int) -> Sketch { Sketch(Walk([orbit], density).outline(0)) }
+fn sketch(orbit: Orbit, density: Int) -> Sketch { Sketch(outline_of(orbit, density)) }
 
 fn estimates(first: Orbit, second: Orbit, density: Int, limit: F64) -> List<Estimate>? {
   between(sketch(first, density), sketch(second, density), limit)

@@ -1,5 +1,5 @@
 import random
-import ./fixtures { any_orbit }
+import ./fixtures { any_orbit, unit_circle }
 import ./orbit { Orbit }
 
 fn curves_of(first: Orbit, second: Orbit) -> Curves {
@@ -8,19 +8,19 @@ fn curves_of(first: Orbit, second: Orbit) -> Curves {
 
 test "two tilted circles are nearest at the node, however slight the tilt" {
   inclination = each(0.1, 20.0, 90.0, 179.0)
-  curves = curves_of(Orbit { perihelion: 1.25, inclination }, Orbit { perihelion: 1.0 })
+  curves = curves_of(Orbit { perihelion: 1.25, inclination }, unit_circle)
   found = curves.refine(curves.pair(0.3, 0.1), 0.01)
   expect found.distance().is_near(0.25, 1e-12)
   expect found.first.abs() < 1e-4 and found.second.abs() < 1e-4
 }
 
 test "orbits that cross are refined to no distance at all" {
-  curves = curves_of(Orbit { perihelion: 0.5, eccentricity: 0.999999 }, Orbit { perihelion: 1.0 })
+  curves = curves_of(Orbit { perihelion: 0.5, eccentricity: 0.999999 }, unit_circle)
   expect curves.refine(curves.pair(0.001, 1.2), 0.01).distance() < 1e-13
 }
 
 test "refinement stops on a level floor" {
-  curves = curves_of(Orbit { perihelion: each(1.0, 2.0) }, Orbit { perihelion: 1.0 })
+  curves = curves_of(Orbit { perihelion: each(1.0, 2.0) }, unit_circle)
   expect curves.refine(curves.pair(1.0, 2.0), 0.01).second.is_near(1.0, 0.2)
 }
 

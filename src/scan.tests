@@ -1,5 +1,5 @@
 import random
-import ./fixtures { any_orbit, earth, halley }
+import ./fixtures { any_orbit, earth, halley, sampled, unit_circle }
 import ./orbit { Orbit, Vector }
 
 fn fused_square(v: Vector) -> F64 { v.z.mul_add(v.z, v.y.mul_add(v.y, v.x * v.x)) }
@@ -24,8 +24,6 @@ fn plain_scan(rows: Samples, columns: Samples) -> List<Row> {
   })
 }
 
-fn sampled(orbit: Orbit, density: Int) -> Samples { Samples(orbit, density) }
-
 test "the vector scan gives exactly the plain one's answers" (seed: u32) {
   var rng = random.new(seed)
   rows = sampled(any_orbit(edit rng), 64 + rng.below(40))
@@ -34,7 +32,7 @@ test "the vector scan gives exactly the plain one's answers" (seed: u32) {
 }
 
 test "it does so with a trough in every column, whether or not the last run is whole" {
-  circle = sampled(Orbit { perihelion: 1.0 }, each(64, 124, 128, 252, 256))
+  circle = sampled(unit_circle, each(64, 124, 128, 252, 256))
   found = scan(circle, circle)
   expect found == plain_scan(circle, circle)
   expect every index, row in found {

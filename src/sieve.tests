@@ -1,14 +1,7 @@
 import random
-import ./fixtures { any_orbit }
+import ./fixtures { any_orbit, outline_of, rounder, unit_circle }
 import ./orbit { Orbit }
-import ./outline { Walk }
 import ./samples { Samples }
-
-fn outline_of(orbit: Orbit, density: Int) -> Outline { Walk([orbit], density).outline(0) }
-
-fn rounder(orbit: Orbit) -> Orbit {
-  Orbit { ..orbit, eccentricity: min(orbit.eccentricity, max_eccentricity) }
-}
 
 fn sifted(rows: Outline, columns: Outline, reach_squared: F64) -> List<Bool> {
   near = sift(Rows(rows), Columns(columns), Frame(rows.ellipse, columns.ellipse), reach_squared)
@@ -57,12 +50,12 @@ test "nor is it for any orbits that can be entered" (rows: Orbit, columns: Orbit
 
 test "nor is one that's right over the center" {
   polar = Orbit { perihelion: each(1e-6, 0.5, 1e6), inclination: 90.0, argument: 90.0 }
-  expect loses_no_row(polar, Orbit { perihelion: 1.0 }, 32)
+  expect loses_no_row(polar, unit_circle, 32)
 }
 
 test "a row that's well out of reach of a circle is left out" (seed: u32) {
   var rng = random.new(seed)
-  (rows, circle) = (any_orbit(edit rng), Orbit { perihelion: 1.0 })
+  (rows, circle) = (any_orbit(edit rng), unit_circle)
   near = sifted(outline_of(rows, 64), outline_of(circle, 64), 0.01)
   expect every row, square in modeled_squares(rows, circle) { square < 0.25 or not near[row] }
 }

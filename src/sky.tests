@@ -1,10 +1,10 @@
 // These set the formulas beside the real sky.
 import time
+import ./fixtures { site_at }
 
 fn sky_at(place: Str, utc: Str) -> Sky {
-  site = Site.read(place) else panic("it's a site")
   moment = time.parse("{utc}:00Z") else panic("it's a time")
-  Sky(site, moment.seconds() / 60)
+  Sky(site_at(place), moment.seconds() / 60)
 }
 
 fn is_dark(place: Str, utc: Str) -> Bool { sky_at(place, utc).is_dark }

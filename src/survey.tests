@@ -1,13 +1,10 @@
 import random
-import ./fixtures { any_ellipse, any_orbit, earth, halley }
+import ./fixtures {
+  any_ellipse, any_orbit, comet, earth, halley, planet_earth, site_at, unit_circle,
+}
 import ./model
 import ./orbit { Orbit }
 import ./samples { Samples }
-import ./site { Site }
-
-const planet_earth = Body { kind: :planet, name: "Earth", orbit: earth }
-
-fn comet(orbit: Orbit) -> Body { Body { kind: :comet, name: "X", orbit } }
 
 fn surveyed(
   bodies: [Body],
@@ -47,7 +44,7 @@ test "well-known parents give their showers" {
     Orbit { ..earth, inclination: 0.00005, node: -11.26064, argument: 114.20783 },
   )
 
-  bodies = [Body { ..planet_earth, orbit: home }, comet(parent_of(shower))]
+  bodies = [Body { ..planet_earth, orbit: home }, comet("X", parent_of(shower))]
   [approach] = surveyed(bodies, 0.05) else panic("one approach")
   passage = approach.passage else panic("the planet is Earth")
   meteors = passage.meteors else panic("it's inside the limit")
@@ -59,17 +56,17 @@ test "well-known parents give their showers" {
 }
 
 test "an approach beyond the limit has a date, and no meteors" {
-  [approach] = surveyed([planet_earth, comet(halley)], 0.05) else panic("one approach")
+  [approach] = surveyed([planet_earth, comet("X", halley)], 0.05) else panic("one approach")
   expect approach.passage is some(passage) and passage.meteors is none
 }
 
 test "only the planet named Earth has dates" {
-  bodies = [Body { ..planet_earth, name: "Twin" }, Body { ..comet(halley), name: "Earth" }]
+  bodies = [Body { ..planet_earth, name: "Twin" }, comet("Earth", halley)]
   expect surveyed(bodies, 0.2).map(approach => approach.passage is none) == [true, true]
 }
 
 test "any two orbits that can be entered give finite answers" (home: Orbit, visitor: Orbit) {
-  bodies = [Body { ..planet_earth, orbit: home }, comet(visitor)]
+  bodies = [Body { ..planet_earth, orbit: home }, comet("X", visitor)]
   found = surveyed(bodies, F64.max_value(), 64)
   expect 1 <= found.size <= 4
   for approach in found {
@@ -79,7 +76,7 @@ test "any two orbits that can be entered give finite answers" (home: Orbit, visi
 }
 
 fn expect_within_bound(home: Orbit, visitor: Orbit, limit: Limit) {
-  catalog = Catalog.of([comet(visitor), Body { ..planet_earth, orbit: home }])
+  catalog = Catalog.of([comet("X", visitor), Body { ..planet_earth, orbit: home }])
   survey = Survey(catalog, Settings { limit, density: 64, year: 2027 }) else panic("there's a pair")
   expect every approach in survey.approaches(0) {
     max(approach.distance, approach.from_sun) <= survey.farthest()
@@ -104,7 +101,7 @@ test "nor does rounding put the longest ellipse's aphelion beyond it" {
 
 test "each body is in one group, wherever the planets are in the catalog" {
   is_planet = List.filled_by(70, index => index % 23 == 0)
-  bodies = is_planet.map(planet => if planet { planet_earth } else { comet(halley) })
+  bodies = is_planet.map(planet => if planet { planet_earth } else { comet("X", halley) })
   visitors = List.filled_by(70, index => index).filter(index => not is_planet[index])
   expect surveyed(bodies, 0.0, 64).map(approach => (Int(approach.body), Int(approach.planet)))
     == visitors.flat_map(body => [0, 23, 46, 69].map(planet => (body, planet)))
@@ -117,10 +114,10 @@ fn distances(planet: Body, visitor: Body, limit: Limit) -> List<F64> {
 
 // A member can swap the words `planet` and `comet`, or else the two lines' elements.
 fn swaps_exactly(name: Str, one: Orbit, other: Orbit, limit: Limit) -> Bool {
-  (planet, visitor) = (Body { kind: :planet, name, orbit: one }, comet(other))
+  (planet, visitor) = (Body { kind: :planet, name, orbit: one }, comet("X", other))
   found = distances(planet, visitor, limit)
   distances(visitor, planet, limit) == found
-    and distances(Body { ..planet, orbit: other }, comet(one), limit) == found
+    and distances(Body { ..planet, orbit: other }, comet("X", one), limit) == found
 }
 
 test "swapping a planet and a comet changes no distance by a bit" (seed: u32) {
@@ -144,7 +141,7 @@ test "nor does it where only one order leaves a leg in doubt" {
 
 test "nor where only Earth's date or meteors are in doubt" {
   visitor = Orbit { ..halley, inclination: F64(each(150..170)) }
-  limit = distances(planet_earth, comet(visitor), 0.0)[0] - limit_rounding
+  limit = distances(planet_earth, comet("X", visitor), 0.0)[0] - limit_rounding
   expect swaps_exactly("Earth", earth, visitor, limit)
 }
 
@@ -153,16 +150,14 @@ test "a second approach is listed right at the limit, to the last bit" {
   at = second - limit_rounding
   expect Settings { limit: at, density: 128, year: 2027 }.reach() == second
 
-  found = surveyed([planet_earth, comet(halley)], at)
+  found = surveyed([planet_earth, comet("X", halley)], at)
   expect found.map(approach => approach.passage?.meteors is not none) == [true, true]
-  expect surveyed([planet_earth, comet(halley)], at.nextafter(0.0)).size == 1
+  expect surveyed([planet_earth, comet("X", halley)], at.nextafter(0.0)).size == 1
 }
 
-// Earth is there on that day, and hasn't been there earlier in the year. This allows 9 s for the
-// place of the minimum, and 0.4 s for each year from 2000, since the model's year is that much
-// longer.
+// Earth is there on that day, and hasn't been there earlier in the year.
 fn expect_earths_day(home: Orbit, anomaly: F64, year: Year, zone: Zone, date: Date) {
-  slack = 1e-4 + 5e-6 * F64((year - 2000).abs())
+  slack = model.slack_in_days(year)
   days_ahead = F64(zone.minutes_ahead) / 1440.0
   day = model.julian_date(date.year, date.month, date.day) - days_ahead
   new_year = model.julian_date(year, 1, 1) - days_ahead
@@ -171,9 +166,9 @@ fn expect_earths_day(home: Orbit, anomaly: F64, year: Year, zone: Zone, date: Da
   expect not model.passes(home, anomaly, new_year + slack, day - slack)
 }
 
-// The same goes for the minute.
+// Earth is there in that minute.
 fn expect_earths_minute(home: Orbit, anomaly: F64, year: Year, minute: Minute) {
-  slack = 1e-4 + 5e-6 * F64((year - 2000).abs())
+  slack = model.slack_in_days(year)
   start = model.julian_date(1970, 1, 1) + F64(minute) / 1440.0
   expect model.passes(home, anomaly, start - slack, start + 1.0 / 1440.0 + slack)
 }
@@ -197,7 +192,8 @@ fn expect_the_models_report(
   year: Year,
   zone: Zone = utc,
 ) {
-  found = surveyed([Body { ..planet_earth, orbit: home }, comet(visitor)], limit, 1024, year, zone)
+  found =
+    surveyed([Body { ..planet_earth, orbit: home }, comet("X", visitor)], limit, 1024, year, zone)
   hints = approaches.between(Samples(visitor, 256), Samples(home, 256), limit)
   minima =
     model.listed(model.minima(visitor, home, hints.map(pair => (pair.first, pair.second))), limit)
@@ -241,14 +237,13 @@ test "so they are in any zone" (seed: u32, year: Year, zone: Zone) {
 
 // These are three hours apart, so some are between the zone's New Year and UTC's.
 test "so is the date of every place round an orbit" (year: Year, zone: Zone) {
-  circle = Orbit { perihelion: 1.0 }
   for step in 0..3000 {
     anomaly = (0.12 * F64(step)).to_radians()
-    minute = calendar.passing_minute(circle, anomaly, year, zone)
-    expect_earths_day(circle, anomaly, year, zone, calendar.date_of(minute, zone))
-    expect_earths_minute(circle, anomaly, year, minute)
-    if calendar.second_passing_minute(circle, anomaly, year, zone) is some(second) {
-      expect_earths_minute(circle, anomaly, year, second)
+    minute = calendar.passing_minute(unit_circle, anomaly, year, zone)
+    expect_earths_day(unit_circle, anomaly, year, zone, calendar.date_of(minute, zone))
+    expect_earths_minute(unit_circle, anomaly, year, minute)
+    if calendar.second_passing_minute(unit_circle, anomaly, year, zone) is some(second) {
+      expect_earths_minute(unit_circle, anomaly, year, second)
     }
   }
 }
@@ -268,7 +263,7 @@ test "so they are for the real Earth, however its plane is written" (seed: u32) 
 
 test "the quick search is asked to be sure of minutes just if there's a site" {
   settings = Settings { limit: 0.1, density: 64, year: 2027 }
-  observer = Observer { site: Site.read("0,0") else panic("it's a site"), horizon: 10.0 }
+  observer = Observer { site: site_at("0,0"), horizon: 10.0 }
   expect not settings.question(true).needs_minutes
   expect Settings { ..settings, observer }.question(true).needs_minutes
 }
