@@ -1,5 +1,6 @@
 import random
-import ./fixtures { any_orbit, earth, halley, sampled, unit_circle }
+import ./fixtures { earth, halley, sampled, unit_circle }
+import ./random_orbits { any_orbit }
 
 fn distances(first: Orbit, second: Orbit, limit: F64) -> List<F64> {
   search(sampled(first), sampled(second), limit).map(pair => pair.distance())

@@ -1,6 +1,7 @@
 import random
-import ./fixtures { any_orbit, earth, halley, outline_of, rounder }
+import ./fixtures { earth, halley, outline_of, rounder }
 import ./orbit { Orbit }
+import ./random_orbits { any_orbit }
 import ./samples { Samples }
 
 // Each row's squared distance from its nearest column, from the careful search's points in space.

@@ -1,7 +1,10 @@
 import random
-import ./fixtures { any_ellipse, any_neighbor, earth, halley, outline_of }
+import ./fixtures { earth, halley, outline_of }
 import ./model
 import ./orbit { Orbit }
+import ./random_orbits {
+  Planted, any_crossing, any_ellipse, any_flat_planet, any_narrow_dip, any_neighbor, any_twin,
+}
 
 test "an estimate isn't settled if its errors could change anything that's printed" {
   pair = approaches.between(Samples(halley, 64), Samples(earth, 64), 0.1)[0]
@@ -176,7 +179,7 @@ test "so have orbits with three minima, or four" {
 
 // The model is told where the dip was planted, so it doesn't rely on the program to find it. It
 // measures each ridge itself, to about a part in a hundred.
-fn expect_each_separate_approach(planted: model.Planted, home: Orbit, density: Int) {
+fn expect_each_separate_approach(planted: Planted, home: Orbit, density: Int) {
   var visitor = track(planted.visitor, density)
   planet = track(home, density)
   all = find(edit visitor, planet, Question { limit: 1e300, year: none })
@@ -199,20 +202,12 @@ test "a dip gets an entry just if its ridge is high enough, however narrow it is
   home = if rng.below(2) == 0 { earth } else { any_ellipse(edit rng) }
   density = if rng.below(4) == 0 { 1024 + rng.below(1024) } else { 1024 }
   for _ in 0..4 {
-    expect_each_separate_approach(model.any_narrow_dip(edit rng, home), home, density)
+    expect_each_separate_approach(any_narrow_dip(edit rng, home), home, density)
   }
 }
 
 // More than rounding can move a distance, as a part of the distance from the Sun.
 const rounding = 1e-13
-
-fn any_flat_planet(edit rng: random.Rng) -> Orbit {
-  Orbit {
-    perihelion: 10.0.pow(8.0 * rng.float() - 3.0),
-    eccentricity: [1e-6, 0.9 * rng.float(), 0.99][rng.below(3)],
-    argument: 360.0 * rng.float() - 180.0,
-  }
-}
 
 // Returns the distance of each approach, and how far from the Sun it is.
 fn all_approaches(one: Orbit, other: Orbit) -> List<(F64, F64)> {
@@ -225,20 +220,8 @@ test "two orbits that cross are no distance apart, however shallow their other d
   var rng = random.new(seed)
   for _ in 0..4 {
     (home, anomaly) = (any_flat_planet(edit rng), 6.28 * rng.float())
-    (distance, from_sun) = all_approaches(model.any_crossing(edit rng, home, anomaly), home)[0]
+    (distance, from_sun) = all_approaches(any_crossing(edit rng, home, anomaly), home)[0]
     expect distance <= rounding * max(from_sun, model.radius(home, anomaly))
-  }
-}
-
-// Half of these differ by about a billionth, where the ridge rule decides.
-fn any_twin(edit rng: random.Rng, orbit: Orbit) -> Orbit {
-  change = 10.0.pow(-8.0 - [1.0, 5.0][rng.below(2)] * rng.float())
-  Orbit {
-    ..orbit,
-    perihelion: orbit.perihelion * (1.0 + change * (rng.float() - 0.5)),
-    eccentricity: orbit.eccentricity + (1.0 - orbit.eccentricity) * change * (rng.float() - 0.5),
-    inclination: 30.0 * change * rng.float().powi(3),
-    argument: orbit.argument + 60.0 * change * (rng.float() - 0.5),
   }
 }
 

@@ -3,10 +3,11 @@ import random
 import unicode
 import server/scenarios { CommandResult, run_command, start_command }
 import ./catalog { Body }
-import ./fixtures { any_orbit, comet, planet_earth, site_at, unit_circle }
+import ./fixtures { comet, planet_earth, site_at, unit_circle }
 import ./model
 import ./orbit { Orbit }
 import ./plain
+import ./random_orbits { any_orbit }
 
 const earth = "planet Earth a=1.000003 e=0.016711 i=0 node=0 peri=102.9377\n"
 const mars = "planet Mars a=1.523710 e=0.093394 i=1.8497 node=49.5595 peri=286.4968\n"

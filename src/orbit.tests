@@ -1,5 +1,5 @@
 import random
-import ./fixtures { any_orbit }
+import ./random_orbits { any_orbit }
 
 fn is_at(found: Vector, x: F64, y: F64, z: F64) -> Bool { (found - vec3(x, y, z)).length() < 1e-12 }
 

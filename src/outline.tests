@@ -1,5 +1,6 @@
 import random
-import ./fixtures { any_orbit, outline_of, unit_circle }
+import ./fixtures { outline_of, unit_circle }
+import ./random_orbits { any_orbit }
 import ./samples { Samples }
 
 fn is_like(outline: Outline, samples: Samples) -> Bool {

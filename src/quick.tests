@@ -1,6 +1,7 @@
 import random
-import ./fixtures { any_orbit, earth, halley, outline_of, unit_circle }
+import ./fixtures { earth, halley, outline_of, unit_circle }
 import ./orbit { Ellipse, Orbit }
+import ./random_orbits { any_orbit }
 import ./samples { Samples }
 
 fn sketch(orbit: Orbit, density: Int) -> Sketch { Sketch(outline_of(orbit, density)) }

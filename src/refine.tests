@@ -1,6 +1,7 @@
 import random
-import ./fixtures { any_orbit, unit_circle }
+import ./fixtures { unit_circle }
 import ./orbit { Orbit }
+import ./random_orbits { any_orbit }
 
 fn curves_of(first: Orbit, second: Orbit) -> Curves {
   Curves { first: Ellipse(first), second: Ellipse(second) }

@@ -1,5 +1,5 @@
 import random
-import ./fixtures { any_orbit }
+import ./random_orbits { any_orbit }
 
 test "a circle gets as many points as were asked for" {
   density = each(64, 1000, 1024, 65_536)

@@ -1,6 +1,7 @@
 import random
-import ./fixtures { any_orbit, earth, halley, sampled, unit_circle }
+import ./fixtures { earth, halley, sampled, unit_circle }
 import ./orbit { Orbit, Vector }
+import ./random_orbits { any_orbit }
 
 fn fused_square(v: Vector) -> F64 { v.z.mul_add(v.z, v.y.mul_add(v.y, v.x * v.x)) }
 

@@ -1,6 +1,7 @@
 import random
-import ./fixtures { any_orbit, outline_of, rounder, unit_circle }
+import ./fixtures { outline_of, rounder, unit_circle }
 import ./orbit { Orbit }
+import ./random_orbits { any_orbit }
 import ./samples { Samples }
 
 fn sifted(rows: Outline, columns: Outline, reach_squared: F64) -> List<Bool> {

@@ -1,9 +1,8 @@
 import random
-import ./fixtures {
-  any_ellipse, any_orbit, comet, earth, halley, planet_earth, site_at, unit_circle,
-}
+import ./fixtures { comet, earth, halley, planet_earth, site_at, unit_circle }
 import ./model
 import ./orbit { Orbit }
+import ./random_orbits { any_ellipse, any_orbit }
 import ./samples { Samples }
 
 fn surveyed(
