@@ -43,7 +43,7 @@ test "orbits that touch have one approach" {
   expect are_near(distances(touching, unit_circle, 0.05), [0.0])
 }
 
-test "so do two that are nearly parabolas, and touch at perihelion" {
+test "two orbits that are nearly parabolas, and touch at perihelion, have one approach" {
   flat = Orbit { perihelion: 1.0, eccentricity: 0.9999999999999 }
   tilted = Orbit { perihelion: 1.0, eccentricity: 0.999999999999999, inclination: 1.0 }
   expect between(sampled(tilted, 1024), sampled(flat, 1024), 0.1).size == 1
@@ -51,7 +51,7 @@ test "so do two that are nearly parabolas, and touch at perihelion" {
 
 // Two orbits with one perihelion, in planes that cross along their major axes, meet there. Their
 // far ends are well outside the limit, since one orbit is several times as long as the other.
-test "so do any two with the same perihelion, however long they are" (seed: u32) {
+test "two orbits with the same perihelion have one approach, however long they are" (seed: u32) {
   var rng = random.new(seed)
   perihelion = 10.0.pow(12.0 * rng.float() - 6.0)
   shortfall = 10.0.pow(-15.0 * rng.float().sqrt())
@@ -86,8 +86,8 @@ test "a dip whose ridge is too low gets no entry, though its valley bends" {
   expect between(sampled(comet, 1024), sampled(earth, 1024), 1.0).size == 1
 }
 
-// Here it's 7.4e-13, and the valley turns back before it reaches the closest approach.
-test "nor does one whose valley doesn't lead straight to another" {
+// The model makes its ridge 7.4e-13, and the valley turns before it reaches the closest approach.
+test "a dip whose ridge is too low gets no entry, though its valley turns back" {
   planet = Orbit {
     perihelion: 0.33911492789959113,
     eccentricity: 0.5571453190352738,
@@ -154,7 +154,7 @@ test "the top of a ridge doesn't pass for an approach" {
   expect between(sampled(polar, 64), sampled(flat, 64), 1e100).size == 3
 }
 
-test "a long, gentle slope doesn't take long to go down" {
+test "the careful search doesn't take long to go down a long, gentle slope" {
   outer = Orbit { perihelion: 1e6, eccentricity: 1.0.nextafter(0.0) }
   inner = Orbit {
     perihelion: 103_541.61987126303,
@@ -172,7 +172,7 @@ test "an orbit has one approach to itself" {
   expect are_near(distances(orbit, orbit, 0.05), [0.0])
 }
 
-test "the closest approach is no farther than any sampled pair" (seed: u32) {
+test "the careful search's closest approach is no farther than any sampled pair" (seed: u32) {
   var rng = random.new(seed)
   rows = sampled(any_orbit(edit rng), 64)
   columns = sampled(any_orbit(edit rng), 64)
@@ -186,7 +186,7 @@ test "the closest approach is no farther than any sampled pair" (seed: u32) {
   }
 }
 
-test "either orbit can be the rows" (seed: u32) {
+test "the closest approach is the same whichever orbit gives the rows" (seed: u32) {
   var rng = random.new(seed)
   (one, other) = (any_orbit(edit rng), any_orbit(edit rng))
   expect are_near(distances(one, other, 0.0)[..1], distances(other, one, 0.0)[..1])

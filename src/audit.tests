@@ -18,7 +18,7 @@ fn nearest_squares(rows: Orbit, columns: Orbit) -> List<F64> {
 
 // The proof is about samples in a Frame. This ties those to the samples in space, and shows that
 // the audit doesn't refuse what's true.
-test "it passes just when the marked rows and the others are far enough" (seed: u32) {
+test "the audit passes just when the marked rows and the others are far enough" (seed: u32) {
   var rng = random.new(seed)
   (one, other) = (any_orbit(edit rng), rounder(any_orbit(edit rng)))
   (rows, columns) = (outline_of(one), outline_of(other))
@@ -53,11 +53,11 @@ test "it passes just when the marked rows and the others are far enough" (seed: 
   })
 }
 
-test "every round orbit can give the columns" (orbit: Orbit) {
+test "every round orbit can give the audit's columns" (orbit: Orbit) {
   expect fits_columns(outline_of(rounder(orbit)))
 }
 
-test "a long one can't, and only the longest can't give the rows" {
+test "a long orbit can't give the audit's columns, and only the longest can't give its rows" {
   expect not fits_columns(outline_of(halley))
   expect fits_rows(outline_of(Orbit { perihelion: 1e6, eccentricity: 0.99999999999 }))
   expect not fits_rows(outline_of(Orbit { perihelion: 1e6, eccentricity: 1.0.nextafter(0.0) }))

@@ -95,7 +95,7 @@ fn comets(names: [Str]) -> Text {
   names.map(name => "comet {name} q=1 e=0 i=0 node=0 peri=0").join("\n")
 }
 
-test "that goes for names outside ASCII, and for names that share a hash" {
+test "a name can be used once, even if it's outside ASCII or shares its hash with another" {
   expect hash_no_case("costarring") == hash_no_case("liquid")
   names = ["costarring", "liquid", "Kelvin", "Mrkos\u{e1}"]
   catalog = read_lines(comets(names))

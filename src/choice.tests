@@ -143,13 +143,13 @@ test "two eccentric orbits have the model's approaches, wherever the limit is" (
   _ = expect_the_models_approaches(any_ellipse(edit rng), any_ellipse(edit rng))
 }
 
-test "so have two that run side by side" (seed: u32) {
+test "two orbits that run side by side have the model's approaches" (seed: u32) {
   var rng = random.new(seed)
   one = any_ellipse(edit rng)
   _ = expect_the_models_approaches(one, any_neighbor(edit rng, one))
 }
 
-test "so have orbits with three minima, or four" {
+test "orbits with three minima, or four, have the model's approaches" {
   (one, other, count) = each(
     (
       Orbit { perihelion: 0.12, eccentricity: 0.89, inclination: 113.0, node: 25.0, argument: 7.0 },

@@ -6,7 +6,7 @@ test is_settled {
   1e20, 0.0, 1        => false
 }
 
-test "what's settled prints the same at both ends of its error" (
+test "a number that's settled prints the same at both ends of its error" (
   steps: u32,
   error: u8,
   places: Places,
@@ -30,7 +30,10 @@ test "any number is written as to_fixed writes it" (x: F64, places: Places) {
   expect not x.is_finite() or is_written_like_to_fixed(x.abs(), places)
 }
 
-test "so is one that's at a tie, or next to one" (whole: u32, places: Places) {
+test "a number at a tie, or next to one, is written as to_fixed writes it" (
+  whole: u32,
+  places: Places,
+) {
   tie = (F64(whole) + 0.5) / powers_of_ten[places]
   expect [tie.nextafter(0.0), tie, tie.nextafter(1e99)].all(
     x => is_written_like_to_fixed(x, places)

@@ -43,7 +43,7 @@ test "a dip is found on either side of the place where the rows begin" {
   expect dips_of(inner, unit_circle, 0.5)?.size == 1
 }
 
-test "what isn't an even bowl is left in doubt" {
+test "a dip that isn't an even bowl is left in doubt" {
   level = Orbit { perihelion: 1.02 }
   touching = Orbit { perihelion: 1.0, eccentricity: 0.5 }
   glancing = Orbit { perihelion: 0.99999, eccentricity: 0.5 }
@@ -51,7 +51,7 @@ test "what isn't an even bowl is left in doubt" {
   expect dips_of(each(level, touching, glancing, halfway), unit_circle, 0.01) is none
 }
 
-test "so is a ledge, where a dip could hide between two rows" {
+test "a ledge, where a dip could hide between two rows, is left in doubt" {
   grazer = Orbit {
     perihelion: 0.990085,
     eccentricity: 0.973266,
@@ -63,7 +63,7 @@ test "so is a ledge, where a dip could hide between two rows" {
   expect dips_of(grazer, earth, 0.01) is none
 }
 
-test "so is a row near the center of a flattened curve" {
+test "a row near the center of a flattened curve is left in doubt" {
   diving = Orbit { perihelion: 0.01, eccentricity: 0.99, inclination: 20.0 }
   expect dips_of(diving, Orbit { perihelion: 1.0, eccentricity: 0.4 }, 0.01) is none
 }

@@ -67,7 +67,7 @@ test "a second approach gets its entry and its shower, though its dip is narrow"
   })
 }
 
-test "so it does on either leg" with scenarios {
+test "a narrow dip gets its entry and its shower on either leg" with scenarios {
   input = earth
     + "comet May q=1.013176 e=0.956315 i=4.2195 node=162.4907 peri=86.0634\n"
     + "comet June q=1.008829 e=0.670409 i=0.9511 node=213.8835 peri=38.2022\n"
@@ -94,7 +94,8 @@ test "so it does on either leg" with scenarios {
   })
 }
 
-test "so it does for a retrograde orbit, and for one that's inside Earth's" with scenarios {
+test "a narrow dip gets its entry for a retrograde orbit, and for one inside Earth's"
+    with scenarios {
   input = earth
     + "comet Retrograde q=0.964638 e=0.603915 i=177.17017 node=123.9588 peri=335.9959\n"
     + "comet Inside q=0.40784 e=0.428215 i=4.234254 node=110.5119 peri=232.9573\n"
@@ -121,7 +122,7 @@ test "so it does for a retrograde orbit, and for one that's inside Earth's" with
   })
 }
 
-test "so it does for another planet" with scenarios {
+test "a narrow dip gets its entry for a planet other than Earth" with scenarios {
   input = "planet Jupiter a=5.202887 e=0.048386 i=1.3044 node=100.4739 peri=274.2546\n"
     + "comet Family q=4.95747 e=0.599197 i=4.2247542 node=100.4739 peri=213.5753\n"
   with_tool(() => {
@@ -140,7 +141,8 @@ test "so it does for another planet" with scenarios {
   })
 }
 
-test "but not where the distance only levels off, or the dip is outside the limit" with scenarios {
+test "there's no entry where the distance only levels off, or a dip is outside the limit"
+    with scenarios {
   input = earth
     + "comet No dip q=0.990085 e=0.973266 i=0.28 node=51.8787 peri=355.9826\n"
     + "comet Outside q=1.008829 e=0.670409 i=0.9511 node=213.8835 peri=38.2022\n"
@@ -217,7 +219,7 @@ test "a comment doesn't hide the next line if they end with CR alone" with scena
   })
 }
 
-test "nor does it if they end as a word processor's do" with scenarios {
+test "a comment doesn't hide the next line if they end as a word processor's do" with scenarios {
   with_tool(() => {
     input = earth
       + "# May\u{2028}"
@@ -244,7 +246,7 @@ test "nor does it if they end as a word processor's do" with scenarios {
   })
 }
 
-test "a mistake after such lines has the right number" with scenarios {
+test "a mistake has the right line number after a word processor's line ends" with scenarios {
   with_tool(() => {
     input = earth.replace("\n", "\u{2029}")
       + "# a comment\u{c}"
@@ -395,7 +397,7 @@ test "unseen characters change no report and no refusal, wherever they are" (
   })
 }
 
-test "nor does one between two line ends, even a CR and its LF" with scenarios {
+test "an unseen character between two line ends changes nothing, even in a CR LF" with scenarios {
   (one, other) = (each(LineEnd.all).text, each(LineEnd.all).text)
   with_tool(() => {
     expect run_command("", input: "#{one}\u{200b}{other}comet X q=1")
@@ -403,7 +405,8 @@ test "nor does one between two line ends, even a CR and its LF" with scenarios {
   })
 }
 
-test "any other character with no width stays in a name" with scenarios {
+test "a character with no width stays in a name, unless it's one of the five unseen ones"
+    with scenarios {
   name = "Earth" + each("\u{ad}", "\u{200c}", "\u{200d}", "\u{202c}", "\u{2061}", "\u{fe0f}")
   with_tool(() => {
     expect run_command("earth halley - --samples 64", input: mars.replace("Mars", name)).exit_code
@@ -411,7 +414,7 @@ test "any other character with no width stays in a name" with scenarios {
   })
 }
 
-test "there has to be something to compare" with scenarios {
+test "a run with no planet, or with only planets, is refused" with scenarios {
   with_tool(() => {
     expect run_command(each("", "earth mars", "halley"), input: "")
       == refused(1, "enter at least one planet, and at least one comet or asteroid")
@@ -511,7 +514,8 @@ fn any_observer(edit rng: random.Rng) -> Observer {
   observer_at("{latitude},{longitude}", [0.0, 10.0, 90.0 * rng.float().powi(2)][rng.below(3)])
 }
 
-test "so it is from any site, which only adds to the report" (seed: u32) with scenarios {
+test "the report is the plain version's from any site, and with no site" (seed: u32)
+    with scenarios {
   var rng = random.new(seed)
   bodies = [planet_earth, Body { kind: :planet, name: "Nine", orbit: any_orbit(edit rng) }]
     + ["A", "A longer name", "\u{5f57}\u{661f}"].map(name => comet(name, any_orbit(edit rng)))
@@ -522,8 +526,11 @@ test "so it is from any site, which only adds to the report" (seed: u32) with sc
   })
 }
 
-test "so it is in any zone, with or without a site" (seed: u32, zone: Zone, year: Year)
-    with scenarios {
+test "the report is the plain version's in any zone, with or without a site" (
+  seed: u32,
+  zone: Zone,
+  year: Year,
+) with scenarios {
   var rng = random.new(seed)
   bodies = [planet_earth] + ["A", "B", "C"].map(name => comet(name, any_orbit(edit rng)))
   (limit, sites_year, observer) = (rng.float(), 1900 + rng.below(201), any_observer(edit rng))
@@ -544,14 +551,16 @@ fn crossings_around(year: Int) -> List<Body> {
   })
 }
 
-test "so it is around New Year, even in the first and last years that are allowed" with scenarios {
+test "the report is the plain version's around New Year, even in the first and last years"
+    with scenarios {
   year = each(1, 1900, 2028, 2100, 9998)
   zone = Zone { minutes_ahead: each(-720, 345, 840) }
   observer = if 1900 <= year <= 2100 { observer_at("-33.9,151.2", 10.0) } else { none }
   with_tool(() => expect_plain_report(crossings_around(year), 0.1, 64, year, observer, zone))
 }
 
-test "so it is for showers that share their dates and nights, in any order" with scenarios {
+test "the report is the plain version's for showers that share their dates and nights"
+    with scenarios {
   // These pass over two days, and the later ones are entered first.
   names = List.filled_by(12, index => "N{index}")
   bodies = [planet_earth] + List.filled_by(names.size, index => {
@@ -562,15 +571,19 @@ test "so it is for showers that share their dates and nights, in any order" with
   with_tool(() => expect_plain_report(bodies, 0.2, 64, 2027, observer))
 }
 
-test "so it is for any orbits that can be entered" (first: Orbit, second: Orbit, limit: Limit)
-    with scenarios {
+test "the report is the plain version's for any orbits that can be entered" (
+  first: Orbit,
+  second: Orbit,
+  limit: Limit,
+) with scenarios {
   finite = min(limit, F64.max_value())  // The command refuses an infinite limit.
   with_tool(
     () => expect_plain_report([Body { ..planet_earth, orbit: first }, comet("X", second)], finite)
   )
 }
 
-test "so it is for names that are wide, invisible or unsafe to print" with scenarios {
+test "the report is the plain version's for names that are wide, invisible or unsafe to print"
+    with scenarios {
   name = each(
     "\u{5f57}\u{661f}\u{5f57}",
     "Vaisa\u{308}la",
@@ -588,7 +601,7 @@ test "so it is for names that are wide, invisible or unsafe to print" with scena
   )
 }
 
-test "so it is when only a late row widens a column" with scenarios {
+test "the report is the plain version's when only a late row widens a column" with scenarios {
   inbound = Orbit { ..fixtures.halley, argument: 80.0 }
   settings = Settings { limit: 0.0, density: 64, year: 2027 }
   expect plain.report([planet_earth, comet("X", inbound)], settings).contains("  inbound  2027")
@@ -600,7 +613,7 @@ test "so it is when only a late row widens a column" with scenarios {
   with_tool(() => expect_plain_report(bodies, 0.0))
 }
 
-test "so it is for an eccentricity of minus zero" with scenarios {
+test "the report is the plain version's for an eccentricity of minus zero" with scenarios {
   circle = Orbit { perihelion: 1.0, eccentricity: -0.0 }
   with_tool(
     () => expect_plain_report(
@@ -647,7 +660,7 @@ test "both approaches are listed if they're exactly at the limit, and not if the
   })
 }
 
-test "so is a perihelion that's at the limit, and a crossing with a limit of 0" with scenarios {
+test "a perihelion at the limit is listed, and so is a crossing with a limit of 0" with scenarios {
   with_tool(() => {
     expect row_counts("q=1.1 e=0.5 i=10 node=0 peri=0", "0.1") == (1, 1)
     expect row_counts("q=0.5 e=0.9 i=0 node=0 peri=20", "0") == (2, 2)
@@ -764,7 +777,7 @@ test "a site is shown as typed, and a shower can be high enough only by day" wit
   })
 }
 
-test "near a pole it may never be dark, or be dark from one noon to the next" with scenarios {
+test "near a pole a night may never be dark, or be dark from one noon to the next" with scenarios {
   input = earth + halley + swift_tuttle + phaethon
   options = "--year 2027 --site 82.5,-62.5 --horizon 26"
   with_tool(() => {
@@ -865,7 +878,7 @@ test "a bad site, horizon or year for a site is refused by name, before any orbi
   })
 }
 
-test "this year has to suit a site too, if no other is given" with scenarios {
+test "this year has to suit a site, if no other is given" with scenarios {
   with_tool(() => {
     expect run_command("earth halley --samples 64 --site 0,0").exit_code == 0
     scenarios.move_clock(24h * 366 * 80)
@@ -875,7 +888,7 @@ test "this year has to suit a site too, if no other is given" with scenarios {
   })
 }
 
-test "the ends of their ranges are accepted" with scenarios {
+test "a site, its horizon and its year are accepted at the ends of their ranges" with scenarios {
   options =
     each("--year 1900 --site -90,180 --horizon 0", "--year 2100 --site 90,-180 --horizon 90")
   with_tool(() => {
@@ -1025,7 +1038,7 @@ test "an offset of minus zero is plain UTC" with scenarios {
   })
 }
 
-test "a table with no dates names the clock too" with scenarios {
+test "a table with no dates still names the zone's clock" with scenarios {
   input = mars + halley
   options = "--year 2027 --zone -3:30"
   with_tool(() => {
@@ -1042,7 +1055,7 @@ test "a table with no dates names the clock too" with scenarios {
   })
 }
 
-test "a line that isn't a table's title doesn't" with scenarios {
+test "the message that there are no showers doesn't name the zone's clock" with scenarios {
   with_tool(() => {
     expect run_command("earth halley --samples 64 --limit 0.05 --zone -7").stdout
       .ends_with("\n\nNo orbit comes within 0.05 AU of Earth's.\n")
@@ -1083,7 +1096,7 @@ test "this year is the one that the zone's clock shows" with scenarios {
   })
 }
 
-test "that's the year that has to suit a site" with scenarios {
+test "the year that has to suit a site is the one on the zone's clock" with scenarios {
   (now, offset, exit_code) =
     each(("2100-12-31T23:00:00Z", "+2", 2), ("2101-01-01T01:00:00Z", "-2", 0))
   with_tool(() => {
@@ -1240,7 +1253,7 @@ test "near twins get their nearest approach first, and then the other" with scen
   })
 }
 
-test "so they do at any size" with scenarios {
+test "near twins get their nearest approach at any size" with scenarios {
   small = "planet A q=0.001 e=0.99 i=0 node=0 peri=0\n"
     + "comet B q=0.00100000001 e=0.99 i=0 node=0 peri=0.00000008\n"
   crossing = "planet A q=1717 e=0.99 i=0 node=0 peri=0\n"
@@ -1288,7 +1301,8 @@ test "a file that ends straight after a number gets a warning, and the usual rep
   })
 }
 
-test "so does standard input, even with an unseen character after the number" with scenarios {
+test "standard input gets the cut-short warning, even with an unseen character at its end"
+    with scenarios {
   with_tool(() => {
     expect run_command("--year 2027", input: earth + phaethon.replace("\n", "\u{200b}"))
       == CommandResult {
@@ -1320,7 +1334,7 @@ test "no cut changes an orbit in silence" with scenarios {
   })
 }
 
-test "there's a warning just if nothing that can be seen follows the last number" (
+test "the cut-short warning comes just if nothing that can be seen follows the last number" (
   lines: Document,
   seed: u32,
 ) with scenarios {
@@ -1338,7 +1352,7 @@ test "there's a warning just if nothing that can be seen follows the last number
   })
 }
 
-test "each source gets its own warning, unless there's no report" with scenarios {
+test "each source gets its own cut-short warning, unless there's no report" with scenarios {
   with_tool(() => {
     scenarios.write_file("cut", earth.trim())
     scenarios.write_file("empty", each("", "\u{feff}"))
@@ -1376,7 +1390,7 @@ test "two packed names that differ only in case are two asteroids" with scenario
   })
 }
 
-test "either is still refused a second time, and so is Earth in any case" with scenarios {
+test "a packed name is refused a second time, and so is Earth in any case" with scenarios {
   with_tool(() => {
     expect run_command(
       "--year 2027",

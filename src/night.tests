@@ -40,7 +40,7 @@ test "at a pole, a radiant that's exactly at the horizon is good all night, and 
   }
 }
 
-test "but one that's a thousandth of a degree lower isn't" {
+test "at a pole, a radiant that's a thousandth of a degree below the horizon is too low" {
   height = each(0.0, 10.0, 33.5, 89.9)
   expect at_a_pole("90", "2027-12-27T12:00", height, height + 0.001) == :blocked(:too_low)
 }

@@ -22,7 +22,7 @@ test "a nearly parabolic orbit keeps its digits near the Sun" {
   expect is_at(at, 0.3 - at.y * at.y / 1.2, at.y, 0.0)
 }
 
-test "the derivatives agree with differences" (seed: u32) {
+test "an ellipse's derivatives agree with its differences" (seed: u32) {
   var rng = random.new(seed)
   ellipse = Ellipse(any_orbit(edit rng))
   anomaly = 6.0 * rng.float() - 3.0

@@ -25,7 +25,7 @@ test "an outline has the plain samples, whichever orbits are walked beside it" (
   }
 }
 
-test "so has that of any orbit that can be entered" (orbit: Orbit) {
+test "an outline has the plain samples, for any orbit that can be entered" (orbit: Orbit) {
   expect is_like(outline_of(orbit), Samples(orbit, 64))
 }
 
@@ -36,7 +36,7 @@ test "a sample is near an anomaly on either leg" {
   expect not circle.has_sample_near(sample * 0.9999 - 0.01.copysign(sample), 0.001)
 }
 
-test "the series agrees with the library's sine" {
+test "the outline's series for a sine agrees with the library's" {
   for step in 0..=1630 {
     x = F64(step) / 1000.0
     expect sin(x).is_near(x.sin(), 4e-16 * x)

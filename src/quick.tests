@@ -22,19 +22,19 @@ fn agrees_or_declines(first: Orbit, second: Orbit, density: Int, limit: F64) -> 
   found.size == careful.size and every index, estimate in found { estimate.covers(careful[index]) }
 }
 
-test "it finds both of Halley's approaches to Earth, in either order" {
+test "the quick search finds both of Halley's approaches to Earth, in either order" {
   (first, second) = each((halley, earth), (earth, halley))
   expect estimates(first, second, 256, 0.2)?.size == 2
   expect agrees_or_declines(first, second, 256, each(0.0, 0.1, 0.2, 1e300))
 }
 
-test "what it finds is what the careful search finds" (seed: u32) {
+test "what the quick search finds is what the careful search finds" (seed: u32) {
   var rng = random.new(seed)
   planet = Orbit { ..any_orbit(edit rng), eccentricity: 0.3 * rng.float() }
   expect agrees_or_declines(any_orbit(edit rng), planet, 64 + rng.below(100), rng.float())
 }
 
-test "that holds for any two orbits that can be entered" (
+test "the quick search agrees or declines, for any two orbits that can be entered" (
   first: Orbit,
   second: Orbit,
   limit: Limit,
@@ -43,7 +43,7 @@ test "that holds for any two orbits that can be entered" (
 }
 
 // The proof is about the quick search's own samples, and this is about the careful search's.
-test "the closest approach is no farther than any sampled pair" (seed: u32) {
+test "the quick search's closest approach is no farther than any sampled pair" (seed: u32) {
   var rng = random.new(seed)
   density = [64, 64 + rng.below(200), 1024][rng.below(3)]
   for _ in 0..100 {
@@ -66,14 +66,14 @@ test "the closest approach is no farther than any sampled pair" (seed: u32) {
   panic("it declined 100 pairs in a row")
 }
 
-test "it declines a tie, a minimum on a sampled pair and two long ellipses" {
+test "the quick search declines a tie, a minimum on a sampled pair and two long ellipses" {
   tilted = Orbit { perihelion: 1.01, inclination: 5.0, node: 33.0, argument: 10.0 }
   expect estimates(tilted, unit_circle, 256, each(0.0, 0.05)) is none
   expect estimates(Orbit { perihelion: 1.2, eccentricity: 0.5 }, unit_circle, 256, 0.1) is none
   expect estimates(halley, Orbit { ..halley, node: 0.0 }, 64, 0.1) is none
 }
 
-test "it declines a second approach that's right at the limit" {
+test "the quick search declines a second approach that's right at the limit" {
   found = estimates(halley, earth, 256, 0.2) else panic("it's an ordinary pair")
   expect estimates(halley, earth, 256, found[1].pair.distance()) is none
 }
@@ -92,7 +92,9 @@ test "an approach isn't lost where an orbit passes over the pole of a far smalle
   expect agrees_or_declines(comet, planet, 64, 0.5)
 }
 
-test "nor is it for other such orbits" (seed: u32) {
+test "the quick search agrees or declines, for any orbit over the pole of a far smaller one" (
+  seed: u32,
+) {
   var rng = random.new(seed)
   planet = Orbit { perihelion: 0.05 * rng.float() + 0.001, eccentricity: 0.2 * rng.float() }
   comet = Orbit {
@@ -113,7 +115,7 @@ test "Newton's method goes down to the careful search's minimum, from either sid
   expect found.covers(careful)
 }
 
-test "it declines two minima that are one approach, even if their distances differ" {
+test "the quick search declines two minima that are one approach, even if their distances differ" {
   curves = Curves { first: Ellipse(halley), second: Ellipse(earth) }
   found = estimates(halley, earth, 256, 0.2) else panic("it's an ordinary pair")
   beside = Estimate {

@@ -25,7 +25,7 @@ test "refinement stops on a level floor" {
   expect curves.refine(curves.pair(1.0, 2.0), 0.01).second.is_near(1.0, 0.2)
 }
 
-test "from any start, it ends at a real pair that no small move improves" (seed: u32) {
+test "from any start, refinement ends at a real pair that no small move improves" (seed: u32) {
   var rng = random.new(seed)
   curves = curves_of(any_orbit(edit rng), any_orbit(edit rng))
   start = curves.pair(rng.float() - 0.5, rng.float() - 0.5)

@@ -15,7 +15,7 @@ fn covers_its_ellipse(samples: Samples) -> Bool {
   }
 }
 
-test "the points are in order, and leave no wide gap" (seed: u32) {
+test "an orbit's samples are in order, and leave no wide gap" (seed: u32) {
   var rng = random.new(seed)
   expect covers_its_ellipse(Samples(any_orbit(edit rng), 64 + rng.below(200)))
 }

@@ -32,7 +32,7 @@ test "the vector scan gives exactly the plain one's answers" (seed: u32) {
   expect scan(rows, columns) == plain_scan(rows, columns)
 }
 
-test "it does so with a trough in every column, whether or not the last run is whole" {
+test "the vector scan is the plain one's with a trough in every column, for any last run" {
   circle = sampled(unit_circle, each(64, 124, 128, 252, 256))
   found = scan(circle, circle)
   expect found == plain_scan(circle, circle)
@@ -41,7 +41,7 @@ test "it does so with a trough in every column, whether or not the last run is w
   }
 }
 
-test "it does so where rounding makes ties, false troughs and level rows" {
+test "the vector scan is the plain one's where rounding makes ties, false troughs and level rows" {
   rows = sampled(Orbit { perihelion: 1e6, eccentricity: 0.999999, inclination: 90.0 }, 64)
   columns = sampled(Orbit { perihelion: 1e-6 }, 128)
   expect scan(rows, columns) == plain_scan(rows, columns)

@@ -29,12 +29,12 @@ fn loses_no_row(rows: Orbit, columns: Orbit, pick: Size, density: Int = 64) -> B
   every row, square in squares { near[row] or square > reach_squared }
 }
 
-test "no row that's within reach is lost" (seed: u32, pick: Size) {
+test "the sieve loses no row that's within reach" (seed: u32, pick: Size) {
   var rng = random.new(seed)
   expect loses_no_row(any_orbit(edit rng), rounder(any_orbit(edit rng)), pick)
 }
 
-test "nor is it with more samples, which leave the columns less to spare" {
+test "the sieve loses no row with more samples, which leave the columns less to spare" {
   var rng = random.new(each(0..3))
   density = each(65, 250, 1024)
   expect loses_no_row(
@@ -45,11 +45,15 @@ test "nor is it with more samples, which leave the columns less to spare" {
   )
 }
 
-test "nor is it for any orbits that can be entered" (rows: Orbit, columns: Orbit, pick: Size) {
+test "the sieve loses no row for any orbits that can be entered" (
+  rows: Orbit,
+  columns: Orbit,
+  pick: Size,
+) {
   expect loses_no_row(rows, rounder(columns), pick)
 }
 
-test "nor is one that's right over the center" {
+test "the sieve doesn't lose a row that's right over the center" {
   polar = Orbit { perihelion: each(1e-6, 0.5, 1e6), inclination: 90.0, argument: 90.0 }
   expect loses_no_row(polar, unit_circle, 32)
 }
@@ -69,7 +73,7 @@ fn plain_sift(scaled: [i8], columns: Columns, row: Size) -> Bool {
   })
 }
 
-test "the vector code compares every pair, as the plain version does" (seed: u32) {
+test "the sieve's vector code compares every pair, as the plain version does" (seed: u32) {
   var rng = random.new(seed)
   rows = outline_of(any_orbit(edit rng), 64 + rng.below(200))
   columns = outline_of(rounder(any_orbit(edit rng)), 64 + rng.below(30))
@@ -79,7 +83,7 @@ test "the vector code compares every pair, as the plain version does" (seed: u32
     == List.filled_by(rows.count, row => plain_sift(scaled, Columns(columns), row))
 }
 
-test "the guess is never less than the least distance" (seed: u32) {
+test "the scouts' guess is never less than the least distance" (seed: u32) {
   var rng = random.new(seed)
   (rows, columns) = (any_orbit(edit rng), rounder(any_orbit(edit rng)))
   guess = Rows(outline_of(rows, 64)).guess(Frame(Ellipse(rows), Ellipse(columns)))

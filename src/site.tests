@@ -11,7 +11,7 @@ test "a site that's off the globe is refused" {
   expect degrees(each("90.001,0", "-90.001,0", "0,180.001", "0,-180.001", "nan,0", "0,inf")) is none
 }
 
-test "so is one that isn't just two numbers and a comma" {
+test "a site that isn't just two numbers and a comma is refused" {
   expect degrees(each("", "51.5", "51.5,", ",0", "51,5,0", "51.5, 0", "51.5N,0.1W")) is none
 }
 

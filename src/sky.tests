@@ -25,7 +25,7 @@ test "the Moon is new and up at an eclipse of the Sun" {
   expect sky.is_moon_up and not sky.is_dark and sky.moon_lit < 1e-4
 }
 
-test "it's full at an eclipse of its own, and up only on the night side" {
+test "the Moon is full at an eclipse of its own, and up only on the night side" {
   (night, day) =
     (sky_at("51.5,-0.1", "2000-01-21T04:44"), sky_at("-33.9,151.2", "2000-01-21T04:44"))
   expect night.is_moon_up and night.is_dark and night.moon_lit > 1.0 - 1e-4

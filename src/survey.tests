@@ -86,7 +86,7 @@ test "no approach is beyond the survey's bound" (home: Orbit, visitor: Orbit, li
   expect_within_bound(home, visitor, limit)
 }
 
-test "nor does rounding put the longest ellipse's aphelion beyond it" {
+test "rounding doesn't put the longest ellipse's aphelion beyond the survey's bound" {
   longest = Orbit {
     perihelion: 871_463.0,
     eccentricity: 1.0.nextafter(0.0),
@@ -129,16 +129,20 @@ test "swapping a planet and a comet changes no distance by a bit" (seed: u32) {
   )
 }
 
-test "nor does it for any orbits that can be entered" (one: Orbit, other: Orbit, limit: Limit) {
+test "swapping changes no distance, for any orbits that can be entered" (
+  one: Orbit,
+  other: Orbit,
+  limit: Limit,
+) {
   expect swaps_exactly("Earth", one, other, limit)
 }
 
-test "nor does it where only one order leaves a leg in doubt" {
+test "swapping changes no distance where only one order leaves a leg in doubt" {
   at_perihelion = Orbit { perihelion: 1.2, eccentricity: 0.5, inclination: F64(each(1..20)) }
   expect swaps_exactly("Vulcan", Orbit { perihelion: 1.0, argument: 10.3 }, at_perihelion, 0.1)
 }
 
-test "nor where only Earth's date or meteors are in doubt" {
+test "swapping changes no distance where only Earth's date or meteors are in doubt" {
   visitor = Orbit { ..halley, inclination: F64(each(150..170)) }
   limit = distances(planet_earth, comet("X", visitor), 0.0)[0] - limit_rounding
   expect swaps_exactly("Earth", earth, visitor, limit)
@@ -229,13 +233,13 @@ test "the dates and the showers are the model's, for any Earth and any year" (
   expect_the_models_report(any_ellipse(edit rng), any_ellipse(edit rng), rng.float(), year)
 }
 
-test "so they are in any zone" (seed: u32, year: Year, zone: Zone) {
+test "the dates and the showers are the model's in any zone" (seed: u32, year: Year, zone: Zone) {
   var rng = random.new(seed)
   expect_the_models_report(any_ellipse(edit rng), any_ellipse(edit rng), rng.float(), year, zone)
 }
 
 // These are three hours apart, so some are between the zone's New Year and UTC's.
-test "so is the date of every place round an orbit" (year: Year, zone: Zone) {
+test "the date and minute of every place round an orbit are the model's" (year: Year, zone: Zone) {
   for step in 0..3000 {
     anomaly = (0.12 * F64(step)).to_radians()
     minute = calendar.passing_minute(unit_circle, anomaly, year, zone)
@@ -247,7 +251,9 @@ test "so is the date of every place round an orbit" (year: Year, zone: Zone) {
   }
 }
 
-test "so they are for the real Earth, however its plane is written" (seed: u32) {
+test "the dates and the showers are the model's for the real Earth, however its plane is written" (
+  seed: u32,
+) {
   var rng = random.new(seed)
   node = 360.0 * rng.float() - 180.0
   home = Orbit {
@@ -267,6 +273,6 @@ test "the quick search is asked to be sure of minutes just if there's a site" {
   expect Settings { ..settings, observer }.question(true).needs_minutes
 }
 
-test "it's asked about the dates of the zone that's printed" (zone: Zone) {
+test "the quick search is asked about the dates of the zone that's printed" (zone: Zone) {
   expect Settings { limit: 0.1, density: 64, year: 2027, zone }.question(true).zone == zone
 }

@@ -17,12 +17,12 @@ test "an offset that's out of range is refused" {
   expect minutes_in(each("-12:01", "+14:01", "-13", "+15", "+99:59", "+1:60")) is none
 }
 
-test "so is one with the wrong number of digits" {
+test "an offset with the wrong number of digits is refused" {
   text = each("+", "+:30", "+5:", "+5:3", "+5:030", "+005", "+0530", "+9223372036854775807")
   expect minutes_in(text) is none
 }
 
-test "so is one with no sign, or with anything else in it" {
+test "an offset with no sign, or with anything else in it, is refused" {
   expect minutes_in(each("", "0", "10", "5:45", "Z", "UTC+1", "\u{2212}3", "+\u{663}")) is none
   expect minutes_in(each("+5.5", "+-5", "-+5", "--5", "+5:+5", "+5:30:00", " +5", "+5 ")) is none
 }
