@@ -3,7 +3,7 @@ import random
 import server/scenarios { CommandResult, run_command }
 import ../catalog { Problem }
 import ../main { refused, with_tool }
-import ./inputs { earth, halley, mars, phaethon, thatcher }
+import ./inputs { earth, halley, mars, phaethon, swift_tuttle, thatcher }
 
 test "standard input is read when there's no file, or for a dash" with scenarios {
   with_tool(() => {
@@ -14,6 +14,35 @@ test "standard input is read when there's no file, or for a dash" with scenarios
   })
 }
 
+test "files and standard input are read in the order named, however they're written"
+    with scenarios {
+  first = "# ours\n\n"
+    + "Asteroid\t3200\u{a0} Phaethon e=0.8898 a=1.2714 i=22.26 node=265.22 peri=322.18 # Geminids\n"
+    + mars
+  input = "COMET 1P/Halley peri=111.3325 node=-301.5799 i=162.2627 e=0.967143 q=5.85978e-1\n"
+  options = "first.txt - last.txt --year 2027"
+  with_tool(() => {
+    scenarios.write_file("first.txt", first)
+    scenarios.write_file("last.txt", earth.replace("Earth", "earth"))
+    expect run_command(options, input: input) == CommandResult {
+      stdout: """
+        Closest approaches
+        Body           Planet  Distance AU  From Sun AU  Leg       Earth passes  Day
+        3200 Phaethon  Mars       0.137503        1.491  inbound
+        3200 Phaethon  earth      0.019470        0.980  inbound   2027-12-15    349
+        1P/Halley      Mars       0.061921        1.491  inbound
+        1P/Halley      earth      0.063814        0.986  outbound  2027-05-08    128
+
+        Possible showers, within 0.1 AU of Earth's orbit
+        Date        Day  Body           Distance AU  RA deg  Dec deg  Speed km/s  Entry km/s
+        2027-05-08  128  1P/Halley         0.063814   338.3      1.4        66.5        67.4
+        2027-12-15  349  3200 Phaethon     0.019470   114.6     32.7        33.8        35.6
+
+        """,
+    }
+  })
+}
+
 test "a mistake is reported with its file and line, and nothing is printed" with scenarios {
   with_tool(() => {
     expect run_command("earth halley -", input: "\ncomet X q=1\n")
@@ -21,6 +50,14 @@ test "a mistake is reported with its file and line, and nothing is printed" with
     expect run_command("earth halley earth")
       == refused(1, "earth, line 1: there's already an orbit named 'Earth'")
     expect run_command("x") == refused(2, "\"x\": no such file or folder")
+  })
+}
+
+test "a file that's missing is reported after a good one, and nothing is printed" with scenarios {
+  with_tool(() => {
+    scenarios.write_file("ours.txt", earth + thatcher.replace("C/1861 G1 ", ""))
+    expect run_command("ours.txt missing.txt --year 2027")
+      == refused(2, "\"missing.txt\": no such file or folder")
   })
 }
 
@@ -359,5 +396,16 @@ test "a packed name is refused a second time, and so is Earth in any case" with 
       "--year 2027",
       input: earth + thatcher + "planet EARTH a=1 e=0 i=0 node=0 peri=0\n",
     ) == refused(1, "standard input, line 3: there's already an orbit named 'EARTH'")
+  })
+}
+
+test "a name is refused if another file has it, with its accents typed another way" with scenarios {
+  (composed, decomposed) = ("V\u{e4}is\u{e4}l\u{e4}", "Va\u{308}isa\u{308}la\u{308}")
+  theirs = "# new\n" + swift_tuttle.replace("109P/Swift-Tuttle", decomposed)
+  with_tool(() => {
+    scenarios.write_file("ours.txt", earth + thatcher.replace("C/1861 G1 Thatcher", composed))
+    scenarios.write_file("theirs.txt", theirs)
+    expect run_command("ours.txt theirs.txt --year 2027")
+      == refused(1, "theirs.txt, line 2: there's already an orbit named '{decomposed}'")
   })
 }

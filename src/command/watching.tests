@@ -170,6 +170,36 @@ test "a night can reach across New Year, and a shower can have no radiant" with 
   })
 }
 
+test "wide and accented names line up in all three tables" with scenarios {
+  input = earth
+    + "comet \u{7d2b}\u{91d1}\u{5c71} q=0.959516 e=0.963226 i=113.4538 node=139.3812 peri=152.9822\n"
+    + "comet Va\u{308}isa\u{308}la\u{308} q=0.9207 e=0.983465 i=79.7733 node=31.8674 peri=213.4496\n"
+  options = "--year 2027 --site 60.2,24.9 --horizon 20 --zone +3"
+  with_tool(() => {
+    expect run_command(options, input: input) == CommandResult {
+      stdout: """
+        Closest approaches (UTC+03:00)
+        Body     Planet  Distance AU  From Sun AU  Leg       Earth passes  Day
+        \u{7d2b}\u{91d1}\u{5c71}   Earth      0.000440        1.014  outbound  2027-08-12    224
+        Va\u{308}isa\u{308}la\u{308}  Earth      0.002005        1.003  inbound   2027-04-22    112
+
+        Possible showers, within 0.1 AU of Earth's orbit (UTC+03:00)
+        Date        Day  Body     Distance AU  RA deg  Dec deg  Speed km/s  Entry km/s
+        2027-04-22  112  Va\u{308}isa\u{308}la\u{308}     0.002005   272.0     33.5        47.1        48.4
+        2027-08-12  224  \u{7d2b}\u{91d1}\u{5c71}      0.000440    45.8     57.7        59.4        60.4
+
+        When to watch from 60.2,24.9 (UTC+03:00)
+        Earth passes      Body     From              To     Best   Height deg  Moon
+        2027-04-22 17:20  Va\u{308}isa\u{308}la\u{308}  2027-04-22 23:00  00:10  00:10          34  down
+        2027-04-22 17:20  Va\u{308}isa\u{308}la\u{308}  2027-04-23 00:20  03:40  03:40          58   95%
+        2027-08-12 19:51  \u{7d2b}\u{91d1}\u{5c71}   2027-08-12 23:40  23:50  23:50          41   83%
+        2027-08-12 19:51  \u{7d2b}\u{91d1}\u{5c71}   2027-08-13 00:00  03:10  03:10          61  down
+
+        """,
+    }
+  })
+}
+
 test "with no showers, a site adds nothing" with scenarios {
   input = earth + halley
   options = "--year 2027 --limit 0.01 --site 0,-180"
