@@ -2,12 +2,12 @@
 // look between the samples for dips that are too narrow to show, and keep one entry for each
 // separate approach. It takes any two orbits, and the quick search in quick.stet has to agree with
 // it.
-import math { pi }
-import ./orbit { Ellipse, Orbit, wrapped }
+import ./orbit { Ellipse, Orbit }
 import ./refine { Curves, Pair }
+import ./ridge { is_in_sight, is_same_approach, ridge_at }
 import ./samples { Density, Samples }
 import ./scan { Row, Trough }
-import ./valley { ridge_at }
+import ./valley
 
 // A distance in AU.
 pub type Limit = F64 where it >= 0.0
@@ -287,43 +287,5 @@ spec fn has_no_extra_entry(curves: Curves, found: [Pair], limit: Limit) -> Bool 
 spec fn is_accounted_for(curves: Curves, minimum: Pair, kept: [Pair], limit: Limit) -> Bool {
   minimum.distance() > limit or any entry in kept {
     identical(entry, minimum) or is_same_approach(curves, minimum, entry)
-  }
-}
-
-// Whether one can get from one minimum to another, or to lower ground, without climbing a ridge.
-// A valley that runs along one curve is only seen well with that one first.
-pub fn is_same_approach(curves: Curves, from: Pair, to: Pair) -> Bool {
-  is_along_the_floor(curves, from, to)
-    or is_along_the_floor(curves.swapped(), from.swapped(), to.swapped())
-}
-
-// A floor that falls well below `from` needn't be followed, since `from` is then part of whatever
-// approach it leads to. One that stays level may pass `to` by, in another valley.
-fn is_along_the_floor(curves: Curves, from: Pair, to: Pair) -> Bool {
-  ridge = ridge_at(curves, from)
-  [1.0, -1.0].any(direction => {
-    end = valley.walk(curves, from, to, direction, ridge)
-    rise = end.distance() - from.distance()
-    rise < -ridge or (rise <= ridge and is_in_sight(curves, end, to, from.distance() + ridge))
-  })
-}
-
-// Whether one can set out straight from one pair for the other without rising above `rim`. This is
-// rough: it can miss a ridge's top, or climb the side of a valley that bends.
-fn is_in_sight(curves: Curves, from: Pair, to: Pair, rim: F64) -> Bool {
-  first = wrapped(to.first - from.first)
-  second = wrapped(to.second - from.second)
-
-  // Half an orbit apart, the short ways round the two curves may be in opposite directions.
-  is_level(curves, from, first, second, rim)
-    or is_level(curves, from, first, second - (2.0 * pi).copysign(second), rim)
-}
-
-// Whether the distance stays down while the two anomalies change by these amounts. A minimum's rim
-// may be very near it, so this looks at a half of the way, a quarter, an eighth and so on.
-fn is_level(curves: Curves, from: Pair, first: F64, second: F64, rim: F64) -> Bool {
-  every halvings in 1..=24 {
-    part = 1.0.ldexp(-halvings)
-    curves.pair(from.first + part * first, from.second + part * second).distance() <= rim
   }
 }

@@ -1,3 +1,4 @@
+import math { pi }
 import random
 import ./fixtures { earth, halley, sampled, unit_circle }
 import ./random_orbits { any_orbit }

@@ -2,14 +2,14 @@
 // refines each promising dip, but it answers only for ordinary orbits, and says how far its numbers
 // may be from the careful ones. It returns none for a tie, a level valley or anything else that
 // rounding could decide, and unless audit.stet confirms that no pair of samples is nearer.
-import ./approaches { Limit, is_same_approach, rank }
+import ./approaches { Limit, rank }
 import ./audit { Least }
 import ./floors { Dip }
 import ./orbit { wrapped }
 import ./outline { Outline }
 import ./refine { Curves, Pair, rounding_noise, square }
+import ./ridge { is_same_approach, least_ridge }
 import ./sieve { Columns, Frame, Rows }
-import ./valley { least_ridge }
 
 // The careful search stops where the squared distance is within this many times its rounding noise
 // of the least. The most that has been seen is 2.

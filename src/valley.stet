@@ -4,19 +4,10 @@
 import math { pi }
 import ./orbit { wrapped }
 import ./refine { Curves, Pair, rounding_noise }
-
-// Two minima are one approach unless the distance rises between them by more than this part of
-// the outer point's distance from the Sun.
-pub const least_ridge = 1e-9
+import ./ridge { ridge_for }
 
 // How far a walk goes at once, in strides.
 const walking_step = 1.0 / 64.0
-
-// How far the distance has to rise from this pair's to make a ridge, in AU.
-pub fn ridge_at(curves: Curves, pair: Pair) -> F64 {
-  least_ridge
-    * max(curves.first.position(pair.first).length(), curves.second.position(pair.second).length())
-}
 
 // A place on the floor. The derivatives are of its squared distance, by the first anomaly.
 data Spot {
@@ -25,7 +16,7 @@ data Spot {
   curvature: F64,
   speed: F64,  // the lengths of the first point's tangent and bend
   bend: F64,
-  ridge: F64,  // in AU
+  ridge: F64,  // the rise that makes one here, in AU
   noise: F64,  // well over what rounding can do to the squared distance
 }
 
@@ -55,7 +46,7 @@ fn Spot.new(curves: Curves, first: F64, second: F64) -> Spot {
     curvature: 2.0 * (parting - apart.dot(one.bend)),
     speed: one.tangent.length(),
     bend: one.bend.length(),
-    ridge: least_ridge * max(one.position.length(), other.position.length()),
+    ridge: ridge_for(one.position, other.position),
     noise: 32.0 * rounding_noise(pair, one.position.length()),
   }
 }
