@@ -12,6 +12,16 @@ import ./valley
 // A distance in AU.
 pub type Limit = F64 where it >= 0.0
 
+// Two minima can hide in one wide dip, as when an orbit just cuts across another. Starting this
+// many rows to each side of it, as well as in it, finds both.
+pub const rows_aside = 2
+
+// How many ridges the distance may rise by within one level stretch. For wide dips that's the ridge
+// rule itself. The pass for gentle dips allows less, since `is_in_sight` can miss a ridge's top,
+// and no later pass would find the dip behind it.
+const wide_stretch_rise = 1.0
+const gentle_stretch_rise = 0.25
+
 // Returns the closest approach, however far it is, and then the others that are inside the limit,
 // nearest first. Each pair has its anomalies in the order of the arguments.
 pub fn between(first: Samples, second: Samples, limit: Limit) -> List<Pair> {
@@ -99,40 +109,103 @@ fn Grid.pair(self, row: Size, trough: Trough) -> Pair {
   }
 }
 
+// Finds the minima, in one pass for each kind of dip, and keeps those that are separate approaches.
+// The order of the passes decides which of two minima that tie is listed first.
 fn Grid.approaches(self, limit: Limit) -> List<Pair> {
   claim result.size > 0
   claim every row in @scanned { result[0].distance_squared <= row.lowest.distance_squared }
   claim has_no_extra_entry(@curves(), result, limit)
 
-  curves = @curves()
-  step = @rows.spacing / 8.0
-  closest = curves.refine(@best_sampled(), step)
-  var minima: List<Pair> = [closest]
+  closest = @refine(@best_sampled())
   reach = max(limit, closest.distance())
   leads = @leads(reach)
   floors = @low_floors(leads)
-  for dip in one_per_stretch(curves, floors, 1.0) {
-    // Two minima can hide in one dip, as when an orbit just cuts across another. Starting on each
-    // side of it too finds both.
-    for offset in [0.0, -2.0, 2.0] {
+
+  // The samples show most dips, and all of those are kept.
+  var minima: List<Pair> = [closest]
+  minima.append(@wide_dips(floors))
+
+  // The passes for the dips that they hide mostly find the same ones again.
+  hidden = @narrow_dips(leads) + @crosswise_dips(reach) + @gentle_dips(floors, minima)
+  for dip in hidden {
+    if is_new(@curves(), dip, minima) { minima.push(dip) }
+  }
+
+  separate(@curves(), minima, limit)
+}
+
+// A second try at an approach mustn't change which of two that tie is listed first, so it counts
+// only if it's nearer by more than rounding.
+fn is_new(curves: Curves, dip: Pair, minima: [Pair]) -> Bool {
+  highest = curves.highest_square(dip)
+  not minima.any(
+    known => known.distance_squared <= highest and is_same_approach(curves, dip, known)
+  )
+}
+
+// Steps of a small part of a row can't jump a ridge that the samples show.
+fn Grid.refine(self, start: Pair) -> Pair {
+  claim result.distance_squared <= start.distance_squared
+
+  @curves().refine(start, @rows.spacing / 8.0)
+}
+
+// Returns the bottoms of the dips that are wide enough to show from one row to the next.
+fn Grid.wide_dips(self, floors: [Pair]) -> List<Pair> {
+  curves = @curves()
+  var found = List<Pair>()
+  for dip in one_per_stretch(curves, floors, wide_stretch_rise) {
+    for offset in [0.0, -F64(rows_aside), F64(rows_aside)] {
       first = dip.first + offset * @rows.spacing * curves.first.stride(dip.first)
-      minima.push(curves.refine(curves.floor_at(first, dip.second), step))
+      found.push(@refine(curves.floor_at(first, dip.second)))
     }
   }
 
-  // Most of these were found above. A second try at one mustn't change which of two that tie is
-  // listed first, so it counts only if it's nearer by more than rounding.
-  gentle = gentle_dips(curves, floors, minima).map(dip => curves.refine(dip, step))
-  for bottom in @bottoms(leads) + @crosswise_bottoms(reach) + gentle {
-    highest = curves.highest_square(bottom)
-    if not minima.any(
-      known => known.distance_squared <= highest and is_same_approach(curves, bottom, known)
-    ) {
-      minima.push(bottom)
-    }
+  found
+}
+
+// Returns the bottoms of the dips that are too narrow for the rows to show, within a row of a lead.
+fn Grid.narrow_dips(self, leads: [Lead]) -> List<Pair> {
+  leads.flat_map(lead => valley.bottoms(@curves(), lead.sampled, @span(lead.sampled)))
+}
+
+// Near a center of the columns' curvature, a valley can run along a row, and so lie wholly between
+// two. It then crosses the columns, so this looks for its dips with those as the rows.
+fn Grid.crosswise_dips(self, reach: F64) -> List<Pair> {
+  is_needed = any row in 0..@scanned.size {
+    @is_promising(row, @scanned[row].lowest, reach) and @is_near_a_center(row, reach)
   }
 
-  separate(curves, minima, limit)
+  if not is_needed { return [] }
+  crosswise = Grid { rows: @columns, columns: @rows, scanned: scan.scan(@columns, @rows) }
+  crosswise.narrow_dips(crosswise.leads(reach)).map(dip => dip.swapped())
+}
+
+// A stretch can be too level for a ridge, or for refining to go down it, and still have dips, as
+// near twins' do. So this goes through the floors again, lowest first, so that none is left out for
+// a higher one. It passes over those that are level with all the known minima.
+fn Grid.gentle_dips(self, floors: [Pair], minima: [Pair]) -> List<Pair> {
+  curves = @curves()
+  uneven = floors.filter(
+    floor => minima.any(
+      known => curves.is_clearly_below(floor, known) or curves.is_clearly_below(known, floor)
+    )
+  )
+
+  lowest_first = uneven.sorted_by(floor => curves.highest_square(floor))
+  one_per_stretch(curves, lowest_first, gentle_stretch_rise).map(dip => @refine(dip))
+}
+
+// Every row of a level stretch is a dip, and refining them all would take very long. So this leaves
+// out each floor from which an earlier one is in sight, over a rise of up to this many ridges.
+fn one_per_stretch(curves: Curves, floors: [Pair], ridges: F64) -> List<Pair> {
+  var dips = List<Pair>()
+  for floor in floors {
+    rim = floor.distance() + ridges * ridge_at(curves, floor)
+    if not dips.any(dip => is_in_sight(curves, floor, dip, rim)) { dips.push(floor) }
+  }
+
+  dips
 }
 
 fn Grid.best_sampled(self) -> Pair {
@@ -164,48 +237,6 @@ fn Grid.low_floors(self, leads: [Lead]) -> List<Pair> {
   }
 
   floors
-}
-
-// Every row of a level stretch is a dip, and refining them all would take very long. So this leaves
-// out each floor from which an earlier one is in sight, over a rise of up to this many ridges.
-fn one_per_stretch(curves: Curves, floors: [Pair], ridges: F64) -> List<Pair> {
-  var dips = List<Pair>()
-  for floor in floors {
-    rim = floor.distance() + ridges * ridge_at(curves, floor)
-    if not dips.any(dip => is_in_sight(curves, floor, dip, rim)) { dips.push(floor) }
-  }
-
-  dips
-}
-
-// A stretch can be too level for a ridge, or for refining to go down it, and still have dips. So
-// this goes through its floors again, lowest first, so that none is left out for a higher one. It
-// allows less of a rise, since `is_in_sight` can miss a ridge's top.
-fn gentle_dips(curves: Curves, floors: [Pair], minima: [Pair]) -> List<Pair> {
-  uneven = floors.filter(
-    floor => minima.any(
-      known => curves.is_clearly_below(floor, known) or curves.is_clearly_below(known, floor)
-    )
-  )
-
-  one_per_stretch(curves, uneven.sorted_by(floor => curves.highest_square(floor)), 0.25)
-}
-
-// Returns the minima that are within a row of a lead, even if the rows show no dip.
-fn Grid.bottoms(self, leads: [Lead]) -> List<Pair> {
-  leads.flat_map(lead => valley.bottoms(@curves(), lead.sampled, @span(lead.sampled)))
-}
-
-// Near a center of the columns' curvature, a valley can run along a row, and so lie wholly between
-// two. It then crosses the columns, so this searches with those as the rows.
-fn Grid.crosswise_bottoms(self, reach: F64) -> List<Pair> {
-  is_needed = any row in 0..@scanned.size {
-    @is_promising(row, @scanned[row].lowest, reach) and @is_near_a_center(row, reach)
-  }
-
-  if not is_needed { return [] }
-  crosswise = Grid { rows: @columns, columns: @rows, scanned: scan.scan(@columns, @rows) }
-  crosswise.bottoms(crosswise.leads(reach)).map(bottom => bottom.swapped())
 }
 
 // An ellipse's centers of curvature are at least b² / a from it, and within (a e)² / b of its own

@@ -6,6 +6,7 @@
 // else is left to the careful search.
 import masks
 import cpu/simd512
+import ./approaches
 import ./outline { Outline }
 import ./sieve { Frame, block_size }
 import ./buffers
@@ -13,8 +14,8 @@ import ./buffers
 // How many rows are worked on side by side.
 const lanes = block_size
 
-// The careful search starts up to two rows from a dip, so a bowl has to reach beyond that.
-const bowl_radius = 3
+// A bowl has to reach beyond the rows that the careful search starts from.
+const bowl_radius = approaches.rows_aside + 1
 
 // A point near the center can have two nearest points on the curve, or one that takes long to find.
 // That's no risk at this many times the square of the eccentricity.
