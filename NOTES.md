@@ -22,7 +22,7 @@ None.
    night is in exactly one of its rows, and no other moment is in any.
 10. `--site` changes nothing in the first two tables, and each passage falls on its shower's date.
 11. `--zone` changes no distance, radiant or speed, and adds or drops no approach, and no shower but
-    a second passage. Every date, Day and time in the report is on its clock.
+    a leap year's repeat passage. Every date, Day and time in the report is on its clock.
 12. Each time that Earth passes a shower in my year is listed in that year's showers, once.
 
 ## Other rules

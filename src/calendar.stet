@@ -28,16 +28,16 @@ pub fn passing_minute(earth: Orbit, anomaly: F64, year: Year, zone: Zone) -> Min
   start_of(new_years_day(year), utc) + first_passage(days_into_year(earth, anomaly, year), zone)
 }
 
-// Returns the minute in which Earth is there again, an orbit later, if that's still in the zone's
-// year. Only a leap year is long enough.
-pub fn second_passing_minute(earth: Orbit, anomaly: F64, year: Year, zone: Zone) -> Minute? {
+// Returns the minute of the repeat passage, when Earth is there again an orbit later, if that's
+// still in the zone's year. Only a leap year is long enough.
+pub fn repeat_passing_minute(earth: Orbit, anomaly: F64, year: Year, zone: Zone) -> Minute? {
   claim if result is some(minute) {
     0 <= minute - start_of(new_years_day(year), zone) < (latest_day + 1) * 24 * 60
   }
 
   days = days_into_year(earth, anomaly, year)
   year_length = Date { year, month: 12, day: 31 }.day_of_year()
-  start_of(new_years_day(year), utc) + try second_passage(days, zone, year_length)
+  start_of(new_years_day(year), utc) + try repeat_passage(days, zone, year_length)
 }
 
 // Returns the days from UTC's New Year until Earth is first at this anomaly.
@@ -65,20 +65,26 @@ fn first_passage(days: F64, zone: Zone) -> Int {
   if same >= zones_new_year { same } else { whole_minutes(days + sidereal_year) }
 }
 
-// The same for the zone's next passage, if it has one in a year of this many days.
-fn second_passage(days: F64, zone: Zone, year_length: Int) -> Int? {
+// Returns the minutes from UTC's New Year to the zone's repeat passage, if it has one in a year of
+// this many days.
+fn repeat_passage(days: F64, zone: Zone, year_length: Int) -> Int? {
   require 0.0 <= days <= sidereal_year, year_length <= 366
 
   // It's in the year, and a whole orbit after the first, so no passage is given twice.
-  claim if result is some(second) {
-    is_in_year(second, zone, year_length)
-      and 525_968 <= second - first_passage(days, zone) <= 525_971
+  // An orbit takes 525,969.16 minutes, and each passage is rounded down to a whole one.
+  claim if result is some(minute) {
+    is_in_year(minute, zone, year_length)
+      and 525_968 <= minute - first_passage(days, zone) <= 525_971
   }
 
   // No passage in the year is lost. No zone's year reaches farther than an orbit either way.
-  claim is_accounted_for(days - sidereal_year, days, zone, year_length, result)
-    and is_accounted_for(days, days, zone, year_length, result)
-    and is_accounted_for(days + sidereal_year, days, zone, year_length, result)
+  claim every passage in [days - sidereal_year, days, days + sidereal_year] {
+    if whole_minutes(passage) returns minute {
+      not is_in_year(minute, zone, year_length)
+        or minute == first_passage(days, zone)
+        or result == minute
+    }
+  }
 
   first = first_passage(days, zone)
   same = whole_minutes(days)
@@ -86,20 +92,7 @@ fn second_passage(days: F64, zone: Zone, year_length: Int) -> Int? {
   if first < next < year_length * minutes_per_day - zone.minutes_ahead { next } else { none }
 }
 
-spec fn is_accounted_for(
-  passage: F64,
-  days: F64,
-  zone: Zone,
-  year_length: Int,
-  second: Int?,
-) -> Bool {
-  if whole_minutes(passage) returns minute {
-    not is_in_year(minute, zone, year_length)
-      or minute == first_passage(days, zone)
-      or second == minute
-  }
-}
-
+// The minute is counted from UTC's New Year.
 spec fn is_in_year(minute: Int, zone: Zone, year_length: Int) -> Bool {
   0 <= minute + zone.minutes_ahead < year_length * 24 * 60
 }

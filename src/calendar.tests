@@ -93,7 +93,7 @@ test "the first and last instants of UTC's orbit are in the right minutes on eit
 }
 
 // A leap year has 527,040 minutes, which is 1,070.84 more than an orbit takes.
-test "a second passage is an orbit after the first, and before the zone's next New Year" {
+test "a repeat passage is an orbit after the first, and before the zone's next New Year" {
   (minutes_ahead, minutes, expected) = each(
     (0, 0.01, some(525_969)),
     (0, 0.83, some(525_969)),
@@ -111,16 +111,16 @@ test "a second passage is an orbit after the first, and before the zone's next N
     (-720, 1790.85, none),
   )
 
-  second = second_passing_minute(circle, anomaly_after(minutes), 2000, Zone { minutes_ahead })
-  expect second.map(minute => minute - start_of(new_years_day(2000), utc)) == expected
+  repeat = repeat_passing_minute(circle, anomaly_after(minutes), 2000, Zone { minutes_ahead })
+  expect repeat.map(minute => minute - start_of(new_years_day(2000), utc)) == expected
 }
 
-test "only a leap year has second passages, and they're on its last day" (zone: Zone) {
+test "only a leap year has repeat passages, and they're on its last day" (zone: Zone) {
   (year, is_leap) =
     each((1, false), (1900, false), (2000, true), (2027, false), (2028, true), (9998, false))
-  seconds = List
+  repeats = List
     .filled_by(4000, i => F64(i) * pi / 2000.0)
-    .filter_map(anomaly => second_passing_minute(earth, anomaly, year, zone))
-  expect seconds.is_empty() != is_leap
-  expect every minute in seconds { date_of(minute, zone) == Date { year, month: 12, day: 31 } }
+    .filter_map(anomaly => repeat_passing_minute(earth, anomaly, year, zone))
+  expect repeats.is_empty() != is_leap
+  expect every minute in repeats { date_of(minute, zone) == Date { year, month: 12, day: 31 } }
 }

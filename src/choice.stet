@@ -4,7 +4,7 @@
 // The report says different things of a planet and a comet, so the quick search has to be sure with
 // either orbit as the planet. That way, swapping them can't change which search answers.
 import ./approaches { Limit, beats_every_sample, lists_each_once }
-import ./calendar { Year, date_of, passing_minute, second_passing_minute }
+import ./calendar { Year, date_of, passing_minute, repeat_passing_minute }
 import ./decimals { distance_places, from_sun_places }
 import ./meteors { Meteors }
 import ./outline { Outline }
@@ -156,10 +156,10 @@ fn is_settled(visitor: Outline, planet: Outline, estimate: Estimate, question: Q
   if pair.distance() - distance_error > question.limit { return true }
   if question.needs_minutes and earliest != latest { return false }
 
-  // A second passage is always on December 31, but its minutes begin at other places than the
+  // A repeat passage is always on December 31, but its minutes begin at other places than the
   // first's.
-  earliest_again = second_passing_minute(planet.orbit, behind, year, question.zone)
-  latest_again = second_passing_minute(planet.orbit, ahead, year, question.zone)
+  earliest_again = repeat_passing_minute(planet.orbit, behind, year, question.zone)
+  latest_again = repeat_passing_minute(planet.orbit, ahead, year, question.zone)
   if (earliest_again is none) != (latest_again is none) { return false }
   if question.needs_minutes and earliest_again != latest_again { return false }
 

@@ -49,7 +49,7 @@ test "a doubt about the date is judged at the zone's midnight" {
 }
 
 // In UTC, Earth passes at 07:32 on 2028-01-01, and at 13:41 on 2028-12-31.
-test "a doubt about a shower's second passage matters, though the first is sure" {
+test "a doubt about a shower's repeat passage matters, though the first is sure" {
   visitor = Orbit {
     perihelion: 0.975,
     eccentricity: 0.7,
@@ -69,7 +69,7 @@ test "a doubt about a shower's second passage matters, though the first is sure"
     second = pair.second + 2e-7 * F64(step)
     ends = [second - 2e-7, second + 2e-7]
     firsts = ends.map(anomaly => passing_minute(earth, anomaly, 2028, zone))
-    seconds = ends.map(anomaly => second_passing_minute(earth, anomaly, 2028, zone))
+    repeats = ends.map(anomaly => repeat_passing_minute(earth, anomaly, 2028, zone))
     if firsts[0] != firsts[1] { continue }
 
     estimate = Estimate {
@@ -81,9 +81,9 @@ test "a doubt about a shower's second passage matters, though the first is sure"
 
     question = Question { limit: 0.1, year: 2028, zone, needs_minutes }
     is_sure = if needs_minutes {
-      seconds[0] == seconds[1]
+      repeats[0] == repeats[1]
     } else {
-      (seconds[0] is none) == (seconds[1] is none)
+      (repeats[0] is none) == (repeats[1] is none)
     }
 
     expect is_settled(one, other, estimate, question) == is_sure

@@ -32,7 +32,7 @@ fn survey(bodies: [Body], settings: Settings) -> List<Approach> {
         passage = Passage {
           minute: calendar.passing_minute(planet.orbit, pair.second, settings.year, settings.zone),
           meteors: if pair.distance() <= settings.limit + 1e-12 { meteors } else { none },
-          second_minute: calendar.second_passing_minute(
+          repeat_minute: calendar.repeat_passing_minute(
             planet.orbit, pair.second, settings.year, settings.zone,
           ),
         }
@@ -96,7 +96,7 @@ fn shower_tables(found: [Approach], limit: F64, zone: Zone, observer: Observer?)
     if approach.passage is some(passage) and passage.meteors is some(meteors) {
       date = date_on_clock(passage.minute, zone)
       showers.push(Shower { date, minute: passage.minute, approach, meteors })
-      if passage.second_minute is some(minute) {
+      if passage.repeat_minute is some(minute) {
         showers.push(Shower { date: date_on_clock(minute, zone), minute, approach, meteors })
       }
     }

@@ -140,7 +140,7 @@ pub fn Layout.piece(self, survey: Survey, approaches: [Approach]) -> Piece {
   var showers = List<Shower>()
   for approach in approaches {
     if approach.passage is some(passage) and passage.meteors is some(meteors) {
-      for visit in [some(passage.minute), passage.second_minute] {
+      for visit in [some(passage.minute), passage.repeat_minute] {
         minute = visit else continue
         date = calendar.date_of(minute, zone)
         showers.push(Shower {

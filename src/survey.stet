@@ -46,7 +46,7 @@ pub data Approach {
 
 // Earth's visit to an approach. It has meteors only if the approach is inside the limit, and only
 // then is there a minute for any second visit in the year.
-pub data Passage { minute: Minute, meteors: Meteors?, second_minute: Minute? = none }
+pub data Passage { minute: Minute, meteors: Meteors?, repeat_minute: Minute? = none }
 
 pub fn Passage.date(self, zone: Zone) -> Date { calendar.date_of(@minute, zone) }
 
@@ -168,6 +168,6 @@ fn Meeting.pass(self, pair: Pair) -> Passage {
   Passage {
     minute,
     meteors: Meteors(@curves.first.velocity(pair.first), @curves.second.velocity(pair.second)),
-    second_minute: calendar.second_passing_minute(earth, pair.second, year, zone),
+    repeat_minute: calendar.repeat_passing_minute(earth, pair.second, year, zone),
   }
 }

@@ -245,8 +245,8 @@ test "the date and minute of every place round an orbit are the model's" (year: 
     minute = calendar.passing_minute(unit_circle, anomaly, year, zone)
     expect_earths_day(unit_circle, anomaly, year, zone, calendar.date_of(minute, zone))
     expect_earths_minute(unit_circle, anomaly, year, minute)
-    if calendar.second_passing_minute(unit_circle, anomaly, year, zone) is some(second) {
-      expect_earths_minute(unit_circle, anomaly, year, second)
+    if calendar.repeat_passing_minute(unit_circle, anomaly, year, zone) is some(repeat) {
+      expect_earths_minute(unit_circle, anomaly, year, repeat)
     }
   }
 }

@@ -211,22 +211,22 @@ test "the year that has to suit a site is the one on the zone's clock" with scen
   })
 }
 
-fn is_second_passage(row: Str, printed: Str) -> Bool {
+fn is_repeat_passage(row: Str, printed: Str) -> Bool {
   (_, some(cells)) = row.cut_text("-12-31  366") else return false
   not row.starts_with("Comet") and printed.contains("-01-01    1{cells}")
 }
 
-// Returns the rows of the first two tables but second passages, sorted, without their dates and
+// Returns the rows of the first two tables but repeat passages, sorted, without their dates and
 // Days.
 fn undated_rows(printed: Str) -> List<Text> {
   rows =
-    printed.lines().filter(line => line.contains("Comet") and not is_second_passage(line, printed))
+    printed.lines().filter(line => line.contains("Comet") and not is_repeat_passage(line, printed))
   rows
     .map(row => row.words().filter(word => word.replace("-", "").to_int() is none).join(" "))
     .sorted()
 }
 
-test "a zone changes no distance, radiant or speed, and adds or drops only second passages" (
+test "a zone changes no distance, radiant or speed, and adds or drops only repeat passages" (
   seed: u32,
   zone: Zone,
   year: Year,

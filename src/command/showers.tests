@@ -163,7 +163,7 @@ test "a shower is listed twice in a leap year on a clock that's behind UTC" with
   })
 }
 
-test "a second passage has to be a shower's and in the zone's year, and takes its usual place"
+test "a repeat passage has to be a shower's and in the zone's year, and takes its usual place"
     with scenarios {
   input = earth
     + "comet Early q=0.97 e=0.8 i=70 node=279.1 peri=176\n"
