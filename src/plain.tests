@@ -9,8 +9,11 @@ import ./meteors { Meteors, Radiant }
 import ./night { Observer }
 import ./plain_watch { Place, title_end }
 import ./samples { Samples }
-import ./survey { Passage, Settings }
+import ./survey { Settings }
 import ./zone { Zone }
+
+// It has meteors only inside the limit.
+type Passage { minute: Int, meteors: Meteors?, repeat_minute: Int? }
 
 type Approach {
   body: Text,

@@ -139,9 +139,9 @@ pub fn Layout.piece(self, survey: Survey, approaches: [Approach]) -> Piece {
   new_years_day = calendar.new_years_day(survey.settings.year)
   var showers = List<Shower>()
   for approach in approaches {
-    if approach.passage is some(passage) and passage.meteors is some(meteors) {
-      for visit in [some(passage.minute), passage.repeat_minute] {
-        minute = visit else continue
+    if approach.passage?.shower is some(shower) {
+      meteors = shower.meteors
+      for minute in shower.minutes {
         date = calendar.date_of(minute, zone)
         showers.push(Shower {
           body: approach.body,

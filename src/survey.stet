@@ -44,9 +44,11 @@ pub data Approach {
   passage: Passage?,  // only if the planet is Earth
 }
 
-// Earth's visit to an approach. It has meteors only if the approach is inside the limit, and only
-// then is there a minute for any second visit in the year.
-pub data Passage { minute: Minute, meteors: Meteors?, repeat_minute: Minute? = none }
+// Earth's first visit to an approach in the year. It has a shower just if that's inside the limit.
+pub data Passage { minute: Minute, shower: Shower? }
+
+// It has a minute for each time that it's listed: the first passage, and any repeat in a leap year.
+pub data Shower { meteors: Meteors, minutes: List<Minute> }
 
 pub fn Passage.date(self, zone: Zone) -> Date { calendar.date_of(@minute, zone) }
 
@@ -148,7 +150,7 @@ fn Meeting.describe(self, pair: Pair) -> Approach {
   claim identical(result.distance, pair.distance())
   claim (result.passage is not none) == @planet.body.is_earth()
   claim if result.passage is some(passage) {
-    (passage.meteors is not none) == (result.distance <= @settings.limit + 1e-12)
+    (passage.shower is not none) == (result.distance <= @settings.limit + 1e-12)
   }
 
   Approach {
@@ -164,10 +166,13 @@ fn Meeting.describe(self, pair: Pair) -> Approach {
 fn Meeting.pass(self, pair: Pair) -> Passage {
   (earth, year, zone) = (@planet.body.orbit, @settings.year, @settings.zone)
   minute = calendar.passing_minute(earth, pair.second, year, zone)
-  if pair.distance() > @settings.reach() { return Passage { minute, meteors: none } }
-  Passage {
-    minute,
-    meteors: Meteors(@curves.first.velocity(pair.first), @curves.second.velocity(pair.second)),
-    repeat_minute: calendar.repeat_passing_minute(earth, pair.second, year, zone),
+  if pair.distance() > @settings.reach() { return Passage { minute, shower: none } }
+
+  var minutes: List<Minute> = [minute]
+  if calendar.repeat_passing_minute(earth, pair.second, year, zone) is some(repeat) {
+    minutes.push(repeat)
   }
+
+  meteors = Meteors(@curves.first.velocity(pair.first), @curves.second.velocity(pair.second))
+  Passage { minute, shower: Shower { meteors, minutes } }
 }

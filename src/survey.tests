@@ -18,14 +18,14 @@ fn surveyed(
 }
 
 // A shower as observers list it: its peak's day of the year, its radiant and its speed.
-table Shower | day: Int | right_ascension: F64 | declination: F64 | speed: F64 {
-  lyrids     | 112      | 272.0                | 33.4             | 46.7
-  perseids   | 225      | 48.2                 | 58.1             | 59.1
-  leonids    | 322      | 153.8                | 21.8             | 70.2
-  geminids   | 348      | 113.5                | 32.3             | 33.8
+table KnownShower | day: Int | right_ascension: F64 | declination: F64 | speed: F64 {
+  lyrids          | 112      | 272.0                | 33.4             | 46.7
+  perseids        | 225      | 48.2                 | 58.1             | 59.1
+  leonids         | 322      | 153.8                | 21.8             | 70.2
+  geminids        | 348      | 113.5                | 32.3             | 33.8
 }
 
-table parent_of(shower: Shower) -> Orbit {
+table parent_of(shower: KnownShower) -> Orbit {
   :lyrids   => Orbit { perihelion: 0.9207, eccentricity: 0.983465, inclination: 79.7733, node: 31.8674, argument: 213.4496 }
   :perseids => Orbit { perihelion: 0.959516, eccentricity: 0.963226, inclination: 113.4538, node: 139.3812, argument: 152.9822 }
   :leonids  => Orbit { perihelion: 0.976428, eccentricity: 0.905553, inclination: 162.4866, node: 235.271, argument: 172.5003 }
@@ -34,7 +34,7 @@ table parent_of(shower: Shower) -> Orbit {
 
 // The dust has drifted from its parent's orbit, so the two agree only to a few degrees.
 test "well-known parents give their showers" {
-  shower = each(Shower.all)
+  shower = each(KnownShower.all)
 
   // Some tables give Earth a slight tilt, and so a node, as JPL's and NASA's fact sheet do.
   home = each(
@@ -46,7 +46,7 @@ test "well-known parents give their showers" {
   bodies = [Body { ..planet_earth, orbit: home }, comet("X", parent_of(shower))]
   [approach] = surveyed(bodies, 0.05) else panic("one approach")
   passage = approach.passage else panic("the planet is Earth")
-  meteors = passage.meteors else panic("it's inside the limit")
+  meteors = passage.shower?.meteors else panic("it's inside the limit")
   radiant = meteors.radiant else panic("the dust is moving")
   expect (passage.date(utc).day_of_year() - shower.day).abs() <= 1
   expect radiant.right_ascension.is_near(shower.right_ascension, 3.0)
@@ -56,7 +56,7 @@ test "well-known parents give their showers" {
 
 test "an approach beyond the limit has a date, and no meteors" {
   [approach] = surveyed([planet_earth, comet("X", halley)], 0.05) else panic("one approach")
-  expect approach.passage is some(passage) and passage.meteors is none
+  expect approach.passage is some(passage) and passage.shower is none
 }
 
 test "only the planet named Earth has dates" {
@@ -70,7 +70,7 @@ test "any two orbits that can be entered give finite answers" (home: Orbit, visi
   expect 1 <= found.size <= 4
   for approach in found {
     expect approach.distance.is_finite() and approach.from_sun.is_finite()
-    expect approach.passage?.meteors is some(meteors) and meteors.entry_speed.is_finite()
+    expect approach.passage?.shower is some(shower) and shower.meteors.entry_speed.is_finite()
   }
 }
 
@@ -154,7 +154,7 @@ test "a second approach is listed right at the limit, to the last bit" {
   expect Settings { limit: at, density: 128, year: 2027 }.reach() == second
 
   found = surveyed([planet_earth, comet("X", halley)], at)
-  expect found.map(approach => approach.passage?.meteors is not none) == [true, true]
+  expect found.map(approach => approach.passage?.shower is not none) == [true, true]
   expect surveyed([planet_earth, comet("X", halley)], at.nextafter(0.0)).size == 1
 }
 
@@ -218,8 +218,8 @@ fn expect_the_models_report(
     passage = approach.passage else panic("the planet is Earth")
     expect_earths_day(home, minimum.second, year, zone, passage.date(zone))
     expect_earths_minute(home, minimum.second, year, passage.minute)
-    expect (passage.meteors is not none) == (minimum.distance <= limit)
-    if passage.meteors is some(meteors) {
+    expect (passage.shower is not none) == (minimum.distance <= limit)
+    if passage.shower?.meteors is some(meteors) {
       expect_shower(meteors, model.shower(visitor, home, minimum))
     }
   }
