@@ -4,9 +4,10 @@
 // The report says different things of a planet and a comet, so the quick search has to be sure with
 // either orbit as the planet. That way, swapping them can't change which search answers.
 import ./approaches { Limit, beats_every_sample, lists_each_once }
-import ./calendar { Year, date_of, passing_minute, repeat_passing_minute }
+import ./calendar { Minute, Year, date_of, passing_minute, repeat_passing_minute }
 import ./decimals { distance_places, from_sun_places }
 import ./meteors { Meteors }
+import ./orbit { Ellipse, Orbit }
 import ./outline { Outline }
 import ./quick { Estimate, Sketch }
 import ./refine { Pair }
@@ -134,38 +135,81 @@ fn is_settled_either_way(
 
 // Whether every pair within the estimate's errors would be reported in the very same words.
 fn is_settled(visitor: Outline, planet: Outline, estimate: Estimate, question: Question) -> Bool {
-  Estimate { pair, first_error, second_error, distance_error } = estimate
+  if not are_leg_and_lengths_settled(visitor.ellipse, estimate) { return false }
+
+  // An approach to Earth has a date too. The two ends of a long arc could share one by chance.
+  year = question.year else return true
+  if estimate.second_error > 1.0 { return false }
+  arc = Arc(planet.orbit, estimate, year, question.zone)
+  if not arc.has_one_date() { return false }
+
+  // A shower has its passages and its meteors as well.
+  distance = estimate.pair.distance()
+  if distance - estimate.distance_error > question.limit { return true }
+  distance + estimate.distance_error < question.limit
+    and arc.has_same_passages(question.needs_minutes)
+    and are_meteors_settled(visitor.ellipse, planet.ellipse, estimate)
+}
+
+// The lengths are the distance, and how far the visitor is from the Sun.
+fn are_leg_and_lengths_settled(visitor: Ellipse, estimate: Estimate) -> Bool {
+  Estimate { pair, first_error, distance_error, .. } = estimate
   half_sin = (pair.first / 2.0).sin().abs()
   sin = 2.0 * half_sin * (pair.first / 2.0).cos().abs()
-  focus = visitor.ellipse.semi_major * visitor.ellipse.eccentricity
-  from_sun = visitor.ellipse.perihelion + 2.0 * focus * half_sin * half_sin
+  focus = visitor.semi_major * visitor.eccentricity
+  from_sun = visitor.perihelion + 2.0 * focus * half_sin * half_sin
   from_sun_error = focus * (sin + first_error) * first_error + distance_error
-  if sin <= first_error
-      or not decimals.is_settled(pair.distance(), distance_error, distance_places)
-      or not decimals.is_settled(from_sun, from_sun_error, from_sun_places) {
-    return false
-  }
 
-  year = question.year else return true
-  if second_error > 1.0 { return false }
-  (behind, ahead) = (pair.second - second_error, pair.second + second_error)
-  earliest = passing_minute(planet.orbit, behind, year, question.zone)
-  latest = passing_minute(planet.orbit, ahead, year, question.zone)
-  if date_of(earliest, question.zone) != date_of(latest, question.zone) { return false }
+  // The leg changes where the anomaly's sine is 0.
+  sin > first_error
+    and decimals.is_settled(pair.distance(), distance_error, distance_places)
+    and decimals.is_settled(from_sun, from_sun_error, from_sun_places)
+}
 
-  if pair.distance() - distance_error > question.limit { return true }
-  if question.needs_minutes and earliest != latest { return false }
-
-  // A repeat passage is always on December 31, but its minutes begin at other places than the
-  // first's.
-  earliest_again = repeat_passing_minute(planet.orbit, behind, year, question.zone)
-  latest_again = repeat_passing_minute(planet.orbit, ahead, year, question.zone)
-  if (earliest_again is none) != (latest_again is none) { return false }
-  if question.needs_minutes and earliest_again != latest_again { return false }
-
-  (dust, earth) = (visitor.ellipse.velocity(pair.first), planet.ellipse.velocity(pair.second))
-  pair.distance() + distance_error < question.limit and Meteors(dust, earth).is_settled([
-    Meteors(visitor.ellipse.velocity(pair.first + first_error), earth),
-    Meteors(dust, planet.ellipse.velocity(ahead)),
+fn are_meteors_settled(visitor: Ellipse, planet: Ellipse, estimate: Estimate) -> Bool {
+  Estimate { pair, first_error, second_error, .. } = estimate
+  (dust, earth) = (visitor.velocity(pair.first), planet.velocity(pair.second))
+  Meteors(dust, earth).is_settled([
+    Meteors(visitor.velocity(pair.first + first_error), earth),
+    Meteors(dust, planet.velocity(pair.second + second_error)),
   ])
+}
+
+// The stretch of Earth's orbit that an estimate's point may be on.
+type Arc {
+  earth: Orbit,
+  year: Year,
+  zone: Zone,
+  behind: F64,  // the anomalies of its two ends
+  ahead: F64,
+  earliest: Minute,  // Earth's first passage of each end
+  latest: Minute,
+}
+
+fn Arc.new(earth: Orbit, estimate: Estimate, year: Year, zone: Zone) -> Arc {
+  behind = estimate.pair.second - estimate.second_error
+  ahead = estimate.pair.second + estimate.second_error
+  Arc {
+    earth,
+    year,
+    zone,
+    behind,
+    ahead,
+    earliest: passing_minute(earth, behind, year, zone),
+    latest: passing_minute(earth, ahead, year, zone),
+  }
+}
+
+fn Arc.has_one_date(self) -> Bool { date_of(@earliest, @zone) == date_of(@latest, @zone) }
+
+// Whether a shower would be listed as often at either end, and if need be at the same minutes. A
+// repeat passage is always on December 31, but its minutes begin at other places than the first's.
+fn Arc.has_same_passages(self, needs_minutes: Bool) -> Bool {
+  earliest_repeat = repeat_passing_minute(@earth, @behind, @year, @zone)
+  latest_repeat = repeat_passing_minute(@earth, @ahead, @year, @zone)
+  if needs_minutes {
+    @earliest == @latest and earliest_repeat == latest_repeat
+  } else {
+    (earliest_repeat is none) == (latest_repeat is none)
+  }
 }

@@ -1,7 +1,6 @@
 import random
 import ./fixtures { earth, halley, outline_of }
 import ./model
-import ./orbit { Orbit }
 import ./random_orbits {
   Planted, any_crossing, any_ellipse, any_flat_planet, any_narrow_dip, any_neighbor, any_twin,
 }
