@@ -8,8 +8,9 @@ import ./approaches { Limit }
 import ./calendar { Year }
 import ./catalog { Builder, Problem, ends_in_a_number }
 import ./lines
+import ./listings { Listings }
 import ./night { Observer }
-import ./report { Piece, Showers }
+import ./report { Piece }
 import ./samples { Density }
 import ./site { Horizon, Site }
 import ./sky
@@ -87,7 +88,7 @@ fn print(bytes: [u8]) { io.with_stdout(add => add(bytes)) }
 fn print_report(survey: Survey) {
   (layout, first_groups) = report.lay_out(survey)
   print(layout.heading(survey.settings.zone))
-  var showers = Showers()
+  var showers = Listings()
   for approaches in first_groups { print_piece(edit showers, layout.piece(survey, approaches)) }
 
   showers = cores.fold(
@@ -98,12 +99,12 @@ fn print_report(survey: Survey) {
     (edit so_far, take piece) => print_piece(edit so_far, piece),
   )
 
-  io.with_stdout(add => showers.write(survey, add))
+  io.with_stdout(add => report.write_ending(showers, survey, add))
 }
 
-fn print_piece(edit showers: Showers, piece: Piece) {
+fn print_piece(edit showers: Listings, piece: Piece) {
   print(piece.rows)
-  showers.add(piece.showers)
+  showers.add(piece.listings)
 }
 
 fn Options.settings(self) -> Settings {

@@ -1,24 +1,13 @@
 // Lays out the results as tables of text, a piece at a time.
 import parallel
-import time { Date }
-import unicode
-import ./catalog { Catalog, is_printable_ascii }
-import ./decimals { add_digits, add_fixed, digits, distance_places, from_sun_places, meteor_places }
-import ./meteors { Radiant }
+import ./buffers
+import ./catalog { Catalog }
+import ./cells { add_name, date_cells, fits_heading, name_width, title, widened }
+import ./decimals { add_digits, add_fixed, distance_places, from_sun_places, meteor_places }
+import ./listings { Listing, Listings, listings_of }
 import ./survey { Approach, Survey }
 import ./timetable { Timetable, date_and_time }
-import ./calendar { Year }
-import ./buffers
-import ./zone { Zone, utc }
-
-// Any length in AU that's less than this is narrower than its column's heading.
-const fits_heading = 9999.0
-
-// How much of the table of showers is written at once.
-const write_size = 8192
-
-// How many showers are kept together.
-const page_size = 512
+import ./zone { Zone }
 
 // The widths of the columns in the table of approaches. The last two are as wide as their headings.
 pub type Layout {
@@ -60,17 +49,8 @@ fn Layout.widen(edit self, approach: Approach) {
   @leg = max(@leg, leg(approach).size)
 }
 
-fn widened(width: Size, length: F64, places: Int) -> Size {
-  if length < fits_heading { width } else { max(width, length.to_fixed(places).size) }
-}
-
 fn leg(approach: Approach) -> Str {
   if approach.is_inbound { "inbound" } else { "outbound" }
-}
-
-// The first two tables name their clock only if it isn't UTC.
-fn title(words: Str, zone: Zone) -> Text {
-  if zone == utc { "{words}\n" } else { "{words} ({zone.name()})\n" }
 }
 
 pub fn Layout.heading(self, zone: Zone) -> Text {
@@ -100,93 +80,18 @@ fn Layout.rows(self, catalog: Catalog, approaches: [Approach], zone: Zone) -> Li
   out
 }
 
-fn date_cells(date: Date, date_width: Size) -> Text {
-  "{"{date}".pad_end(date_width)}  {"{date.day_of_year()}".pad_start("Day".size)}"
-}
-
-// A table of one cell has the name without any character that could break a line or a terminal.
-fn safe_name(name: Str) -> Text { unicode.format_table([[name]], []).trim_suffix("\n") }
-
-fn name_width(name: Str) -> Size {
-  if is_printable_ascii(name) { name.size } else { unicode.display_width(safe_name(name)) }
-}
-
-fn add_name(edit out: List<u8>, name: Str, width: Size) {
-  if is_printable_ascii(name) {
-    out.extend(name)
-    out.grow_by(width - name.size, ' ')
-  } else {
-    out.extend(unicode.pad_end(safe_name(name), width))
-  }
-}
-
-// These have to be kept to the end, to be sorted, so they have only the digits that are printed.
-pub type Shower {
-  body: Size,
-  distance: F64,
-  speed: i32,
-  entry_speed: i32,
-  radiant: (i16, i16)?,
-  day: u16,     // counted from New Year's Day, on the member's clock
-  minute: u16,  // when Earth passes, counted from that day's start
-}
-
 // A group's rows of the table of approaches, and its showers.
-pub data Piece { rows: List<u8>, showers: List<Shower> }
+pub data Piece { rows: List<u8>, listings: List<Listing> }
 
 pub fn Layout.piece(self, survey: Survey, approaches: [Approach]) -> Piece {
-  zone = survey.settings.zone
-  new_years_day = calendar.new_years_day(survey.settings.year)
-  var showers = List<Shower>()
-  for approach in approaches {
-    if approach.passage?.shower is some(shower) {
-      meteors = shower.meteors
-      for minute in shower.minutes {
-        date = calendar.date_of(minute, zone)
-        showers.push(Shower {
-          body: approach.body,
-          distance: approach.distance,
-          speed: i32(digits(meteors.speed, meteor_places)),
-          entry_speed: i32(digits(meteors.entry_speed, meteor_places)),
-          radiant: meteors.radiant.map(radiant_digits),
-          day: u16(time.days_between(new_years_day, date)),
-          minute: u16(minute - calendar.start_of(date, zone)),
-        })
-      }
-    }
-  }
-
-  Piece { rows: @rows(survey.catalog, approaches, zone), showers }
-}
-
-// They're kept in pages, since a list that grows leaves its old copies behind in memory.
-pub type Showers { pages: List<List<Shower>> = [] }
-
-pub fn Showers.new() -> Showers { Showers {} }
-
-pub fn Showers.add(edit self, showers: [Shower]) {
-  for shower in showers {
-    if @pages.is_empty() or @pages[@pages.size - 1].size == page_size {
-      @pages.push([])
-      @pages[@pages.size - 1].reserve(page_size)
-    }
-
-    @pages[@pages.size - 1].push(shower)
+  Piece {
+    rows: @rows(survey.catalog, approaches, survey.settings.zone),
+    listings: listings_of(approaches, survey.settings),
   }
 }
-
-// Rounding comes first, so that neither 360.0 nor -0.0 is printed.
-fn radiant_digits(radiant: Radiant) -> (i16, i16) {
-  (
-    i16(digits(radiant.right_ascension.round_to(meteor_places).floor_mod(360.0), meteor_places)),
-    i16(digits(radiant.declination.round_to(meteor_places), meteor_places)),
-  )
-}
-
-expect radiant_digits(Radiant { right_ascension: 359.97, declination: -0.01 }) == (0, 0)
 
 // Writes all that follows the table of approaches.
-pub fn Showers.write<E>(take self, survey: Survey, write: fn([u8]) fails E) {
+pub fn write_ending<E>(take showers: Listings, survey: Survey, write: fn([u8]) fails E) {
   catalog = survey.catalog
   limit = survey.settings.limit
   zone = survey.settings.zone
@@ -194,30 +99,23 @@ pub fn Showers.write<E>(take self, survey: Survey, write: fn([u8]) fails E) {
     return write("\nNo planet is named Earth, so there are no dates or showers.\n")
   }
 
-  if @pages.is_empty() {
+  if showers.is_empty() {
     return write("\nNo orbit comes within {limit} AU of Earth's.\n")
   }
 
-  var body_width: Size = "Body".size, distance_width: Size = "Distance AU".size
-  for edit page in @pages {
-    page.sort_by_int(shower => shower.day)
-    for shower in page {
-      body_width = max(body_width, name_width(catalog.name(shower.body)))
-      distance_width = widened(distance_width, shower.distance, distance_places)
-    }
-  }
-
+  by_date = showers.by_date(catalog, survey.settings.year)
+  (body_width, distance_width) = (by_date.body_width, by_date.distance_width)
   write("\n" + title("Possible showers, within {limit} AU of Earth's orbit", zone))
   write("Date        Day  {"Body".pad_end(body_width)}  {"Distance AU".pad_start(distance_width)}")
   write("  RA deg  Dec deg  Speed km/s  Entry km/s\n")
 
-  @write_rows(survey.settings.year, write, (edit out, date, showers) => {
+  by_date.write_rows(write, (edit out, date, listed) => {
     lead = date_cells(date, 0) + "  "
-    for shower in showers {
+    for shower in listed {
       out.extend(lead)
       add_name(edit out, catalog.name(shower.body), body_width + 2)
       add_fixed(edit out, shower.distance, distance_places, distance_width)
-      shower.add_meteors(edit out)
+      add_meteors(edit out, shower)
     }
   })
 
@@ -228,9 +126,9 @@ pub fn Showers.write<E>(take self, survey: Survey, write: fn([u8]) fails E) {
   )
 
   var timetable = Timetable(observer, zone)
-  @write_rows(survey.settings.year, write, (edit out, date, showers) => {
-    for shower in showers {
-      passage = calendar.start_of(date, zone) + shower.minute
+  by_date.write_rows(write, (edit out, date, listed) => {
+    for shower in listed {
+      passage = shower.passage(date, zone)
       var lead = concat([date_and_time(passage, zone), "  "])
       add_name(edit lead, catalog.name(shower.body), body_width + 2)
       timetable.add_rows(edit out, lead, passage, shower.printed_radiant())
@@ -238,50 +136,16 @@ pub fn Showers.write<E>(take self, survey: Survey, write: fn([u8]) fails E) {
   })
 }
 
-// Passes the showers to `add_rows` in order, a few of one date at a time, and writes what it adds.
-// Each page has to be sorted by day.
-fn Showers.write_rows<E>(
-  self,
-  year: Year,
-  write: fn([u8]) fails E,
-  add_rows: fn(edit List<u8>, Date, [Shower]),
-) {
-  // Each day takes its showers from the front of each page in turn.
-  var out = List<u8>(), taken = List.filled(@pages.size, 0)
-  first_day = calendar.new_years_day(year).day_number()
-  for day in 0..=calendar.latest_day {
-    date = Date.from_day_number(first_day + day)
-    for index, page in @pages {
-      start = taken[index]
-      while page.get(taken[index]) is some(shower) and shower.day == day { taken[index] += 1 }
-      if taken[index] > start { add_rows(edit out, date, page[start..taken[index]]) }
-
-      if out.size >= write_size {
-        write(out)
-        out.clear()
-      }
-    }
-  }
-
-  write(out)
-}
-
-fn Shower.printed_radiant(self) -> Radiant? {
-  (right_ascension, declination) = try @radiant
-  scale = 10.0.powi(meteor_places)
-  Radiant { right_ascension: F64(right_ascension) / scale, declination: F64(declination) / scale }
-}
-
 // Even an orbit that's inside the Sun gives speeds that are narrower than their headings.
-fn Shower.add_meteors(self, edit out: List<u8>) {
-  if @radiant is some((right_ascension, declination)) {
+fn add_meteors(edit out: List<u8>, listing: Listing) {
+  if listing.radiant is some((right_ascension, declination)) {
     add_digits(edit out, right_ascension, meteor_places, "  RA deg".size)
     add_digits(edit out, declination, meteor_places, "  Dec deg".size)
   } else {
     out.extend("       -        -")
   }
 
-  add_digits(edit out, @speed, meteor_places, "  Speed km/s".size)
-  add_digits(edit out, @entry_speed, meteor_places, "  Entry km/s".size)
+  add_digits(edit out, listing.speed, meteor_places, "  Speed km/s".size)
+  add_digits(edit out, listing.entry_speed, meteor_places, "  Entry km/s".size)
   out.push('\n')
 }
