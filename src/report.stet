@@ -6,7 +6,7 @@ import ./cells { add_name, date_cells, fits_heading, name_width, title, widened 
 import ./decimals { add_digits, add_fixed, distance_places, from_sun_places, meteor_places }
 import ./listings { Listing, Listings, listings_of }
 import ./survey { Approach, Survey }
-import ./timetable { Timetable, date_and_time }
+import ./timetable
 import ./zone { Zone }
 
 // The widths of the columns in the table of approaches. The last two are as wide as their headings.
@@ -120,20 +120,7 @@ pub fn write_ending<E>(take showers: Listings, survey: Survey, write: fn([u8]) f
   })
 
   observer = survey.settings.observer else return
-  write("\nWhen to watch from {observer.site} ({zone.name()})\n")
-  write(
-    "Earth passes      {"Body".pad_end(body_width)}  From              To     Best   Height deg  Moon\n"
-  )
-
-  var timetable = Timetable(observer, zone)
-  by_date.write_rows(write, (edit out, date, listed) => {
-    for shower in listed {
-      passage = shower.passage(date, zone)
-      var lead = concat([date_and_time(passage, zone), "  "])
-      add_name(edit lead, catalog.name(shower.body), body_width + 2)
-      timetable.add_rows(edit out, lead, passage, shower.printed_radiant())
-    }
-  })
+  timetable.write_table(by_date, catalog, observer, zone, write)
 }
 
 // Even an orbit that's inside the Sun gives speeds that are narrower than their headings.
