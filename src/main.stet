@@ -4,6 +4,7 @@ import cores
 import io
 import system
 import time
+import ./approach_table
 import ./approaches { Limit }
 import ./calendar { Year }
 import ./catalog { Builder, Problem, ends_in_a_number }
@@ -86,20 +87,20 @@ fn print(bytes: [u8]) { io.with_stdout(add => add(bytes)) }
 
 // Prints each group's rows while later groups are being surveyed, so that none has to be kept.
 fn print_report(survey: Survey) {
-  (layout, first_groups) = report.lay_out(survey)
+  (layout, first_groups) = approach_table.lay_out(survey)
   print(layout.heading(survey.settings.zone))
   var showers = Listings()
-  for approaches in first_groups { print_piece(edit showers, layout.piece(survey, approaches)) }
+  for approaches in first_groups { print_piece(edit showers, Piece(survey, layout, approaches)) }
 
   showers = cores.fold(
     List.filled_by(survey.group_count() - first_groups.size, later => first_groups.size + later),
     :in_order,
     showers,
-    group => layout.piece(survey, survey.approaches(group)),
+    group => Piece(survey, layout, survey.approaches(group)),
     (edit so_far, take piece) => print_piece(edit so_far, piece),
   )
 
-  io.with_stdout(add => report.write_ending(showers, survey, add))
+  io.with_stdout(add => report.write_ending(survey, showers, add))
 }
 
 fn print_piece(edit showers: Listings, piece: Piece) {
