@@ -1,5 +1,5 @@
 // The orbits and small helpers that several modules' tests use.
-import ./catalog { Body }
+import ./catalog { Body, Catalog }
 import ./orbit { Orbit }
 import ./outline { Outline, Walk }
 import ./samples { Samples }
@@ -21,6 +21,12 @@ pub const halley = Orbit {
 pub const planet_earth = Body { kind: :planet, name: "Earth", orbit: earth }
 
 pub fn comet(name: Str, orbit: Orbit) -> Body { Body { kind: :comet, name, orbit } }
+
+pub fn catalog_of(bodies: [Body]) -> Catalog {
+  var catalog = Catalog()
+  for body in bodies { catalog.push(body) }
+  catalog
+}
 
 // Returns the orbit, made round enough to give the quick search's columns if it isn't already.
 pub fn rounder(orbit: Orbit) -> Orbit {

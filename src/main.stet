@@ -6,11 +6,12 @@ import system
 import time
 import ./approach_table
 import ./approaches { Limit }
+import ./builder { Builder }
 import ./calendar { Year }
-import ./catalog { Builder, Problem, ends_in_a_number }
 import ./lines
 import ./listings { Listings }
 import ./night { Observer }
+import ./orbit_line { Problem, ends_in_a_number }
 import ./report { Piece }
 import ./samples { Density }
 import ./site { Horizon, Site }

@@ -1,5 +1,5 @@
 import random
-import ./fixtures { comet, earth, halley, planet_earth, site_at, unit_circle }
+import ./fixtures { catalog_of, comet, earth, halley, planet_earth, site_at, unit_circle }
 import ./model
 import ./orbit { Orbit }
 import ./random_orbits { any_ellipse, any_orbit }
@@ -12,7 +12,7 @@ fn surveyed(
   year: Year = 2027,
   zone: Zone = utc,
 ) -> List<Approach> {
-  catalog = Catalog.of(bodies)
+  catalog = catalog_of(bodies)
   survey = Survey(catalog, Settings { limit, density, year, zone }) else panic("there's a pair")
   List.filled_by(survey.group_count(), group => survey.approaches(group)).flatten()
 }
@@ -75,7 +75,7 @@ test "any two orbits that can be entered give finite answers" (home: Orbit, visi
 }
 
 fn expect_within_bound(home: Orbit, visitor: Orbit, limit: Limit) {
-  catalog = Catalog.of([comet("X", visitor), Body { ..planet_earth, orbit: home }])
+  catalog = catalog_of([comet("X", visitor), Body { ..planet_earth, orbit: home }])
   survey = Survey(catalog, Settings { limit, density: 64, year: 2027 }) else panic("there's a pair")
   expect every approach in survey.approaches(0) {
     max(approach.distance, approach.from_sun) <= survey.farthest()

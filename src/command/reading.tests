@@ -1,8 +1,8 @@
 // How the command reads its orbits: sources, line ends, unseen characters, cut files and names.
 import random
 import server/scenarios { CommandResult, run_command }
-import ../catalog { Problem }
 import ../main { refused, with_tool }
+import ../orbit_line { Problem }
 import ./inputs { earth, halley, mars, phaethon, swift_tuttle, thatcher }
 
 test "standard input is read when there's no file, or for a dash" with scenarios {
