@@ -19,15 +19,11 @@ type Page {
 
 const page_size = 256
 
-const printable = ascii_set_where(c => c is ' '..='~')
-
 pub fn is_earths_name(name: Str) -> Bool { name.equals_no_case_ascii("Earth") }
 
 pub fn Body.is_named_earth(self) -> Bool { is_earths_name(@name) }
 
 pub fn Body.is_earth(self) -> Bool { @kind is :planet and @is_named_earth() }
-
-pub fn is_printable_ascii(name: Str) -> Bool { name.bytes.skip(0, printable) == name.size }
 
 pub fn Catalog.name(self, index: Size) -> Str {
   page = @pages[index / page_size]

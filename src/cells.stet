@@ -1,7 +1,6 @@
 // The titles and cells that more than one of the report's tables has.
 import time { Date }
 import unicode
-import ./catalog { is_printable_ascii }
 import ./zone { Zone, utc }
 
 // Any length in AU that's less than this is narrower than its column's heading.
@@ -20,6 +19,10 @@ pub fn date_cells(date: Date, date_width: Size) -> Text {
 pub fn widened(width: Size, length: F64, places: Int) -> Size {
   if length < fits_heading { width } else { max(width, length.to_fixed(places).size) }
 }
+
+const printable = ascii_set_where(c => c is ' '..='~')
+
+fn is_printable_ascii(name: Str) -> Bool { name.bytes.skip(0, printable) == name.size }
 
 // A table of one cell has the name without any character that could break a line or a terminal.
 fn safe_name(name: Str) -> Text { unicode.format_table([[name]], []).trim_suffix("\n") }
