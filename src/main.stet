@@ -11,7 +11,7 @@ import ./calendar { Year }
 import ./lines
 import ./listings { Listings }
 import ./night { Observer }
-import ./orbit_line { Problem, ends_in_a_number }
+import ./orbit_line { may_be_cut_short }
 import ./report { Piece }
 import ./samples { Density }
 import ./site { Horizon, Site }
@@ -52,30 +52,19 @@ fn place(file: cli.File?, line_number: Int) -> Text {
   "{if file is some(named) { named.text() } else { "standard input" }}, line {line_number}"
 }
 
-// Adds the place of the last line to `cut_short`, if the input ends straight after its number.
+// Adds the file's orbits to `builder`, and to `cut_short` the place of a line that needs a warning.
 fn read_orbits(edit builder: Builder, file: cli.File?, edit cut_short: List<Text>) {
-  var line_number = 0
   {
     var reader = io.reader_or_stdin(file?.path())
-    loop {
-      start = reader.position()
-      text = reader.read_until('\n') else break
-      has_lf = reader.position() - start > text.size
-      seen = lines.as_seen(text, has_lf)
-      for line in seen.split('\n') {
-        line_number += 1
-        builder.add_line(line)
+    lines.for_each(edit reader, line => {
+      builder.add_line(line.text) catch problem {
+        fail Failure.bad_orbits("{place(file, line.number)}: {problem.message()}")
       }
 
-      if not has_lf and ends_in_a_number(seen.cut_last('\n').1 else seen) {
-        cut_short.push(place(file, line_number))
-      }
-    }
-  } catch e {
-    match e {
-      Problem(problem) => fail Failure.bad_orbits("{place(file, line_number)}: {problem.message()}")
-      io.Error(reason) => fail Failure.read_failed("{reason}")
-    }
+      if may_be_cut_short(line) { cut_short.push(place(file, line.number)) }
+    })
+  } catch io.Error(reason) {
+    fail Failure.read_failed("{reason}")
   }
 }
 

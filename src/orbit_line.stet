@@ -3,6 +3,7 @@
 //     comet 1P/Halley  q=0.585978 e=0.967143 i=162.2627 node=58.4201 peri=111.3325  # a comment
 import unicode
 import ./catalog { Kind }
+import ./lines { Line }
 import ./orbit { Angle, Eccentricity, Inclination, Orbit, Perihelion }
 
 type Element = a | q | e | i | node | peri
@@ -38,11 +39,6 @@ pub fn Problem.message(self) -> Text {
     :bad_inclination => "i must be from -180 to 180 degrees"
     :bad_angle(name) => "{name} must be from -360 to 360 degrees"
   }
-}
-
-// Whether a line that was accepted has an orbit, and no space or comment after its last number.
-pub fn ends_in_a_number(line: [u8]) -> Bool {
-  not line.has('#') and line.utf8()?.char_list().last() is some(last) and not last.is_space()
 }
 
 // What each Element was given as, by its position.
@@ -104,4 +100,11 @@ fn required(values: Values, element: Element) -> F64 {
 
 fn angle(values: Values, element: Element) -> Angle {
   Angle.of(required(values, element)) else fail Problem.bad_angle(element.name)
+}
+
+// Whether a line that was accepted may have lost digits: its source ends straight after the orbit's
+// last number, with no space, comment or line end.
+pub fn may_be_cut_short(line: Line) -> Bool {
+  if line.has_end or line.text.has('#') { return false }
+  line.text.utf8()?.char_list().last() is some(last) and not last.is_space()
 }
