@@ -45,8 +45,13 @@ Options is cli.Cli {
   horizon as "--horizon DEG"
 }
 
-// The ways that a run can fail. Each one holds the message for the user.
-type Failure = bad_orbits(Text) | bad_option(Text) | read_failed(Text) | write_failed(Text)
+// The ways that a run can fail. A Text is the message for the user.
+type Failure =
+  | bad_orbits(Text)
+  | bad_option(Text)
+  | wrong_clock
+  | read_failed(Text)
+  | write_failed(Text)
 
 fn place(file: cli.File?, line_number: Int) -> Text {
   "{if file is some(named) { named.text() } else { "standard input" }}, line {line_number}"
@@ -69,8 +74,7 @@ fn read_orbits(edit builder: Builder, file: cli.File?, edit cut_short: List<Text
 }
 
 fn this_year(zone: Zone) -> Year {
-  Year.of(time.date(Clock.now() + 1m * zone.minutes_ahead).year)
-    else fail Failure.read_failed("the clock is wrong, so give --year")
+  Year.of(time.date(Clock.now() + 1m * zone.minutes_ahead).year) else fail Failure.wrong_clock
 }
 
 fn print(bytes: [u8]) { io.with_stdout(add => add(bytes)) }
@@ -141,6 +145,7 @@ fn main() -> u8 {
     return match failure {
       :bad_orbits(message) => report_error(1, message)
       :bad_option(message) | :read_failed(message) => report_error(2, message)
+      :wrong_clock => report_error(2, "the clock is wrong, so give --year")
       :write_failed(message) => report_error(3, message)
     }
   }

@@ -1,5 +1,6 @@
 // These tests run the real main on a simulated machine. This file has those of the options and the
 // exit codes, and command/ has a file for each other subject.
+import clock { FakeClock }
 import server/scenarios { CommandResult, run_command, start_command }
 import ./command/inputs { earth, halley, mars }
 
@@ -58,6 +59,13 @@ test "this year has to suit a site, if no other is given" with scenarios {
       == refused(2, "--site needs a year from 1900 to 2100")
     expect run_command("earth halley --samples 64").exit_code == 0
   })
+}
+
+// A simulated machine's files can't have such a date, so this fakes only the clock.
+test "a clock that's past the last allowed year fails as a wrong clock" with Clock = FakeClock() {
+  Clock.ms = 253_370_764_799_000  // the last second of 9998
+  expect this_year(utc) == 9998
+  expect this_year(Zone { minutes_ahead: 1 }) fails :wrong_clock
 }
 
 test "a site, its horizon and its year are accepted at the ends of their ranges" with scenarios {
