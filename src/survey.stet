@@ -26,10 +26,10 @@ const limit_rounding = 1e-12
 // The greatest distance that counts as inside the limit.
 pub fn Settings.reach(self) -> Limit { @limit + limit_rounding }
 
-pub fn Settings.question(self, has_earth: Bool) -> Question {
+pub fn Settings.question(self, needs_dates: Bool) -> Question {
   Question {
     limit: @reach(),
-    year: if has_earth { @year } else { none },
+    year: if needs_dates { @year } else { none },
     zone: @zone,
     needs_minutes: @observer is not none,
   }
@@ -128,7 +128,7 @@ pub fn Survey.approaches(self, group: Size) -> List<Approach> {
   found.reserve(visitors.size * @planets.size * 3 / 2)
   for lane, visitor in visitors {
     var track = Track(walk.outline(lane), settings.density)
-    is_named_earth = @catalog.body(visitor).is_named_earth()
+    is_visitor_named_earth = @catalog.body(visitor).is_named_earth()
     for planet in @planets {
       curves = Curves {
         first: track.sketch.outline.ellipse,
@@ -136,7 +136,10 @@ pub fn Survey.approaches(self, group: Size) -> List<Approach> {
       }
 
       meeting = Meeting { visitor, planet, curves, settings }
-      question = settings.question(is_named_earth or planet.body.is_named_earth())
+
+      // A comet named Earth gets no dates, but it would if the two lines' kinds were swapped.
+      // Asking the same question either way has the same search answer, with the same distance.
+      question = settings.question(is_visitor_named_earth or planet.body.is_named_earth())
       for pair in choice.find(edit track, planet.track, question) {
         found.push(meeting.describe(pair))
       }
