@@ -275,6 +275,7 @@ fn Grid.leads(self, reach: F64) -> List<Lead> {
 
 // The squared distance is level at a minimum, so at the samples around one it's higher only by
 // terms of the second order: one for the gaps between samples, and one for the curves' bending.
+// The quick search's `promising_ceiling` has to change with this.
 fn Grid.is_promising(self, row: Size, trough: Trough, reach: F64) -> Bool {
   gaps = @rows.gap_bound(row) + @columns.gap_bound(trough.column)
   bending = reach * gaps * max(@rows.spacing, @columns.spacing)

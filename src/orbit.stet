@@ -8,6 +8,12 @@ import vectors { Vec3, vec3 }
 // The speed of a circular orbit at 1 AU, in km/s.
 const circular_speed = 29.784692
 
+// Just 1 here would give an ellipse's exact shape. The excess blunts its far tip, by keeping the
+// stride there above e times the square root of 4 * 0.00025, or about 0.03. With shorter steps,
+// rounding would make the tip of a very long ellipse look level, and so pass for an approach.
+// Changing it moves both searches' samples, and changes how many a long ellipse gets.
+pub const tip_blunting = 1.00025
+
 pub type Vector = Vec3<F64>
 pub type Square = F64 where it >= 0.0
 
@@ -97,12 +103,11 @@ pub fn Ellipse.velocity(self, anomaly: F64) -> Vector {
 // The change of anomaly over which the curve changes much, by turning or by leaving the Sun. It's 1
 // all round a circle, and small at the two sharp ends of a long ellipse.
 //
-// At aphelion it stays above 0.03, however sharp the end is. With shorter steps, rounding would
-// make the tip of a very long ellipse look level, and so pass for an approach.
+// `walk` in outline.stet has its own copy of the formula, which has to change with this one.
 pub fn Ellipse.stride(self, anomaly: F64) -> F64 {
   thinness = @semi_minor / @semi_major
   haversine = (anomaly / 2.0).sin().powi(2)
-  blunted_sin_squared = 4.0 * haversine * (1.00025 - haversine)
+  blunted_sin_squared = 4.0 * haversine * (tip_blunting - haversine)
   (thinness * thinness + @eccentricity * @eccentricity * blunted_sin_squared).sqrt()
 }
 

@@ -2,8 +2,8 @@
 // samples.stet gives, but for rounding, at a small part of the cost.
 import math { pi }
 import cpu/simd512
-import ./orbit { Ellipse, Orbit }
-import ./samples { Density }
+import ./orbit { Ellipse, Orbit, tip_blunting }
+import ./samples { Density, end_of_walk }
 import ./buffers
 
 // Each step round an ellipse has to wait for the last, so this many are walked side by side.
@@ -58,7 +58,8 @@ pub fn Walk.new(orbits: [Orbit], density: Density) -> Walk {
   Walk { orbits, ellipses, spacing, pages, step_counts }
 }
 
-// Takes steps of `spacing` times Ellipse.stride, and returns how many each lane took.
+// Takes steps of `spacing` times Ellipse.stride, and returns how many each lane took. This is the
+// vector version of `outbound_anomalies` in samples.stet, and the tests compare the two.
 simd fn walk(
   thinness: [F64; orbits_at_once],
   eccentricity: [F64; orbits_at_once],
@@ -76,8 +77,8 @@ simd fn walk(
         half_sin = sin(last[lane] * 0.5)
         haversine = half_sin * half_sin
         stretch = 4.0 * eccentricity[lane] * eccentricity[lane] * haversine
-        stride = stretch.mul_add(1.00025 - haversine, thinness[lane] * thinness[lane]).sqrt()
-        moves = last[lane] < pi - 1e-9
+        stride = stretch.mul_add(tip_blunting - haversine, thinness[lane] * thinness[lane]).sqrt()
+        moves = last[lane] < end_of_walk
         last[lane] = if moves { stride.mul_add(spacing, last[lane]) } else { last[lane] }
         counts[lane] = counts[lane] +% Int(moves)
         any_moved |= Int(moves)

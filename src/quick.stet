@@ -9,6 +9,7 @@ import ./orbit { wrapped }
 import ./outline { Outline }
 import ./refine { Curves, Pair, rounding_noise, square }
 import ./ridge { is_same_approach, least_ridge }
+import ./samples { gap_factor }
 import ./sieve { Columns, Frame, Rows }
 
 // The careful search stops where the squared distance is within this many times its rounding noise
@@ -164,12 +165,15 @@ fn search(rows: Sketch, columns: Sketch, limit: Limit) -> List<Estimate>? {
 }
 
 // No floor above this is one that the careful search's `is_promising` would pass. It and `reach`
-// are in a Frame's units.
+// are in a Frame's units. It's that function's formula at its greatest, and has to change with it.
 fn promising_ceiling(curves: Curves, reach: F64, spacing: F64) -> F64 {
   columns_aphelion = 1.0 + curves.second.eccentricity
   rows_aphelion =
     (1.0 + curves.first.eccentricity) * curves.first.semi_major / curves.second.semi_major
-  gaps = 2.5 * spacing * (columns_aphelion + min(rows_aphelion, 2.0 * (columns_aphelion + reach)))
+
+  // A promising row is within about `reach` of a column. Twice that far out allows for the gaps.
+  farthest_row = min(rows_aphelion, 2.0 * (columns_aphelion + reach))
+  gaps = gap_factor * spacing * (columns_aphelion + farthest_row)
   reach * reach + gaps * gaps + reach * gaps * spacing
 }
 

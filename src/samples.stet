@@ -7,6 +7,15 @@ import ./buffers
 // How many points a circle gets. A longer ellipse gets more, so as to be covered as well.
 pub type Density = Int where 64 <= it <= 65_536
 
+// A walk from perihelion ends once its anomaly reaches this. It's a little short of pi, or rounding
+// could give a circle an extra step. Both searches stop here, so that they have the same samples.
+pub const end_of_walk = pi - 1e-9
+
+// No gap between samples is more than this many times the spacing times the distance from the Sun.
+// A short step covers up to 1 + e times that, and the rest allows for the curve changing within a
+// step. If the stride or the least Density changes, samples.tests shows whether this still holds.
+pub const gap_factor = 2.5
+
 // The points go once round the ellipse in order, so the last one is next to the first.
 pub type Samples {
   pub readonly orbit: Orbit,
@@ -51,9 +60,7 @@ pub fn Samples.new(orbit: Orbit, density: Density) -> Samples {
 // Returns anomalies from 0 to pi, with both ends. The inbound half mirrors them.
 fn outbound_anomalies(ellipse: Ellipse, spacing: F64) -> List<F64> {
   var anomalies = buffers.filled(1, 0.0), last = 0.0
-
-  // Without the allowance, rounding could give a circle an extra step.
-  while last < pi - 1e-9 {
+  while last < end_of_walk {
     last += spacing * ellipse.stride(last)
     anomalies.push(last)
   }
@@ -70,7 +77,9 @@ pub fn Samples.position(self, index: Size) -> Vector { vec3(@xs[index], @ys[inde
 pub fn Samples.anomaly(self, index: Int) -> F64 { @anomalies[index.floor_mod(@count())] }
 
 // No neighbor of a point is farther from it than this.
-pub fn Samples.gap_bound(self, index: Size) -> F64 { 2.5 * @spacing * @position(index).length() }
+pub fn Samples.gap_bound(self, index: Size) -> F64 {
+  gap_factor * @spacing * @position(index).length()
+}
 
 // The squared distance of a pair of samples.
 pub spec fn Samples.square_to(self, index: Int, other: Samples, other_index: Int) -> F64 {
