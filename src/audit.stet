@@ -14,6 +14,24 @@ import ./sieve { Frame, block_size }
 // How many rows are checked side by side.
 const lanes = block_size
 
+// The columns' curve is u² + stretch v² = 1, where the stretch is 1 / (1 - e²). This is that for
+// sieve.max_eccentricity, rounded up. If that grows and this doesn't, the quick search declines the
+// orbits between the two.
+const max_stretch = 1.34
+
+// A fence's pull is about a row's distance from the columns' center, less 1. Its weights divide by
+// 1 + pull, so this keeps them above -500, as the proof needs. It holds for stretch * pull too.
+const min_pull = -0.998
+
+// The pull multiplies a column's error of up to 1e-13, and the 1e-9 in `Fence.bound` has to cover
+// that. A row that's farther out gets a looser fence, which costs only time. The proof's 940 is
+// this times max_stretch, rounded up.
+const max_pull = 700.0
+
+// A row that's too near the center for its own pull gets this one, which suits any stretch. It's
+// min_pull / max_stretch, rounded toward 0.
+const central_pull = -0.74
+
 // Returns the place of a sample in its own ellipse's Frame.
 pub inline fn centered(ellipse: Ellipse, x: F64, y: F64) -> (F64, F64) {
   scale = 1.0 / ellipse.semi_major
@@ -76,11 +94,11 @@ pub simd fn fits_columns(outline: Outline) -> Bool {
     misfits |= u64(not is_on_curve(centered(ellipse, xs[column], ys[column]), stretch))
   }
 
-  misfits == 0 and 1.0 <= stretch <= 1.34
+  misfits == 0 and 1.0 <= stretch <= max_stretch
 }
 
 pub spec fn are_on_their_curve(columns: Outline) -> Bool {
-  1.0 <= stretch_of(columns.ellipse) <= 1.34 and every column in 0..columns.xs.size {
+  1.0 <= stretch_of(columns.ellipse) <= max_stretch and every column in 0..columns.xs.size {
     is_on_curve(
       centered(columns.ellipse, columns.xs[column], columns.ys[column]),
       stretch_of(columns.ellipse),
@@ -88,7 +106,6 @@ pub spec fn are_on_their_curve(columns: Outline) -> Bool {
   }
 }
 
-// The columns' curve is u² + stretch v² = 1.
 inline fn stretch_of(ellipse: Ellipse) -> F64 {
   1.0 / (1.0 - ellipse.eccentricity * ellipse.eccentricity)
 }
@@ -183,15 +200,15 @@ inline fn is_clear_of_columns(x: F64, y: F64, z: F64, columns: Outline, least: F
 type Fence { pull: F64, x_weight: F64, y_weight: F64 }
 
 inline fn Fence.new(wanted_pull: F64, stretch: F64) -> Fence {
-  proved require 1.0 <= stretch <= 1.34
+  proved require 1.0 <= stretch <= max_stretch
   claim result.suits(stretch)
 
-  pull = if -0.998 <= wanted_pull <= 700.0 and -0.998 <= stretch * wanted_pull {
+  pull = if min_pull <= wanted_pull <= max_pull and min_pull <= stretch * wanted_pull {
     wanted_pull
   } else if wanted_pull > 0.0 {
-    700.0
+    max_pull
   } else {
-    -0.74
+    central_pull
   }
 
   Fence { pull, x_weight: weight(pull), y_weight: weight(stretch * pull) }

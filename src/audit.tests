@@ -53,6 +53,11 @@ test "the audit passes just when the marked rows and the others are far enough" 
   })
 }
 
+test "the audit's greatest stretch covers the most eccentric columns that the sieve takes" {
+  flattest = Ellipse(Orbit { perihelion: 1.0, eccentricity: sieve.max_eccentricity })
+  expect stretch_of(flattest) <= max_stretch
+}
+
 test "every round orbit can give the audit's columns" (orbit: Orbit) {
   expect fits_columns(outline_of(rounder(orbit)))
 }

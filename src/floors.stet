@@ -178,9 +178,9 @@ fn Floors.dip(self, row: Size, rows: Outline, frame: Frame) -> Dip? {
   is_even = least > 16.0 * noise(floor) and most <= 4.0 * least
   if not is_even or min(before, after) <= floor + noise(floor) { return none }
 
-  // A row's nearest column is above its floor by up to this much. The careful search also starts
-  // from the nearest pair of all, so the bowl has to hold every row that could have that.
-  brim = floor + 0.3 * rows.spacing * rows.spacing * (1.5 + floor.abs().sqrt())
+  // The careful search also starts from the nearest pair of all, so the bowl has to hold every row
+  // that could have that.
+  brim = floor + most_above_floor(floor, rows.spacing)
   var ends = [0, 0]
   for end, side in [-1, 1] {
     var out = bowl_radius
@@ -202,4 +202,13 @@ fn Floors.dip(self, row: Size, rows: Outline, frame: Frame) -> Dip? {
   if x0 * x1 + y0 * y1 <= 0.0 { return none }
 
   Dip { row, offset: (before - after) / (2.0 * @second_difference(row)), floor, rise: least }
+}
+
+// How far a row's squared distance from its nearest column can be above its floor. That column is
+// within half a spacing of the floor's anomaly, and the curve's tangent and bend are at most 1
+// long, which gives 0.25 spacing² (1 + distance). The 0.3 and 1.5 are that 0.25 and 1, with room to
+// spare. They have to grow if the columns' stride can ever be much over 1, or if the columns get
+// fewer samples than the rows' spacing gives.
+inline fn most_above_floor(floor: F64, spacing: F64) -> F64 {
+  0.3 * spacing * spacing * (1.5 + floor.abs().sqrt())
 }

@@ -1,5 +1,5 @@
 import random
-import ./fixtures { earth, halley, outline_of, unit_circle }
+import ./fixtures { earth, halley, outline_of, rounder, sampled, unit_circle }
 import ./orbit { Ellipse, Orbit }
 import ./random_orbits { any_orbit }
 import ./refine { Curves }
@@ -29,6 +29,21 @@ test "a floor is the one that the careful search slides down to" (seed: u32) {
     // center.
     tolerance = noise(floor) + 1e-6 * columns.eccentricity.powi(2)
     expect floor.is_near(modeled / columns.semi_major.powi(2), tolerance)
+  }
+}
+
+test "a row's nearest column is no farther above its floor than a bowl allows for" (seed: u32) {
+  var rng = random.new(seed)
+  density = 64 + rng.below(64)
+  rows = sampled(any_orbit(edit rng), density)
+  columns = sampled(rounder(any_orbit(edit rng)), density)
+  curves = Curves { first: rows.ellipse, second: columns.ellipse }
+  unit_squared = columns.ellipse.semi_major.powi(2)
+  for first in rows.anomalies {
+    pairs = columns.anomalies.map(second => curves.pair(first, second))
+    nearest = pairs.min_by(pair => pair.distance_squared) else panic("there are samples")
+    floor = curves.floor_at(first, nearest.second).distance_squared / unit_squared
+    expect nearest.distance_squared / unit_squared <= floor + most_above_floor(floor, rows.spacing)
   }
 }
 

@@ -11,7 +11,8 @@ import ./orbit { Ellipse, Vector }
 import ./outline { Outline, padding }
 import ./buffers
 
-// The columns can be no more eccentric than this, so that they reach well along both axes.
+// The columns can be no more eccentric than this, so that they reach well along both axes. The
+// audit's `max_stretch` has to change with it.
 pub const max_eccentricity = 0.5
 
 // How many rows are compared side by side.

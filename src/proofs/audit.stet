@@ -8,8 +8,8 @@ spec fn is_ready(rows: Outline, columns: Outline) -> Bool {
 }
 
 spec fn Fence.suits(self, stretch: F64) -> Bool {
-  -0.998 <= @pull <= 700.0
-    and -0.998 <= stretch * @pull
+  min_pull <= @pull <= max_pull
+    and min_pull <= stretch * @pull
     and identical(@x_weight, weight(@pull))
     and identical(@y_weight, weight(stretch * @pull))
 }
@@ -55,7 +55,7 @@ proof fn place_is_in_range(frame: Frame, x: F64, y: F64) {
 
 proof fn bound_is_below(fence: Fence, x: F64, y: F64, z: F64, u: F64, v: F64, stretch: F64) {
   require x.abs() <= 1e26, y.abs() <= 1e26, z.abs() <= 1e26
-  require 1.0 <= stretch <= 1.34, is_on_curve((u, v), stretch), fence.suits(stretch)
+  require 1.0 <= stretch <= max_stretch, is_on_curve((u, v), stretch), fence.suits(stretch)
   claim fence.bound(x, y, z) <= sum_of_squares(x - u, y - v, z)
 
   complete_the_square(x, u, fence.pull)
@@ -68,8 +68,9 @@ spec fn slack(x: F64, u: F64, pull: F64, weight: F64) -> F64 {
   (x - u) * (x - u) + pull * u * u - (weight + 5e-11) * x * x
 }
 
+// The pull here may have been multiplied by the stretch, so it goes up to max_stretch * max_pull.
 proof fn complete_the_square(x: F64, u: F64, pull: F64) {
-  require x.abs() <= 1e26, u.abs() <= 1.01, -0.998 <= pull <= 940.0
+  require x.abs() <= 1e26, u.abs() <= 1.01, min_pull <= pull <= 940.0
   claim slack(x, u, pull, weight(pull)) >= -1e-10 and -500.0 <= weight(pull) <= 1.0
 
   spec rest = (1.0 + pull) * ((u - x / (1.0 + pull)) * (u - x / (1.0 + pull)))
@@ -79,7 +80,9 @@ proof fn complete_the_square(x: F64, u: F64, pull: F64) {
 
 proof fn add_the_axes(fence: Fence, x: F64, y: F64, z: F64, u: F64, v: F64, stretch: F64) {
   require x.abs() <= 1e26, y.abs() <= 1e26, z.abs() <= 1e26
-  require 1.0 <= stretch <= 1.34, is_on_curve((u, v), stretch), -0.998 <= fence.pull <= 700.0
+  require 1.0 <= stretch <= max_stretch,
+    is_on_curve((u, v), stretch),
+    min_pull <= fence.pull <= max_pull
   require -500.0 <= fence.x_weight <= 1.0, slack(x, u, fence.pull, fence.x_weight) >= -1e-10
   require -500.0 <= fence.y_weight <= 1.0,
     slack(y, v, stretch * fence.pull, fence.y_weight) >= -1e-10
