@@ -207,8 +207,7 @@ fn Floors.dip(self, row: Size, rows: Outline, frame: Frame) -> Dip? {
 // How far a row's squared distance from its nearest column can be above its floor. That column is
 // within half a spacing of the floor's anomaly, and the curve's tangent and bend are at most 1
 // long, which gives 0.25 spacing² (1 + distance). The 0.3 and 1.5 are that 0.25 and 1, with room to
-// spare. They have to grow if the columns' stride can ever be much over 1, or if the columns get
-// fewer samples than the rows' spacing gives.
+// spare. They assume that the columns have the rows' spacing, and a stride of about 1 at most.
 inline fn most_above_floor(floor: F64, spacing: F64) -> F64 {
   0.3 * spacing * spacing * (1.5 + floor.abs().sqrt())
 }

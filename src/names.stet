@@ -23,25 +23,38 @@ fn key_of(name: Str) -> Text {
   if is_earths_name(name) { return "Earth" }
   if name.is_ascii() { return name }
 
-  // Folding gives each letter one spelling but loses its case, so this takes a run of one at a
-  // time.
   decomposed = unicode.nfd(name)
-  var key = "", rest: Str = decomposed
-  while not rest.is_empty() {
-    (uppers, after_uppers) = unicode.split_prefix_where(rest, unicode.is_upper)
-    (lowers, after_lowers) = unicode.split_prefix_where(after_uppers, unicode.is_lower)
-    (others, after_others) = unicode.split_prefix_where(after_lowers, has_no_case)
-    if not uppers.is_empty() { key.add(unicode.upper(unicode.fold_full(uppers))) }
-    if not lowers.is_empty() { key.add(unicode.lower(unicode.fold_full(lowers))) }
-    key.add(others)
-    rest = after_others
+  if decomposed.chars.all(is_usual_spelling) { return decomposed }
+
+  var key = ""
+  for character in decomposed.chars {
+    if is_usual_spelling(character) {
+      key.push_char(character)
+    } else {
+      key.add(respelled(character))
+    }
   }
 
   key
 }
 
-fn has_no_case(character: Char) -> Bool {
-  not (unicode.is_upper(character) or unicode.is_lower(character))
+// Folding gives a letter one spelling, but loses its case, so this puts that back.
+fn respelled(character: Char) -> Text {
+  typed = "{character}"
+  if unicode.is_upper(character) { return unicode.upper(unicode.fold_full(typed)) }
+  if unicode.is_lower(character) { return unicode.lower(unicode.fold_full(typed)) }
+  typed
+}
+
+// A quick way to tell that `respelled` would leave a character as it is. It would for any letter
+// that comes back from its other case, which ß and the micro sign don't.
+fn is_usual_spelling(character: Char) -> Bool {
+  if Int(character) < 128 { return true }
+  upper = unicode.upper_char(character)
+  if upper != character { return unicode.lower_char(upper) == character }
+  lower = unicode.lower_char(character)
+  if lower != character { return unicode.upper_char(lower) == character }
+  not unicode.is_lower(character)
 }
 
 // This is FNV-1a.

@@ -57,6 +57,16 @@ test "a name is refused just if an earlier one is the same, in case too, however
   }
 }
 
+test "no character that's taken for a usual spelling would be respelled" {
+  for code in 0..=0x10_ffff {
+    character = Char.of(u32(code)) else continue
+    typed = "{character}"
+    if is_usual_spelling(character) and unicode.nfd(typed) == typed {
+      expect respelled(character) == typed
+    }
+  }
+}
+
 test "Earth can be used only once, whatever its case and its kind" {
   (one, other) = (each("Earth", "earth", "eARTh"), each("Earth", "EARTH"))
   first = comets([one]).replace("comet", each("planet", "comet"))
