@@ -74,8 +74,6 @@ pub type Listings { pages: List<List<Listing>> = [] }
 
 pub fn Listings.new() -> Listings { Listings {} }
 
-pub fn Listings.is_empty(self) -> Bool { @pages.is_empty() }
-
 pub fn Listings.add(edit self, more: [Listing]) {
   for listing in more {
     if @pages.is_empty() or @pages[@pages.size - 1].size == page_size {
@@ -107,6 +105,8 @@ pub fn Listings.by_date(take self, catalog: Catalog, year: Year) -> ByDate {
 
   ByDate { pages: take @pages, year, body_width, distance_width }
 }
+
+pub fn ByDate.is_empty(self) -> Bool { @pages.is_empty() }
 
 // Passes the listings to `add_rows` in order, a few of one date at a time, and writes what it adds.
 pub fn ByDate.write_rows<E>(

@@ -94,7 +94,8 @@ fn print_report(survey: Survey) {
     (edit so_far, take piece) => print_piece(edit so_far, piece),
   )
 
-  io.with_stdout(add => report.write_ending(survey, showers, add))
+  by_date = showers.by_date(survey.catalog, survey.settings.year)
+  io.with_stdout(add => report.write_ending(survey, by_date, add))
 }
 
 fn print_piece(edit showers: Listings, piece: Piece) {

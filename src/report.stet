@@ -1,7 +1,7 @@
 // Puts the report together. The table of approaches is printed a piece at a time, and the tables of
 // showers come once all the pieces are in.
 import ./approach_table { Layout }
-import ./listings { Listing, Listings, listings_of }
+import ./listings { ByDate, Listing, listings_of }
 import ./shower_table
 import ./survey { Approach, Survey }
 import ./timetable
@@ -17,7 +17,7 @@ pub fn Piece.new(survey: Survey, layout: Layout, approaches: [Approach]) -> Piec
 }
 
 // Writes all that follows the table of approaches: the tables of showers, or why there are none.
-pub fn write_ending<E>(survey: Survey, take showers: Listings, write: fn([u8]) fails E) {
+pub fn write_ending<E>(survey: Survey, showers: ByDate, write: fn([u8]) fails E) {
   (catalog, settings) = (survey.catalog, survey.settings)
   if not survey.has_earth() {
     return write("\nNo planet is named Earth, so there are no dates or showers.\n")
@@ -27,9 +27,8 @@ pub fn write_ending<E>(survey: Survey, take showers: Listings, write: fn([u8]) f
     return write("\nNo orbit comes within {settings.limit} AU of Earth's.\n")
   }
 
-  by_date = showers.by_date(catalog, settings.year)
-  shower_table.write_table(by_date, catalog, settings, write)
+  shower_table.write_table(showers, catalog, settings, write)
   if settings.observer is some(observer) {
-    timetable.write_table(by_date, catalog, observer, settings.zone, write)
+    timetable.write_table(showers, catalog, observer, settings.zone, write)
   }
 }
